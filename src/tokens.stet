@@ -1,0 +1,155 @@
+// Splits a description into phrases. It works on bytes, so that text which isn't UTF-8 is refused
+// like any other unknown word.
+
+import ./unreadable { Reason, Unreadable }
+import ./vocabulary { Meaning }
+
+pub data Token { meaning: Meaning, start: Size, end: Size }
+
+pub fn Token.refusal(self, reason: Reason) -> Unreadable {
+  Unreadable { reason, start: @start, end: @end }
+}
+
+// Leaves out spaces and filler words.
+pub fn split(text: [u8]) -> List<Token> fails Unreadable {
+  // In a description that's all capitals, they don't set lettering apart from unknown words.
+  is_all_capitals = not text.any(byte => byte is 'a'..='z')
+
+  var found = List<Token>(), at: Size = 0
+  while at < text.size {
+    token = if starts_word(text[at..]) {
+      read_word(text, at, found.last()?.meaning else :stop, is_all_capitals)
+    } else {
+      read_sign(text, at)
+    }
+
+    at = token.end
+    if token.meaning is not :filler { found.push(token) }
+  }
+
+  found
+}
+
+const alphanumeric = ascii_set_where(c => c is 'a'..='z' | 'A'..='Z' | '0'..='9')
+const wildcards = ascii_set("?*")
+const word_bytes = ascii_set_where(c => c is 'a'..='z' | 'A'..='Z' | '0'..='9' | '?' | '*')
+
+fn starts_word(text: [u8]) -> Bool {
+  text.get(text.skip(0, wildcards)) is some(byte) and alphanumeric.has(byte)
+}
+
+// A word may have wildcards in it, as "A?3" does, but question marks at its end aren't part of it.
+fn word_end(text: [u8], start: Size) -> Size {
+  require start <= text.size
+  claim start <= result <= text.size
+
+  var end = text.skip(start, word_bytes)
+  while end > start and text[end - 1] == '?' { end -= 1 }
+  end
+}
+
+fn read_word(text: [u8], start: Size, previous: Meaning, is_all_capitals: Bool) -> Token {
+  require start < text.size
+
+  end = word_end(text, start)
+  word = text[start..end]
+  phrase = longest_phrase(text, start)
+
+  // "RW" is two bands, except in "green flag RW".
+  awaits_lettering = previous is :lettering | :shape(:flag)
+  initials = if word.size > 1 { vocabulary.read_initials(word) } else { none }
+  if initials is some(bands) and not awaits_lettering {
+    as_initials = Token { meaning: :initials(bands), start, end }
+    known = phrase else return as_initials
+
+    // "BK" may be black, or a band over a black one. Only "OR" is settled by what's before it.
+    if known.meaning is not :alternative { fail as_initials.refusal(:ambiguous) }
+    follows_choice = previous is :colors(_) | :reading(_) | :question_mark
+    return if follows_choice { known } else { as_initials }
+  }
+
+  if phrase is some(known) { return known }
+
+  reading_end = text.skip(start, word_bytes)
+  is_lettering = not word.any(byte => byte is 'a'..='z')
+    and (awaits_lettering or not is_all_capitals or word.any(byte => byte.is_digit()))
+  if is_lettering and as_reading(text[start..reading_end]) is some(reading) {
+    return Token { meaning: :reading(reading), start, end: reading_end }
+  }
+
+  fail Unreadable { reason: :unknown_word, start, end }
+}
+
+fn longest_phrase(text: [u8], start: Size) -> Token? {
+  require start <= text.size
+
+  var longest: Token? = none, phrase = "", at = start
+  for _ in 0..vocabulary.max_phrase_words {
+    var end = word_end(text, at)
+    if end == at { break }
+    phrase += text[at..end].utf8_lossy().lower_ascii()
+
+    if text.decode_char(end) is some(('\'' | '’', size)) {
+      at = end + size
+      end = word_end(text, at)
+      phrase += text[at..end].utf8_lossy().lower_ascii()
+    }
+
+    if vocabulary.meaning_of(phrase) is some(meaning) { longest = Token { meaning, start, end } }
+    phrase += " "
+    at = text.skip(end, " ")
+  }
+
+  longest
+}
+
+fn read_sign(text: [u8], start: Size) -> Token {
+  require start < text.size
+
+  (sign, size) = text.decode_char(start)
+    else fail Unreadable { reason: :unknown_word, start, end: start + 1 }
+  end = if sign == '?' { text.skip(start + 1, "?") } else { start + size }
+  if closer_of(sign) is some(closer) { return read_enclosed(text, start, end, closer) }
+
+  meaning = vocabulary.meaning_of_sign(sign)
+    else fail Unreadable { reason: :unknown_word, start, end }
+  Token { meaning, start, end }
+}
+
+table closer_of(opener: Char) -> Str? {
+  '"'  => "\""
+  '\'' => "'"
+  '“'  => "”"
+  '‘'  => "’"
+  '('  => ")"
+  '['  => "]"
+  else => none
+}
+
+fn read_enclosed(text: [u8], start: Size, inside_start: Size, closer: Str) -> Token {
+  require inside_start <= text.size
+
+  size = text[inside_start..].find_bytes(closer)
+    else fail Unreadable { reason: :bad_lettering, start, end: text.size }
+  inside = text[inside_start..inside_start + size]
+  end = inside_start + size + closer.size
+
+  // Brackets also hold remarks, such as "(?)", "(faded)" or "(L)", which aren't lettering.
+  if closer is ")" | "]" {
+    remark = inside.utf8_lossy().lower_ascii()
+    if remark == "?" { return Token { meaning: :hedge_after, start, end } }
+    is_word = inside.any(byte => byte is 'a'..='z')
+    is_place = remark == "r"
+      or vocabulary.meaning_of(remark) is some(:side(_) | :height(_) | :position(_, _))
+    if is_word or is_place { fail Unreadable { reason: :ambiguous, start, end } }
+  }
+
+  reading = as_reading(inside) else fail Unreadable { reason: :bad_lettering, start, end }
+  Token { meaning: :reading(reading), start, end }
+}
+
+fn as_reading(word: [u8]) -> Text? {
+  if word.is_empty() or not word.all(byte => word_bytes.has(byte)) { return none }
+  if word.count(byte => byte == '*') > 1 { return none }
+  word.utf8_lossy().upper_ascii()
+}

@@ -1,0 +1,35 @@
+import ./sighting { Band }
+
+fn meanings(text: [u8]) -> List<Meaning> { split(text).map(token => token.meaning) }
+
+test meanings {
+  "a Red ring on the left"     => [:colors([:red]), :shape(:ring), :side(:left)]
+  "above the knee, above"      => [:height(:upper), :comma, :over]
+  "no bands; no bands seen"    => [:bare, :stop, :unseen]
+  "couldn't see, couldn’t see" => [:unseen, :comma, :unseen]
+  "B??"                        => [:colors([:blue, :black]), :question_mark]
+  "BLUE OR GREEN"              => [:colors([:blue]), :alternative, :colors([:green])]
+  "flag RW"                    => [:shape(:flag), :reading("RW")]
+  "red A?3 ?7 E1? J*"          => [:colors([:red]), :reading("A?3"), :reading("?7"), :reading("E1?"), :reading("J*")]
+  "'ll' “a1” (XY) (?)"         => [:reading("LL"), :reading("A1"), :reading("XY"), :hedge_after]
+}
+
+test "an unknown word is refused with its position" {
+  expect split("left: not red") fails Unreadable { reason: :unknown_word, start: 6, end: 9 }
+  expect split(each("RED FADED", "red x2", "grün")) fails Unreadable { reason: :unknown_word, .. }
+  expect split([0xff]) fails Unreadable { reason: :unknown_word, start: 0, end: 1 }
+}
+
+test "what could be read two ways is refused" {
+  text = each("BK", "GY", "red (faded)", "red (L)", "metal (R)", "red (UL)")
+  expect split(text) fails Unreadable { reason: :ambiguous, .. }
+}
+
+test "malformed lettering is refused" {
+  expect split(each("'A1", "''", "'A*1*'", "(A 1)")) fails Unreadable { reason: :bad_lettering, .. }
+}
+
+test "a run of initials is a list of bands" {
+  expect meanings("OR") == [:initials([Band { colors: [:orange] }, Band { colors: [:red] }])]
+  expect meanings("Gf") == [:initials([Band { colors: [:green], shape: :flag }])]
+}

@@ -1,0 +1,17 @@
+// Why a description is refused. Each reason is a case where a guess could change the sighting.
+
+pub table Reason  | advice: Str {
+  empty           | "describe the bands, as in \"left: red over blue; right: not seen\""
+  unknown_word    | "this isn't a known word; if it's a band's lettering, put it in quotes"
+  ambiguous       | "this could mean more than one thing, so spell it out"
+  bad_lettering   | "lettering is letters and digits in quotes, with ? or one * for what wasn't read"
+  expected_bands  | "expected a band, \"none\" or \"not seen\" here"
+  unexpected      | "expected \"over\" between bands, or a semicolon between positions"
+  unclear_order   | "list these bands from top to bottom, with \"over\" between them"
+  no_leg          | "say which leg this was on, or join it to the other bands with \"over\""
+  mixed_sides     | "use either \"left\" and \"right\", or \"one leg\" and \"other leg\""
+  described_twice | "this leg was already described; give it once, or each half of it once"
+}
+
+// `start..end` are the bytes of the description that are at fault.
+pub data Unreadable { reason: Reason, start: Size, end: Size }
