@@ -47,8 +47,8 @@ pub data Band {
   colors: List<Color> = [],
   shape: Shape = :unstated,
   lettering: Lettering = :unstated,
-  // The color of the lettering.
-  ink: Color? = none,
+  // The lettering is one of these colors. If there are none, its color wasn't given.
+  inks: List<Color> = [],
   // The member wasn't sure of this band, so it may look otherwise, or not be there at all.
   is_guess: Bool = false,
 }

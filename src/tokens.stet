@@ -137,7 +137,7 @@ fn read_enclosed(text: [u8], start: Size, inside_start: Size, closer: Str) -> To
   // Brackets also hold remarks, such as "(?)", "(faded)" or "(L)", which aren't lettering.
   if closer is ")" | "]" {
     remark = inside.utf8_lossy().lower_ascii()
-    if remark == "?" { return Token { meaning: :hedge_after, start, end } }
+    if remark is "?" | "unsure" { return Token { meaning: :question_mark, start, end } }
     is_word = inside.any(byte => byte is 'a'..='z')
     is_place = remark == "r"
       or vocabulary.meaning_of(remark) is some(:side(_) | :height(_) | :position(_, _))

@@ -11,7 +11,7 @@ test meanings {
   "BLUE OR GREEN"              => [:colors([:blue]), :alternative, :colors([:green])]
   "flag RW"                    => [:shape(:flag), :reading("RW")]
   "red A?3 ?7 E1? J*"          => [:colors([:red]), :reading("A?3"), :reading("?7"), :reading("E1?"), :reading("J*")]
-  "'ll' “a1” (XY) (?)"         => [:reading("LL"), :reading("A1"), :reading("XY"), :hedge_after]
+  "'ll' “a1” (XY) (?)"         => [:reading("LL"), :reading("A1"), :reading("XY"), :question_mark]
 }
 
 test "an unknown word is refused with its position" {

@@ -22,8 +22,7 @@ pub type Meaning =
   | over
   | under
   | alternative
-  | hedge_before
-  | hedge_after
+  | hedge
   | partial_before
   | partial_after
   | bare
@@ -122,8 +121,7 @@ table linking_phrase(phrase: Str) -> Meaning? {
   "over" or "above" or "on top of" => :over
   "under" or "below" or "beneath"  => :under
   "or" or "or maybe" or "or possibly" or "or perhaps" => :alternative
-  "maybe" or "possibly" or "probably" or "perhaps" or "poss" or "prob" => :hedge_before
-  "i think"                        => :hedge_after
+  "maybe" or "possibly" or "probably" or "perhaps" or "poss" or "prob" or "i think" => :hedge
   "and" or "but"                   => :stop
   "a" or "an" or "the" or "i" or "it" or "its" or "bird" or "birds" or "leg" => :filler
   "is" or "was" or "has" or "had" or "saw" or "wearing" or "with" or "on" or "only" => :filler

@@ -1,17 +1,21 @@
 // Puts a record into plain words.
 
-import ./sighting { Band, Leg, Sighting, Stack, View }
+import ./sighting { Band, Color, Leg, Sighting, Stack, View }
+
+fn of_colors(colors: [Color]) -> Text { colors.map(color => color.label).join(" or ") }
 
 pub fn of_band(band: Band) -> Text {
   var words = List<Text>()
-  if band.is_guess { words.push("possibly") }
   if band.lettering is :plain { words.push("plain") }
-
-  colors = band.colors.map(color => color.label).join(" or ")
-  words.push(if band.colors.is_empty() { "unknown color" } else { colors })
-
+  words.push(if band.colors.is_empty() { "unknown color" } else { of_colors(band.colors) })
   if band.shape is not :unstated { words.push(band.shape.name) }
-  lettering = if band.ink is some(ink) { "with {ink.label} lettering" } else { "with lettering" }
+
+  lettering = if band.inks.is_empty() {
+    "with lettering"
+  } else {
+    "with {of_colors(band.inks)} lettering"
+  }
+
   match band.lettering {
     :unstated | :plain => {}
     :unread => words.push("{lettering} not read")
@@ -21,6 +25,7 @@ pub fn of_band(band: Band) -> Text {
     }
   }
 
+  if band.is_guess { words.push("(unsure)") }
   words.join(" ")
 }
 

@@ -2,9 +2,9 @@ import ./sighting { Halves, Legs, UnsidedLegs }
 
 test of_band {
   Band {} => "unknown color"
-  Band { colors: [:blue, :dark_green], is_guess: true } => "possibly blue or dark green"
+  Band { colors: [:blue, :dark_green], is_guess: true } => "blue or dark green (unsure)"
   Band { colors: [:red], shape: :flag, lettering: :plain } => "plain red flag"
-  Band { colors: [:red], lettering: :unread, ink: :white } => "red with white lettering not read"
+  Band { colors: [:red], lettering: :unread, inks: [:white] } => "red with white lettering not read"
   Band { colors: [:red], lettering: :reads(["A3", "A8"]) } => `red with lettering "A3" or "A8"`
 }
 

@@ -1,0 +1,174 @@
+// Reads what a member saw in one place, such as "blue or green over white A12", or "not seen".
+
+import ./reader { Reader }
+import ./sighting { Band, Bands, Color, Readings, Stack, View }
+import ./vocabulary { Meaning }
+
+// With `commas_join`, "red, blue" is red over blue.
+pub fn read_view(edit input: Reader, commas_join: Bool) -> View {
+  if read_bandless(edit input) is some(view) { return view }
+
+  is_partial = input.accept(:partial_before)
+  bands = read_bands(edit input, commas_join)
+  :banded(Stack { bands, may_have_more: accept_partial_after(edit input) or is_partial })
+}
+
+pub fn accept_partial_after(edit input: Reader) -> Bool {
+  if input.is_break() and input.peek(1) is :partial_after { input.skip() }
+  input.accept(:partial_after)
+}
+
+fn read_bandless(edit input: Reader) -> View? {
+  is_last = input.is_break(1) or input.peek(1) is :side(_) | :position(_, _)
+  if input.accept(:unseen) or (is_last and input.accept(:question_mark)) { return :unseen }
+  if is_last and input.accept(:dash) { return :bare }
+
+  is_hedged = input.peek() is :hedge and input.peek(1) is :bare
+  if is_hedged { input.skip() }
+  if not input.accept(:bare) { return none }
+
+  is_doubted = input.accept(:question_mark) or accept_final_hedge(edit input) or is_hedged
+  if is_doubted { :possibly_bare } else { :bare }
+}
+
+fn accept_final_hedge(edit input: Reader) -> Bool {
+  if input.peek() is :comma and input.peek(1) is :hedge and input.is_break(2) { input.skip() }
+  input.is_break(1) and input.accept(:hedge)
+}
+
+// Returns them from top to bottom. It's unclear how far a word such as "maybe" reaches, so it's
+// taken to cover every band after it, or at the end, every band before it.
+fn read_bands(edit input: Reader, commas_join: Bool) -> Bands {
+  var bands = List<Band>(), is_hedged = false, goes_down = false, goes_up = false
+  loop {
+    if input.accept(:hedge) { is_hedged = true }
+    unclear_order = input.refusal(:unclear_order)
+    group = read_group(edit input)
+    if goes_up and (goes_down or group.size > 1) { fail unclear_order }
+    if group.size > 1 { goes_down = true }
+    bands += if is_hedged { as_guesses(group) } else { group }
+
+    match input.peek() {
+      :over => goes_down = true
+      :comma if commas_join and continues_list(input) => goes_down = true
+      :under => goes_up = true
+      else => break
+    }
+
+    input.skip()
+  }
+
+  if bands.size > 1 { _ = input.accept(:plural_noun) }
+  if accept_final_hedge(edit input) { bands = as_guesses(bands) }
+  if goes_up { bands.reverse() }
+  Bands.of(bands) else fail input.refusal(:expected_bands)
+}
+
+fn as_guesses(bands: [Band]) -> List<Band> { bands.map(band => Band { ..band, is_guess: true }) }
+
+// Whether the comma that's next is followed by more bands, with no place of their own.
+fn continues_list(input: Reader) -> Bool {
+  for ahead in 1..input.rest.size {
+    if input.is_break(ahead) { break }
+    if input.peek(ahead) is :side(_) | :height(_) | :position(_, _) { return false }
+  }
+
+  var after = copy input
+  after.skip()
+  _ = after.accept(:hedge)
+  if after.is_break() or after.peek() is :partial_after { return false }
+
+  // "white, black letters A1" and "red, orange or pink" could each be one band or two.
+  after_color = after.rest.first_where(token => token.meaning is not :shade(_) | :colors(_))
+  if after_color?.meaning is some(:lettering | :alternative) { fail input.refusal(:ambiguous) }
+  true
+}
+
+// Reads one band, or a run of initials.
+fn read_group(edit input: Reader) -> List<Band> {
+  if input.accept(:question_mark) { return [Band {}] }
+
+  var group = List<Band>()
+  if input.peek() is :initials(bands) {
+    input.skip()
+    group = bands
+  } else {
+    group.push(read_appearance(edit input))
+  }
+
+  if edit group.last() is some(band) { read_lettering(edit input, edit band) }
+  if input.accept(:question_mark) { as_guesses(group) } else { group }
+}
+
+fn read_appearance(edit input: Reader) -> Band {
+  var band = Band {}
+  if input.accept(:plain) { band.lettering = :plain }
+
+  if input.peek() is not :shape(_) { band.colors = read_colors(edit input) }
+  band.is_guess = input.accept(:question_mark)
+
+  if input.peek() is :shape(shape) {
+    input.skip()
+    is_either = input.peek() is :alternative and input.peek(1) is :shape(_)
+    if is_either { input.skip(2) } else { band.shape = shape }
+  }
+
+  band
+}
+
+fn read_colors(edit input: Reader) -> List<Color> {
+  var colors = List<Color>(), could_be_any = false
+  loop {
+    choice = read_color(edit input)
+    if choice.is_empty() { could_be_any = true }
+    for color in choice { colors.push_unique(color) }
+    if not input.accept(:alternative) { break }
+  }
+
+  if could_be_any { [] } else { colors }
+}
+
+fn read_color(edit input: Reader) -> List<Color> {
+  var shades = List<vocabulary.Shade>()
+  while input.peek() is :shade(shade) {
+    shades.push(shade)
+    input.skip()
+    if input.peek(1) is :shade(_) { _ = input.accept(:alternative) }  // "light or dark blue"
+    _ = input.accept(:dash)
+  }
+
+  :colors(colors) = input.peek() else fail input.refusal(:expected_bands)
+  input.skip()
+  if shades.is_empty() { return colors }
+  colors.flat_map(color => shades.map(shade => vocabulary.with_shade(color, shade)))
+}
+
+fn read_lettering(edit input: Reader, edit band: Band) {
+  if input.accept(:plain) { band.lettering = :plain }
+  if band.lettering is :plain { return }
+
+  if input.peek() is :comma and input.peek(1) is :lettering | :unread { input.skip() }
+  if starts_lettering(input) {
+    if input.peek() is :shade(_) | :colors(_) { band.inks = read_colors(edit input) }
+    while input.peek() is :lettering | :unread | :colon { input.skip() }
+    band.lettering = :unread
+  }
+
+  if input.peek(1) is :reading(_) and input.accept(:hedge) { band.is_guess = true }
+
+  var readings = List<Text>()
+  while input.peek() is :reading(reading) {
+    readings.push(reading)
+    input.skip()
+    if input.peek(1) is not :reading(_) or not input.accept(:alternative) { break }
+  }
+
+  if Readings.of(readings) is some(found) { band.lettering = :reads(found) }
+}
+
+// Whether something like "code", "unreadable" or "black or blue letters" is next.
+fn starts_lettering(input: Reader) -> Bool {
+  after_colors =
+    input.rest.first_where(token => token.meaning is not :shade(_) | :colors(_) | :alternative)
+  input.peek() is :unread or after_colors?.meaning is some(:lettering)
+}

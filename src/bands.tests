@@ -1,0 +1,71 @@
+import ./tokens
+import ./unreadable { Unreadable }
+import ./wording
+
+fn reworded(text: Str) -> Text {
+  found = tokens.split(text)
+  var input = Reader { rest: found, text_size: text.size }
+  view = read_view(edit input, commas_join: true)
+  if input.peek() is not :end { fail input.refusal(:unexpected) }
+  wording.of_view(view)
+}
+
+test "bands are kept from top to bottom" {
+  text = each(
+    "red over white over metal",
+    "R/W/M",
+    "RWM",
+    "RW over metal",
+    "red, white, silver",
+    "a red band on top of white above metal",
+    "metal under white below red",
+    "R/W/M rings",
+  )
+  expect reworded(text) == "red over white over metal"
+}
+
+test "a list that goes both up and down is refused" {
+  text = each("red over white under metal", "red under white, metal", "RW under M", "M under RW")
+  expect reworded(text) fails Unreadable { reason: :unclear_order, .. }
+}
+
+test "only a plain statement makes a position bare" {
+  expect reworded(each("none", "no bands", "unringed", "-")) == "no bands"
+  expect reworded(each("?", "hidden", "no bands seen", "I saw nothing")) == "not seen"
+  expect reworded(each("none?", "maybe nothing", "bare, I think")) == "possibly no bands"
+}
+
+test reworded {
+  "blue or green"                       => "blue or green"
+  "blue or maybe green over red"        => "blue or green over red"
+  "B/P"                                 => "blue or black over pink or purple"
+  "light or dark blue"                  => "light blue or dark blue"
+  "pale-green over dark red"            => "light green over red"
+  "red or something"                    => "unknown color"
+  "red/?"                               => "red over unknown color"
+  "a flag"                              => "unknown color flag"
+  "green flag or ring"                  => "green"
+  "red? over white"                     => "red (unsure) over white"
+  "RW?"                                 => "red (unsure) over white (unsure)"
+  "metal over maybe red over white"     => "metal over red (unsure) over white (unsure)"
+  "red over white, I think"             => "red (unsure) over white (unsure)"
+  "only saw red"                        => "at least red"
+  "red, maybe more"                     => "at least red"
+  "Gf(A12)"                             => `green flag with lettering "A12"`
+  "white A3 or A8 over red"             => `white with lettering "A3" or "A8" over red`
+  "yellow flag, code: 'e?7'"            => `yellow flag with lettering "E?7"`
+  "red with white or yellow letters JC" => `red with white or yellow lettering "JC"`
+  "white maybe A12"                     => `white with lettering "A12" (unsure)`
+  "white ring, unreadable"              => "white ring with lettering not read"
+  "uncoded green flag"                  => "plain green flag"
+}
+
+test "two colors with nothing to relate them are refused" {
+  text = each("blue green", "blue-green", "black on white", "red bands", "white A1 B2")
+  expect reworded(text) fails Unreadable { reason: :unexpected, .. }
+}
+
+test "a comma that could be inside one band is refused" {
+  text = each("white, black letters A1", "red, orange or pink")
+  expect reworded(text) fails Unreadable { reason: :ambiguous, .. }
+}
