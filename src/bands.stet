@@ -18,8 +18,13 @@ pub fn accept_partial_after(edit input: Reader) -> Bool {
   input.accept(:partial_after)
 }
 
+// Whether the clause ends after the next token.
+pub fn is_last_of_view(input: Reader) -> Bool {
+  input.is_break(1) or input.peek(1) is :side(_) | :position(_, _)
+}
+
 fn read_bandless(edit input: Reader) -> View? {
-  is_last = input.is_break(1) or input.peek(1) is :side(_) | :position(_, _)
+  is_last = is_last_of_view(input)
   if input.accept(:unseen) or (is_last and input.accept(:question_mark)) { return :unseen }
   if is_last and input.accept(:dash) { return :bare }
 

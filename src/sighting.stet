@@ -75,6 +75,12 @@ pub data Halves { upper: View = :unseen, lower: View = :unseen }
 // `heights_unknown` has bands whose order was given, but not their side of the joint.
 pub type Leg = halves(Halves) | heights_unknown(Stack)
 
+// A leg that was described as a whole.
+pub fn Leg.without_heights(view: View) -> Leg {
+  if view is :banded(stack) { return :heights_unknown(stack) }
+  :halves(Halves { upper: view, lower: view })
+}
+
 // From top to bottom.
 pub fn Leg.bands(self) -> List<Band> {
   match self {

@@ -27,8 +27,38 @@ pub fn split(text: [u8]) -> List<Token> fails Unreadable {
     if token.meaning is not :filler { found.push(token) }
   }
 
+  resolve_by_context(edit found)
   found
 }
+
+// Settles whether "R" is red or right, and whether "above" and "below" refer to the joint.
+fn resolve_by_context(edit found: [Token]) {
+  var has_named_height = false
+  for at in 0..found.size {
+    next = found.get(at + 1)?.meaning else :end
+    match found[at].meaning {
+      :height(_) => has_named_height = true
+      :relative(height) => {
+        is_height = next is :colon or (has_named_height and next is :comma | :stop | :end)
+        found[at].meaning = if is_height {
+          :height(height)
+        } else if height is :upper {
+          :over
+        } else {
+          :under
+        }
+      }
+      :colors([:red]) if found[at].is_one_letter() => {
+        is_before_view = next is :shade(_) | :bare | :unseen
+          or (next is :colors(_) and found.get(at + 1)?.is_one_letter() == false)
+        if next is :colon or is_before_view { found[at].meaning = :side(:right) }
+      }
+      else => {}
+    }
+  }
+}
+
+fn Token.is_one_letter(self) -> Bool { @end - @start == 1 }
 
 const alphanumeric = ascii_set_where(c => c is 'a'..='z' | 'A'..='Z' | '0'..='9')
 const wildcards = ascii_set("?*")

@@ -4,7 +4,8 @@ fn meanings(text: [u8]) -> List<Meaning> { split(text).map(token => token.meanin
 
 test meanings {
   "a Red ring on the left"     => [:colors([:red]), :shape(:ring), :side(:left)]
-  "above the knee, above"      => [:height(:upper), :comma, :over]
+  "above, above the knee"      => [:over, :comma, :height(:upper)]
+  "above the knee, below"      => [:height(:upper), :comma, :height(:lower)]
   "no bands; no bands seen"    => [:bare, :stop, :unseen]
   "couldn't see, couldn’t see" => [:unseen, :comma, :unseen]
   "B??"                        => [:colors([:blue, :black]), :question_mark]

@@ -19,6 +19,7 @@ pub type Meaning =
   | side(Side)
   | height(Height)
   | position(Side, Height)
+  | relative(Height)  // "above" or "below", which may be of a band or of the joint.
   | over
   | under
   | alternative
@@ -118,15 +119,17 @@ table view_phrase(phrase: Str) -> Meaning? {
 }
 
 table linking_phrase(phrase: Str) -> Meaning? {
-  "over" or "above" or "on top of" => :over
-  "under" or "below" or "beneath"  => :under
+  "over" or "on top of" => :over
+  "above"               => :relative(:upper)
+  "under" or "beneath"  => :under
+  "below"               => :relative(:lower)
   "or" or "or maybe" or "or possibly" or "or perhaps" => :alternative
   "maybe" or "possibly" or "probably" or "perhaps" or "poss" or "prob" or "i think" => :hedge
-  "and" or "but"                   => :stop
+  "and" or "but"        => :stop
   "a" or "an" or "the" or "i" or "it" or "its" or "bird" or "birds" or "leg" => :filler
   "is" or "was" or "has" or "had" or "saw" or "wearing" or "with" or "on" or "only" => :filler
   "color" or "colour" or "either" or "any bands" or "any rings" => :filler
-  else                             => none
+  else                  => none
 }
 
 pub table meaning_of_sign(sign: Char) -> Meaning? {

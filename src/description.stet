@@ -1,0 +1,149 @@
+// Reads a whole description, as clauses that each say what was seen in one place.
+
+import ./bands
+import ./reader { Reader }
+import ./sighting { Halves, Leg, Legs, Sighting, UnsidedLegs, View }
+import ./tokens { Token }
+import ./unreadable { Unreadable }
+import ./vocabulary { Height, Side }
+
+data Place { side: Side? = none, height: Height? = none }
+
+data Clause {
+  place: Place,
+  view: View,
+  // The clause begins with its place.
+  is_labeled: Bool,
+  // The token to blame if the clause is refused.
+  first: Token,
+}
+
+pub fn read(text: [u8]) -> Sighting fails Unreadable {
+  found = tokens.split(text)
+  var input = Reader { rest: found, text_size: text.size }, clauses = List<Clause>()
+  while input.rest.first() is some(first) {
+    if input.is_break() { input.skip() } else { clauses.push(read_clause(edit input, first)) }
+  }
+
+  if clauses.is_empty() { fail Unreadable { reason: :empty, start: 0, end: text.size } }
+  assemble(clauses)
+}
+
+// The place may come first ("upper left: red"), last ("red on the upper left") or both ("left: red
+// above the knee").
+fn read_clause(edit input: Reader, first: Token) -> Clause {
+  var place = Place {}
+  while accept_place_word(edit input, edit place) {
+    // After "upper: left flag", "right none" could be the whole leg or half of it.
+    if place.side is none and input.peek() is :colon | :dash and input.peek(1) is :side(_) {
+      fail first.refusal(:ambiguous)
+    }
+
+    skip_label_sign(edit input)
+  }
+
+  is_labeled = place != Place {}
+  var view = bands.read_view(edit input, commas_join: is_labeled)
+
+  // In "L red R metal", a new label ends the clause.
+  if is_labeled and input.peek() is :side(_) | :position(_, _) {
+    return Clause { place, view, is_labeled, first }
+  }
+
+  while accept_place_word(edit input, edit place) {}
+  if edit view is :banded(stack) and bands.accept_partial_after(edit input) {
+    stack.may_have_more = true
+  }
+
+  if not input.is_break() { fail input.refusal(:unexpected) }
+  Clause { place, view, is_labeled, first }
+}
+
+// Takes the next token if it gives a part of the place that's still missing.
+fn accept_place_word(edit input: Reader, edit place: Place) -> Bool {
+  match input.peek() {
+    :side(side) if place.side is none => place.side = side
+    :height(height) if place.height is none => place.height = height
+    :position(side, height) if place == Place {} => place = Place { side, height }
+    else => return false
+  }
+
+  input.skip()
+  true
+}
+
+// Skips the sign in "left: red" or "left - red". A dash with nothing after it means "no bands".
+fn skip_label_sign(edit input: Reader) {
+  if input.accept(:colon) {
+    // "Left leg:" may head a line for each height.
+    if input.peek(1) is :height(_) { _ = input.accept(:stop) }
+  } else if not bands.is_last_of_view(input) {
+    _ = input.accept(:dash)
+  }
+}
+
+fn assemble(clauses: [Clause]) -> Sighting {
+  are_sides_named = clauses.any(clause => clause.place.side is some(:left | :right))
+  var drafts = [LegDraft {}, LegDraft {}], are_sides_known = true, previous: Side? = none
+  for at, clause in clauses {
+    // In "red on the left, nothing above the knee and metal on the right", it's unclear whose knee.
+    next_with_side = clauses[at..].first_where(later => later.place.side is not none)
+    if clause.place.side is none and next_with_side?.is_labeled == false {
+      fail clause.first.refusal(:no_leg)
+    }
+
+    side = leg_of(clause, previous, is_alone: clauses.size == 1)
+    if side is :one | :other {
+      if are_sides_named { fail clause.first.refusal(:mixed_sides) }
+      are_sides_known = false
+    }
+
+    if side is :left | :one | :both { drafts[0].add(clause) }
+    if side is :right | :other | :both { drafts[1].add(clause) }
+    previous = side
+  }
+
+  (first, second) = (drafts[0].finish(), drafts[1].finish())
+  if are_sides_known { return :sided(Legs { left: first, right: second }) }
+  :sides_unknown(UnsidedLegs { one: first, other: second })
+}
+
+fn leg_of(clause: Clause, previous: Side?, is_alone: Bool) -> Side {
+  match (clause.place.side, previous) {
+    (some(:other), some(:left)) => :right
+    (some(:other), some(:right)) => :left
+    (some(side), _) => side
+    (none, some(side)) if clause.place.height is not none => side
+    (none, _) if is_alone => :one
+    else => fail clause.first.refusal(:no_leg)
+  }
+}
+
+// The clauses about one leg.
+data LegDraft { upper: Clause? = none, lower: Clause? = none, whole: Clause? = none }
+
+fn LegDraft.add(edit self, clause: Clause) {
+  edit earlier = match clause.place.height {
+    some(:upper) => @upper
+    some(:lower) => @lower
+    none => @whole
+  }
+
+  if earlier is not none { fail clause.first.refusal(:described_twice) }
+  earlier = clause
+}
+
+fn LegDraft.finish(self) -> Leg {
+  whole = @whole else return :halves(Halves {
+    upper: @upper?.view else :unseen,
+    lower: @lower?.view else :unseen,
+  })
+
+  // In "left: red, upper not seen", the red band has to be on the lower leg.
+  match (@upper?.view, @lower?.view) {
+    (none, none) => Leg.without_heights(whole.view)
+    (some(upper), none) if upper is not :banded(_) => :halves(Halves { upper, lower: whole.view })
+    (none, some(lower)) if lower is not :banded(_) => :halves(Halves { upper: whole.view, lower })
+    else => fail whole.first.refusal(:described_twice)
+  }
+}
