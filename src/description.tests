@@ -1,3 +1,4 @@
+import ./samples { Sample }
 import ./wording
 
 fn reworded(text: Str) -> Text { wording.of_sighting(read(text)) }
@@ -73,4 +74,8 @@ test refusal {
   "left: none; LL: blue"                 => "described_twice at 'left'"
   "left: red; one leg: blue"             => "mixed_sides at 'one leg'"
   "red on the left?"                     => "unexpected at '?'"
+}
+
+test "a record's words read back as the same record" (sample: Sample) {
+  expect read(wording.of_sighting(sample.sighting())) == sample.sighting()
 }
