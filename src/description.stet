@@ -1,6 +1,7 @@
 // Reads a whole description, as clauses that each say what was seen in one place.
 
 import ./bands
+import ./compact
 import ./reader { Reader }
 import ./sighting { Halves, Leg, Legs, Sighting, UnsidedLegs, View }
 import ./tokens { Token }
@@ -19,6 +20,16 @@ data Clause {
 }
 
 pub fn read(text: [u8]) -> Sighting fails Unreadable {
+  seen = compact.read(text) else return read_clauses(text)
+  (head, _) = text.cut(':')
+  if head.trim() != "R" { return seen }
+
+  // "R: M" is metal on the right, but "R:M" could also have red on the left.
+  if text.trim().starts_with("R: ") { return read_clauses(text) }
+  fail Unreadable { reason: :ambiguous, start: 0, end: head.size }
+}
+
+fn read_clauses(text: [u8]) -> Sighting {
   found = tokens.split(text)
   var input = Reader { rest: found, text_size: text.size }, clauses = List<Clause>()
   while input.rest.first() is some(first) {

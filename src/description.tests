@@ -51,6 +51,15 @@ test reworded {
   "flag on the tibia"                  => "one leg: upper unknown color flag, lower not seen; other leg: not seen"
 }
 
+test "the compact form is left:right, with the upper half first" {
+  expect reworded("GY:R?") == "left leg: green over yellow; right leg: red over unknown color"
+  expect reworded(each("-:?", " - : ?? ")) == "left leg: no bands; right leg: not seen"
+  expect reworded("?,R:Gf(a1)M,-")
+    == "left leg: upper not seen, lower red; "
+      + `right leg: upper green flag with lettering "A1" over metal, lower no bands`
+  expect reworded("R: M") == "left leg: not seen; right leg: metal"
+}
+
 fn refusal(text: Str) -> Text {
   _ = read(text) catch e {
     return "{e.reason.name} at '{text.bytes[e.start..e.end].utf8_lossy()}'"
@@ -60,6 +69,8 @@ fn refusal(text: Str) -> Text {
 }
 
 test refusal {
+  "R:M"                                  => "ambiguous at 'R'"
+  "RW:"                                  => "unexpected at ':'"
   "upper: left flag, right none"         => "ambiguous at 'upper'"
   "R on left, bare tibia and M on right" => "no_leg at 'bare'"
   " . "                                  => "empty at ' . '"

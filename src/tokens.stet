@@ -178,7 +178,7 @@ fn read_enclosed(text: [u8], start: Size, inside_start: Size, closer: Str) -> To
   Token { meaning: :reading(reading), start, end }
 }
 
-fn as_reading(word: [u8]) -> Text? {
+pub fn as_reading(word: [u8]) -> Text? {
   if word.is_empty() or not word.all(byte => word_bytes.has(byte)) { return none }
   if word.count(byte => byte == '*') > 1 { return none }
   word.utf8_lossy().upper_ascii()
