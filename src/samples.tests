@@ -33,7 +33,7 @@ fn ViewChoice.view(self) -> View {
   }
 }
 
-fn LegChoice.leg(self) -> Leg {
+pub fn LegChoice.leg(self) -> Leg {
   match self {
     :halves(upper, lower) => :halves(Halves { upper: upper.view(), lower: lower.view() })
     :whole(choice) => Leg.without_heights(choice.view())

@@ -72,6 +72,22 @@ pub fn View.bands(self) -> List<Band> {
 // `upper` is above the leg's middle joint (the tibia), and `lower` is below it (the tarsus).
 pub data Halves { upper: View = :unseen, lower: View = :unseen }
 
+// Puts the first `joint` bands above the joint. A half that gets none is unseen, since the member
+// never said that it was bare.
+pub fn Stack.split_at(self, joint: Size) -> Halves {
+  require joint <= @bands.size
+
+  Halves { upper: @view_of(@bands[..joint]), lower: @view_of(@bands[joint..]) }
+}
+
+fn Stack.view_of(self, part: [Band]) -> View {
+  if part.is_empty() {
+    :unseen
+  } else {
+    :banded(Stack { bands: part, may_have_more: @may_have_more })
+  }
+}
+
 // `heights_unknown` has bands whose order was given, but not their side of the joint.
 pub type Leg = halves(Halves) | heights_unknown(Stack)
 

@@ -1,0 +1,106 @@
+// Where a study puts its bands, and whether a sighting could be of one of its birds.
+
+import ./marks { Mark }
+import ./sighting { Band, Halves, Leg, Legs, Sighting, Stack, View }
+
+// A place for one band, which is any of `marks`.
+pub data Slot { marks: List<Mark>, is_optional: Bool = false }
+
+// Each list runs from top to bottom.
+pub data LegLayout { upper: List<Slot> = [], lower: List<Slot> = [] }
+
+pub data Layout { left: LegLayout = LegLayout {}, right: LegLayout = LegLayout {} }
+
+// Returns each way of naming the legs that fits a layout. If there's none, the study is ruled out.
+pub fn fitting_sides(seen: Sighting, layouts: [Layout]) -> List<Legs> {
+  candidates: List<Legs> = match seen {
+    :sided(legs) => [legs]
+    :sides_unknown(legs) if legs.one == legs.other => [Legs { left: legs.one, right: legs.other }]
+    :sides_unknown(legs) => [
+      Legs { left: legs.one, right: legs.other },
+      Legs { left: legs.other, right: legs.one },
+    ]
+  }
+
+  candidates.filter(legs => layouts.any(layout => layout.fits(legs)))
+}
+
+pub fn Layout.fits(self, legs: Legs) -> Bool { @left.fits(legs.left) and @right.fits(legs.right) }
+
+pub fn LegLayout.fits(self, leg: Leg) -> Bool {
+  match leg {
+    :halves(halves) => view_fits(halves.upper, @upper) and view_fits(halves.lower, @lower)
+    :heights_unknown(stack) => not @fitting_joints(stack).is_empty()
+  }
+}
+
+pub fn view_fits(view: View, slots: [Slot]) -> Bool {
+  match view {
+    :unseen | :possibly_bare => true
+    :bare => slots.all(slot => slot.is_optional)
+    :banded(stack) => fitting_prefixes(stack.bands, slots, stack.may_have_more)[stack.bands.size]
+  }
+}
+
+// Returns each number of the stack's bands that could be above the joint. A half that gets none of
+// them may have been out of sight, so it always fits.
+fn LegLayout.fitting_joints(self, stack: Stack) -> List<Size> {
+  count = stack.bands.size
+  from_top = fitting_prefixes(stack.bands, @upper, stack.may_have_more)
+  from_bottom = fitting_prefixes(stack.bands.reversed(), @lower.reversed(), stack.may_have_more)
+
+  var joints = List<Size>()
+  for joint in 0..count + 1 {
+    upper_fits = joint == 0 or from_top[joint]
+    lower_fits = joint == count or from_bottom[count - joint]
+    if upper_fits and lower_fits { joints.push(joint) }
+  }
+
+  joints
+}
+
+// Item n says whether the first n bands can be matched with the slots, in order. A guess can take
+// any slot or none, and a slot can stay empty if it's optional or the view was partial.
+fn fitting_prefixes(bands: [Band], slots: [Slot], is_partial: Bool) -> List<Bool> {
+  var fits: List<Bool> = [true]
+  for at, band in bands { fits.push(fits[at] and band.is_guess) }
+  for slot in slots {
+    fits = with_slot(fits, bands, slot, is_partial or slot.is_optional)
+  }
+
+  fits
+}
+
+// Given which prefixes of the bands fit some slots, returns those that fit with one more slot.
+fn with_slot(before: [Bool], bands: [Band], slot: Slot, may_stay_empty: Bool) -> List<Bool> {
+  require before.size == bands.size + 1
+
+  var fits: List<Bool> = [before[0] and may_stay_empty]
+  for at, band in bands {
+    takes_slot = before[at] and slot.could_hold(band)
+    fits.push(takes_slot or (before[at + 1] and may_stay_empty) or (fits[at] and band.is_guess))
+  }
+
+  fits
+}
+
+fn Slot.could_hold(self, band: Band) -> Bool {
+  band.is_guess or @marks.any(mark => mark.resembles(band))
+}
+
+// Gives the bands their heights, if the layouts leave only one way to.
+pub fn infer_heights(stack: Stack, layouts: [LegLayout]) -> Halves? {
+  var found: Size? = none
+  for layout in layouts {
+    for joint in layout.fitting_joints(stack) {
+      // A guess fits a half that the study leaves bare, by not being there, but isn't put on one.
+      if joint > 0 and layout.upper.is_empty() { continue }
+      if joint < stack.bands.size and layout.lower.is_empty() { continue }
+
+      if found is some(earlier) and earlier != joint { return none }
+      found = joint
+    }
+  }
+
+  stack.split_at(try found)
+}
