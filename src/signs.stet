@@ -1,0 +1,126 @@
+// Writes one position in a study's codes and signs, and knows what they can't express.
+
+import ./marks { Mark }
+import ./sighting { Band, View }
+
+// Text that goes around something, such as "(" and ")".
+pub data Frame { before: Text, after: Text }
+
+fn Frame.around(self, inside: Str) -> Text { "{@before}{inside}{@after}" }
+
+pub data Alternatives { frame: Frame, between: Text }
+
+// A sign that's none is something that the notation can't express.
+pub data Signs {
+  bare: Text,
+  unseen: Text? = none,
+  // Stands for a band, or for lettering, that can't be given. Words always go with it.
+  unknown: Text = "?",
+  between_bands: Text = "",
+  lettering: Frame? = none,
+  unsure: Frame? = none,
+  either: Alternatives? = none,
+} where unknown != bare and unseen != bare
+
+// `palette` has the marks that the study uses in this position.
+pub fn Signs.write(self, view: View, palette: [Mark]) -> Text {
+  match view {
+    :unseen | :possibly_bare => @unseen else @unknown
+    :bare => @bare
+    :banded(stack) => stack.bands.map(band => @write_band(band, palette)).join(@between_bands)
+  }
+}
+
+pub fn Signs.write_band(self, band: Band, palette: [Mark]) -> Text {
+  codes = codes_of(closest_marks(band, palette))
+  var text = if codes is [only] {
+    only
+  } else if codes.size > 1 and @either is some(either) {
+    either.frame.around(codes.join(either.between))
+  } else {
+    @unknown
+  }
+
+  if @lettering is some(frame) {
+    match band.lettering {
+      :unstated | :plain => {}
+      :reads([only]) => text += frame.around(only)
+      :reads(_) | :unread => text += frame.around(@unknown)
+    }
+  }
+
+  if band.is_guess and @unsure is some(frame) { frame.around(text) } else { text }
+}
+
+// Whether `write` says all that the member did, and no more.
+pub fn Signs.can_express(self, view: View, palette: [Mark]) -> Bool {
+  match view {
+    :unseen => @unseen is not none
+    :possibly_bare => false
+    :bare => true
+    :banded(stack) =>
+      not stack.may_have_more and stack.bands.all(band => @can_express_band(band, palette))
+  }
+}
+
+fn Signs.can_express_band(self, band: Band, palette: [Mark]) -> Bool {
+  if band.colors.is_empty() or (band.colors.size > 1 and @either is none) { return false }
+  if band.is_guess and @unsure is none { return false }
+
+  is_lettering_written = match band.lettering {
+    :unstated | :plain => true
+    :reads([only]) => @lettering is not none and not only.has('?') and not only.has('*')
+    :reads(_) | :unread => false
+  }
+
+  written = closest_marks(band, palette)
+  is_lettering_written
+    and codes_of(written).size == band.colors.size
+    and band.colors.all(color => written.any(mark => mark.color == color))
+    and band.inks.all(ink => written.all(mark => mark.ink == ink))
+    and unstated_details(band, palette).is_empty()
+}
+
+// Returns what matters to the study about this band, and that the member didn't say.
+pub fn unstated_details(band: Band, palette: [Mark]) -> List<Text> {
+  if band.colors.is_empty() { return [] }
+
+  possible = palette.filter(mark => mark.resembles(band))
+  var details = List<Text>()
+  if possible.any(
+    mark => mark.color != mark.color.without_shade() and not band.colors.has(mark.color)
+  ) {
+    details.push("shade not given")
+  }
+
+  if band.shape is :unstated and possible.any(mark => mark.is_flag) {
+    details.push("ring or flag not given")
+  }
+
+  if band.lettering is :unstated and possible.any(mark => mark.engraving is :lettered(_)) {
+    details.push("lettering not given")
+  }
+
+  details
+}
+
+// The marks to write for a band. A color that wasn't made out is never filled in from the scheme.
+fn closest_marks(band: Band, palette: [Mark]) -> List<Mark> {
+  if band.colors.is_empty() { return [] }
+
+  possible = palette.filter(mark => mark.resembles(band))
+  possible.filter(mark => not possible.any(other => is_closer(other, mark, band)))
+}
+
+// "Green" is closer to a green ring than to a green flag, and "light blue" is closer to light blue
+// than to blue.
+fn is_closer(mark: Mark, than: Mark, band: Band) -> Bool {
+  if mark.color == than.color { return than.is_flag and not mark.is_flag }
+  mark.color.without_shade() == than.color and not band.colors.has(than.color)
+}
+
+fn codes_of(written: [Mark]) -> List<Text> {
+  var codes = List<Text>()
+  for mark in written { codes.push_unique(mark.code) }
+  codes
+}
