@@ -1,0 +1,42 @@
+// A study's scheme and its notation.
+
+import ./marks { Mark }
+import ./scheme { Layout, LegLayout, Slot }
+import ./signs { Signs }
+
+pub type LegSide = left | right
+pub type Extent = upper | lower | whole
+
+// A leg, or half of one.
+pub data Position { side: LegSide, extent: Extent }
+
+pub fn Position.overlaps(self, other: Position) -> Bool {
+  @side == other.side and (@extent == other.extent or @extent is :whole or other.extent is :whole)
+}
+
+// A part of a template such as "UL,LL:UR,LR".
+pub type Piece = literal(Text) | field(Position)
+
+pub data Study {
+  name: Text,
+  marks: List<Mark>,
+  // Each of the study's birds is banded in one of these ways.
+  layouts: List<Layout>,
+  template: List<Piece>,
+  signs: Signs,
+}
+
+// The marks that the study ever puts in this position.
+pub fn Study.palette(self, position: Position) -> List<Mark> {
+  @marks.filter(mark => @layouts.any(layout => match position.side {
+    :left => is_used_on(layout.left, position.extent, mark)
+    :right => is_used_on(layout.right, position.extent, mark)
+  }))
+}
+
+fn is_used_on(leg: LegLayout, extent: Extent, mark: Mark) -> Bool {
+  (extent is not :lower and is_used_in(leg.upper, mark))
+    or (extent is not :upper and is_used_in(leg.lower, mark))
+}
+
+fn is_used_in(slots: [Slot], mark: Mark) -> Bool { slots.any(slot => slot.marks.has(mark)) }
