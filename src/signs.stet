@@ -8,6 +8,8 @@ pub data Frame { before: Text, after: Text }
 
 fn Frame.around(self, inside: Str) -> Text { "{@before}{inside}{@after}" }
 
+pub fn Frame.is_blank(self) -> Bool { @before.is_blank() and @after.is_blank() }
+
 pub data Alternatives { frame: Frame, between: Text }
 
 // A sign that's none is something that the notation can't express.

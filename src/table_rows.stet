@@ -19,6 +19,7 @@ pub table Mistake  | advice: Str {
   bad_frame        | "put one * where the text goes, or two in \"either\", as in (*/*)"
   incomplete       | "a study needs a \"layout\", a \"write\" and a \"bare\" row"
   confusable_signs | "\"unseen\" and \"unknown\" can't be blank or the same as \"bare\", and no sign can be a band's code"
+  hidden_doubt     | "\"unsure\" and \"either\" have to look different from bands that are certain"
 }
 
 // As in "Gf light-green flag lettered @# @## in black".

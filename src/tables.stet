@@ -1,0 +1,161 @@
+// Reads the text that describes the studies. README.md gives its format.
+
+import ./marks { Mark }
+import ./scheme { Layout }
+import ./signs { Signs }
+import ./study { Study }
+import ./table_rows { Mistake, Names }
+
+// Lines are counted from 1.
+pub data BadTable { mistake: Mistake, line: Int }
+
+data Row { line: Int, key: Str, value: Str }
+
+fn Row.refusal(self, mistake: Mistake) -> BadTable { BadTable { mistake, line: @line } }
+
+pub fn read(bytes: [u8]) -> List<Study> fails BadTable {
+  rows = split_rows(bytes)
+  var studies = List<Study>(), names = Set<Text>(), rest = rows[..]
+  while rest.first() is some(heading) {
+    if heading.key != "study" or heading.value.is_empty() { fail heading.refusal(:no_study) }
+    if names.has(heading.value) { fail heading.refusal(:repeated) }
+    names.add(heading.value)
+
+    body = rest[1..]
+    size = body.find_where(row => row.key == "study") else body.size
+    studies.push(read_study(heading, body[..size]))
+    rest = body[size..]
+  }
+
+  studies
+}
+
+fn split_rows(bytes: [u8]) -> List<Row> {
+  var rows = List<Row>()
+  for index, raw in bytes.split('\n').list() {
+    line = index + 1
+    text = raw.trim().utf8() else fail BadTable { mistake: :not_utf8, line }
+    if text.is_empty() or text.starts_with("#") { continue }
+
+    (key, rest) = text.cut_in(blanks)
+    value = (rest else "").trim()
+    rows.push(Row { line, key, value: value.strip_prefix("\"")?.strip_suffix("\"") else value })
+  }
+
+  rows
+}
+
+const blanks = ascii_set(" \t")
+
+fn is_known_key(key: Str) -> Bool {
+  key is "band" | "group" | "layout" | "write" | "bare" | "unseen" | "unknown" | "between"
+    | "lettering" | "unsure" | "either"
+}
+
+fn read_study(heading: Row, rows: [Row]) -> Study {
+  if rows.first_where(row => not is_known_key(row.key)) is some(row) {
+    fail row.refusal(:unknown_row)
+  }
+
+  study_marks = read_marks(rows)
+  layouts = read_layouts(rows, read_names(rows, study_marks))
+  if layouts.is_empty() { fail heading.refusal(:incomplete) }
+
+  template =
+    read_single(rows, "write", table_rows.read_template) else fail heading.refusal(:incomplete)
+  Study {
+    name: heading.value,
+    marks: study_marks,
+    layouts,
+    template,
+    signs: read_signs(heading, rows, study_marks),
+  }
+}
+
+fn read_marks(rows: [Row]) -> List<Mark> {
+  var found = List<Mark>()
+  for row in rows {
+    if row.key != "band" { continue }
+    mark = table_rows.read_mark(row.value) catch mistake { fail row.refusal(mistake) }
+    if found.any(earlier => do_clash(earlier, mark)) { fail row.refusal(:repeated) }
+    found.push(mark)
+  }
+
+  found
+}
+
+// Two marks may share a code only if they differ in nothing but their lettering.
+fn do_clash(a: Mark, b: Mark) -> Bool {
+  a.code == b.code and (a.color != b.color or a.is_flag != b.is_flag)
+}
+
+fn read_names(rows: [Row], study_marks: [Mark]) -> Names {
+  var names: Names = Map()
+  for mark in study_marks { names.get_or_insert(mark.code, []).push(mark) }
+
+  for row in rows {
+    if row.key != "group" { continue }
+    (name, members) = table_rows.read_group(row.value, names) catch mistake {
+      fail row.refusal(mistake)
+    }
+
+    if names.has(name) { fail row.refusal(:repeated) }
+    names[name] = members
+  }
+
+  names
+}
+
+fn read_layouts(rows: [Row], names: Names) -> List<Layout> {
+  rows
+    .filter(row => row.key == "layout")
+    .map(row => table_rows.read_layout(row.value, names) catch mistake {
+      fail row.refusal(mistake)
+    })
+}
+
+fn read_signs(heading: Row, rows: [Row], study_marks: [Mark]) -> Signs {
+  bare = single_row(rows, "bare")?.value else fail heading.refusal(:incomplete)
+  unseen = single_row(rows, "unseen")?.value
+  unknown = single_row(rows, "unknown")?.value else "?"
+
+  // A blank would be read as "no bands".
+  stand_ins = [unseen else unknown, unknown]
+  if stand_ins.any(sign => sign == bare or sign.is_blank())
+      or study_marks.any(mark => mark.code == bare or stand_ins.has(mark.code)) {
+    fail heading.refusal(:confusable_signs)
+  }
+
+  found = Signs {
+    bare,
+    unseen,
+    unknown,
+    between_bands: single_row(rows, "between")?.value else "",
+    lettering: read_single(rows, "lettering", table_rows.read_frame),
+    unsure: read_single(rows, "unsure", table_rows.read_frame),
+    either: read_single(rows, "either", table_rows.read_alternatives),
+  }
+
+  if hides_doubt(found) { fail heading.refusal(:hidden_doubt) }
+  found
+}
+
+// Whether a guess would look like a sure band, or "blue or green" like blue over green.
+fn hides_doubt(found: Signs) -> Bool {
+  (found.unsure is some(frame) and frame.is_blank())
+    or (found.either is some(either)
+      and either.frame.is_blank()
+      and either.between.trim() == found.between_bands.trim())
+}
+
+// Finds a row that a study may have only one of.
+fn single_row(rows: [Row], key: Str) -> Row? {
+  found = rows.filter(row => row.key == key)
+  if found.get(1) is some(second) { fail second.refusal(:repeated) }
+  found.first()
+}
+
+fn read_single<T: Owned>(rows: [Row], key: Str, read_value: fn(Str) -> T fails Mistake) -> T? {
+  row = try single_row(rows, key)
+  read_value(row.value) catch mistake { fail row.refusal(mistake) }
+}

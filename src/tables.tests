@@ -1,0 +1,48 @@
+const samples: [u8] = embed "../examples/studies.txt"
+const smallest = "study S\nband R red\nlayout LL: R\nwrite \{L}\nbare -\n"
+
+test "the sample tables are read" {
+  studies = read(samples)
+  expect studies.map(found => found.layouts.size) == [2, 1, 2, 2]
+  expect studies[2].name == "Estuary Godwits"
+  expect studies[2].signs == Signs { bare: "", unknown: "#" }
+}
+
+test "there may be no studies, and lines may end in CR LF" {
+  expect read("").is_empty()
+  expect read(smallest.replace("\n", "\r\n")) == read(smallest)
+}
+
+test "a code stands for each band that has it, wherever that's listed" {
+  expect read(smallest + "band R red lettered")[0].layouts[0].left.lower[0].marks.size == 2
+}
+
+fn mistake_with(extra_rows: Str) -> (Mistake, Int)? {
+  _ = read(smallest + extra_rows) catch e { return (e.mistake, e.line) }
+  none
+}
+
+test mistake_with {
+  "# comment"     => none
+  "colour R"      => some((:unknown_row, 6))
+  "\nband R blue" => some((:repeated, 7))
+  "bare 0"        => some((:repeated, 6))
+  "group R R"     => some((:repeated, 6))
+  "study S"       => some((:repeated, 6))
+  "study"         => some((:no_study, 6))
+  "study T"       => some((:incomplete, 6))
+  "layout LL: Z"  => some((:unknown_code, 6))
+  "lettering ()"  => some((:bad_frame, 6))
+  "unsure *"      => some((:hidden_doubt, 1))
+  "either **"     => some((:hidden_doubt, 1))
+}
+
+test "a table can't make an unseen leg look bare, or look like a band" {
+  row = each("unseen -", "unknown -", `unseen " "`, `unknown ""`, "unseen R", "band - blue")
+  expect mistake_with(row) == (Mistake.confusable_signs, 1)
+}
+
+test "text that isn't a table is refused" {
+  expect read("band R red") fails BadTable { mistake: :no_study, line: 1 }
+  expect read(['\n', 0xff]) fails BadTable { mistake: :not_utf8, line: 2 }
+}
