@@ -1,16 +1,41 @@
 // Reads a birdwatcher's description of colored leg bands, and rewrites it for each study that the
 // bird could belong to.
 
-import ./src/sighting { Sighting }
 import ./src/description
+import ./src/rewriting { Rewriting }
+import ./src/sighting { Sighting }
+import ./src/study { Study }
+import ./src/tables { BadTable }
 import ./src/unreadable { Unreadable }
 import ./src/wording
 
-// Reads a member's description, which may be any bytes.
+// The studies' tables. They never change once they're read, so any number of threads may share
+// them.
+pub type Studies { all: List<Study> }
+
+pub data Report {
+  sighting: Sighting,
+  // One for each study whose scheme could fit, in the order of the tables.
+  matches: List<Rewriting>,
+}
+
+// Reads the tables of any number of studies. The text may be freed afterward.
+export fn Studies.read(text: [u8]) -> Studies fails BadTable { Studies { all: tables.read(text) } }
+
+// Reads a member's description, which may be any bytes, and compares it with each study.
+export fn Studies.report(self, text: [u8]) -> Report fails Unreadable {
+  seen = read_sighting(text)
+  Report { sighting: seen, matches: @all.filter_map(target => rewriting.rewrite(seen, target)) }
+}
+
+// Reads a member's description, without comparing it with any study.
 export fn read_sighting(text: [u8]) -> Sighting fails Unreadable { description.read(text) }
+
+// Returns the record in plain words, for the member to confirm.
+export fn in_words(seen: Sighting) -> Text { wording.of_sighting(seen) }
 
 // Returns what to tell the member whose description was refused.
 export fn description_advice(problem: Unreadable) -> Str { problem.reason.advice }
 
-// Returns the record in plain words, for the member to confirm.
-export fn in_words(seen: Sighting) -> Text { wording.of_sighting(seen) }
+// Returns what to tell the author of a table that was refused.
+export fn table_advice(problem: BadTable) -> Str { problem.mistake.advice }

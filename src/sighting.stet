@@ -69,8 +69,24 @@ pub fn View.bands(self) -> List<Band> {
   if self is :banded(stack) { stack.bands } else { [] }
 }
 
+fn View.is_fully_seen(self) -> Bool {
+  if self is :banded(stack) { not stack.may_have_more } else { self is :bare }
+}
+
 // `upper` is above the leg's middle joint (the tibia), and `lower` is below it (the tarsus).
 pub data Halves { upper: View = :unseen, lower: View = :unseen }
+
+pub fn Halves.is_fully_seen(self) -> Bool { @upper.is_fully_seen() and @lower.is_fully_seen() }
+
+// The whole leg, which is bare only if both halves are.
+pub fn Halves.joined(self) -> View {
+  bands = @upper.bands() + @lower.bands()
+  if bands.is_empty() {
+    return if @is_fully_seen() { :bare } else { :unseen }
+  }
+
+  :banded(Stack { bands, may_have_more: not @is_fully_seen() })
+}
 
 // Puts the first `joint` bands above the joint. A half that gets none is unseen, since the member
 // never said that it was bare.

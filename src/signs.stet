@@ -106,12 +106,14 @@ pub fn unstated_details(band: Band, palette: [Mark]) -> List<Text> {
   details
 }
 
-// The marks to write for a band. A color that wasn't made out is never filled in from the scheme.
+// The marks to write for a band, in the order that the member named them. A color that wasn't made
+// out is never filled in from the scheme.
 fn closest_marks(band: Band, palette: [Mark]) -> List<Mark> {
   if band.colors.is_empty() { return [] }
 
   possible = palette.filter(mark => mark.resembles(band))
-  possible.filter(mark => not possible.any(other => is_closer(other, mark, band)))
+  closest = possible.filter(mark => not possible.any(other => is_closer(other, mark, band)))
+  band.colors.flat_map(color => closest.filter(mark => mark.color.overlaps(color)))
 }
 
 // "Green" is closer to a green ring than to a green flag, and "light blue" is closer to light blue

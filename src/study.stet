@@ -14,6 +14,10 @@ pub fn Position.overlaps(self, other: Position) -> Bool {
   @side == other.side and (@extent == other.extent or @extent is :whole or other.extent is :whole)
 }
 
+pub fn Position.label(self) -> Text {
+  if @extent is :whole { "{@side.name} leg" } else { "{@extent.name} {@side.name}" }
+}
+
 // A part of a template such as "UL,LL:UR,LR".
 pub type Piece = literal(Text) | field(Position)
 
@@ -25,6 +29,9 @@ pub data Study {
   template: List<Piece>,
   signs: Signs,
 }
+
+// Whether the notation has a field for exactly this position.
+pub fn Study.writes(self, position: Position) -> Bool { @template.has(:field(position)) }
 
 // The marks that the study ever puts in this position.
 pub fn Study.palette(self, position: Position) -> List<Mark> {

@@ -1,0 +1,74 @@
+const sample_tables: [u8] = embed "examples/studies.txt"
+
+fn names_for(text: Str) -> Text {
+  Studies.read(sample_tables)
+    .report(text).matches
+    .map(found => found.study_name.cut(' ').1 else "")
+    .join(" ")
+}
+
+test names_for {
+  "both legs hidden"                     => "Plovers Sparrows Godwits Gulls"
+  "right: at least metal"                => "Plovers Sparrows Godwits Gulls"
+  "left: red over blue"                  => "Plovers Sparrows Godwits"
+  "LL: red over blue"                    => "Plovers Sparrows"
+  "LL: red over blue; UL: none"          => "Sparrows"
+  "LL: red over blue; UL: no bands seen" => "Plovers Sparrows"
+  "LL: red over white"                   => "Sparrows"
+  "LL: red over white or yellow"         => "Plovers Sparrows"
+  "white with black letters A12"         => "Gulls"
+  "white 123"                            => ""
+  "no bands on both legs"                => ""
+}
+
+fn written(study_name: Str, text: Str) -> Text {
+  matches = Studies.read(sample_tables).report(text).matches
+  matches.first_where(found => found.study_name.ends_with(study_name))?.text else "ruled out"
+}
+
+test "a sighting with no doubts needs no words" {
+  expect written("Plovers", "UL metal, LL red/pale blue, UR Gf A12, LR black") == "X,Rb:Gf(A12),L"
+  expect written("Sparrows", "-,RW:-,GM") == "r/w - g/m"
+  expect written("Godwits", "RW,-:Y,M") == "R: Y//M, L: RW//"
+  expect written("Gulls", "left: white A12; right: metal") == "L W[A12]; R M"
+}
+
+test "an unseen leg gets the study's sign for that, or else words" {
+  expect written("Plovers", "LL: red over yellow") == "?,RY:?,?"
+  expect written("Gulls", "left: metal") == "L M; R NS"
+  expect written("Sparrows", "LL: RY") == "r/y - ? (lower right: not seen)"
+  expect written("Godwits", "RY,-:?")
+    == "R: #//#, L: RY// (upper right: not seen; lower right: not seen)"
+}
+
+test "a leg that was half seen isn't bare in a notation that has no heights" {
+  expect written("Gulls", "UL: none") == "L NS; R NS (left leg: upper no bands, lower not seen)"
+  expect written("Gulls", "LL: white")
+    == "L W; R NS (left leg: upper not seen, lower white, lettering not given)"
+}
+
+test "a doubt is written in the notation if it can be, and otherwise in words" {
+  expect written("Sparrows", "LL: blue or green over red?; LR: M") == "(b|g)/r? - m"
+  expect written("Plovers", "LL: blue or green over red")
+    == "?,?R:?,? (lower left: blue or green over red, shade not given)"
+  expect written("Gulls", "L white A13 or A18, R metal")
+    == `L W[?]; R M (left leg: white with lettering "A13" or "A18")`
+}
+
+test "a band in a position that the notation leaves out is given in words" {
+  expect written("Sparrows", "UL: flag?; LL: RW; LR: M")
+    == "r/w - m (upper left: unknown color flag (unsure))"
+}
+
+test "a height or a side is only inferred if the scheme leaves no choice, and never silently" {
+  expect written("Sparrows", "RW:M") == "r/w - m (heights inferred from the study's scheme)"
+  expect written("Sparrows", "one leg: lower M; other leg: lower RW")
+    == "r/w - m (left and right inferred from the study's scheme)"
+  expect written("Godwits", "left: RW")
+    == "R: #//#, L: #//# (left leg: red over white, heights not given; "
+      + "upper right: not seen; lower right: not seen)"
+  expect written("Godwits", "RW:M,-")
+    == "R: M//, L: R//W (heights inferred from the study's scheme)"
+  expect written("Gulls", "metal")
+    == "L ?; R ? (one leg: metal; other leg: not seen; left and right not given)"
+}

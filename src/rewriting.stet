@@ -1,0 +1,122 @@
+// Writes a sighting the way that one study expects it.
+
+import ./marks { Mark }
+import ./scheme { LegLayout }
+import ./sighting { Band, Halves, Leg, Legs, Sighting, View }
+import ./signs
+import ./study { Extent, LegSide, Position, Study }
+import ./wording
+
+pub data Rewriting {
+  study_name: Text,
+  // What to show or send: the notation, and then the notes.
+  text: Text,
+  // The sighting in the study's notation. Without the notes, it may claim more than was seen.
+  notation: Text,
+  // In words, whatever the notation can't express.
+  notes: List<Text>,
+}
+
+// Returns none if the study is ruled out.
+pub fn rewrite(seen: Sighting, target: Study) -> Rewriting? {
+  fitting = scheme.fitting_sides(seen, target.layouts)
+  legs = try fitting.first()
+  if fitting.size > 1 {
+    return finish(target, none, [wording.of_sighting(seen), "left and right not given"])
+  }
+
+  layouts = target.layouts.filter(layout => layout.fits(legs))
+  placed = Legs {
+    left: with_heights(legs.left, target, :left, layouts.map(layout => layout.left)),
+    right: with_heights(legs.right, target, :right, layouts.map(layout => layout.right)),
+  }
+
+  var notes = leg_notes(placed.left, target, :left) + leg_notes(placed.right, target, :right)
+  if seen is :sides_unknown(_) {
+    notes.push("left and right inferred from the study's scheme")
+  }
+
+  if placed != legs { notes.push("heights inferred from the study's scheme") }
+  finish(target, placed, notes)
+}
+
+// Gives the bands heights, if the notation needs them and the layouts leave no choice.
+fn with_heights(leg: Leg, target: Study, side: LegSide, layouts: [LegLayout]) -> Leg {
+  if target.writes(Position { side, extent: :whole }) { return leg }
+  :heights_unknown(stack) = leg else return leg
+  :halves(scheme.infer_heights(stack, layouts) else return leg)
+}
+
+// `legs` is none if it isn't known which is the left.
+fn finish(target: Study, legs: Legs?, take notes: List<Text>) -> Rewriting {
+  notation = target.template
+    .map(piece => match piece {
+      :literal(text) => text
+      :field(position) => write_field(legs, target, position)
+    })
+    .join("")
+
+  text = if notes.is_empty() { notation } else { notation + " (" + notes.join("; ") + ")" }
+  Rewriting { study_name: target.name, text, notation, notes }
+}
+
+fn write_field(legs: Legs?, target: Study, position: Position) -> Text {
+  sided = legs else return target.signs.unknown
+  leg = if position.side is :left { sided.left } else { sided.right }
+  view = view_of(leg, position.extent) else return target.signs.unknown
+  target.signs.write(view, target.palette(position))
+}
+
+// Returns none for half of a leg whose bands have no heights.
+fn view_of(leg: Leg, extent: Extent) -> View? {
+  match leg {
+    :heights_unknown(stack) => if extent is :whole { :banded(stack) } else { none }
+    :halves(halves) => match extent {
+      :upper => halves.upper
+      :lower => halves.lower
+      :whole => halves.joined()
+    }
+  }
+}
+
+fn leg_notes(leg: Leg, target: Study, side: LegSide) -> List<Text> {
+  whole = Position { side, extent: :whole }
+  match leg {
+    :heights_unknown(stack) if target.writes(whole) => view_notes(:banded(stack), target, whole)
+    :heights_unknown(_) => [wording.of_leg(side.name, leg) + ", heights not given"]
+    :halves(halves) if not target.writes(whole) => view_notes(halves.upper, target, Position {
+      side,
+      extent: :upper,
+    }) + view_notes(halves.lower, target, Position { side, extent: :lower })
+    :halves(halves) if halves.is_fully_seen() or halves == Halves {} =>
+      view_notes(halves.joined(), target, whole)
+    // One field can't say that only part of the leg was seen.
+    :halves(_) => [
+      wording.of_leg(side.name, leg) + list_unstated(leg.bands(), target.palette(whole)),
+    ]
+  }
+}
+
+// Returns a note with the whole view, or no notes if the notation has said it all.
+fn view_notes(view: View, target: Study, position: Position) -> List<Text> {
+  palette = target.palette(position)
+  is_covered = if target.writes(position) {
+    target.signs.can_express(view, palette)
+  } else {
+    view is :unseen | :bare
+  }
+
+  if is_covered { return [] }
+
+  ["{position.label()}: {wording.of_view(view)}" + list_unstated(view.bands(), palette)]
+}
+
+// As in ", shade not given, lettering not given".
+fn list_unstated(bands: [Band], palette: [Mark]) -> Text {
+  var details = List<Text>()
+  for band in bands {
+    for detail in signs.unstated_details(band, palette) { details.push_unique(", {detail}") }
+  }
+
+  details.join("")
+}
