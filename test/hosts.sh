@@ -1,0 +1,33 @@
+#!/bin/sh
+# Builds the library for C, and runs the C tests and the small caller.
+set -eu
+
+stet build --lib c birdband.stet -o dist/c
+compile() { cc -Wall -Wextra -Werror -Idist/c "$@" dist/c/birdband_rt.c dist/c/libbirdband.a -pthread; }
+
+compile -g -fsanitize=address,undefined hosts/c/tests.c -o dist/tests
+timeout 60 dist/tests
+
+compile hosts/c/lookup.c -o dist/lookup
+
+# expect STATUS TABLES DESCRIPTION, with the expected output on standard input.
+expect() {
+  status=0
+  dist/lookup "$2" "$3" >dist/lookup.out 2>&1 || status=$?
+  diff - dist/lookup.out
+  test "$status" = "$1"
+}
+
+expect 0 examples/studies.txt 'lower left: blue or green over red, right leg not seen' <<'END'
+left leg: upper not seen, lower blue or green over red; right leg: not seen
+  Lakeshore Plovers: ?,?R:?,? (lower left: blue or green over red, shade not given)
+  Valley Sparrows: (b|g)/r - ? (lower right: not seen)
+END
+
+expect 1 examples/studies.txt 'left: not red' <<'END'
+Can't read "not" at byte 6: this isn't a known word; if it's a band's lettering, put it in quotes
+END
+
+expect 2 package.stet 'left: red' <<'END'
+package.stet:1: a table begins with "study NAME"
+END
