@@ -18,6 +18,7 @@ test "the same bird can be described in many ways" {
 test "heights can be given in many ways" {
   text = each(
     "UL green flag LL R/W",
+    "Left: green flag (upper), red/white (lower)",
     "lower left: red, white, upper left: Gf",
     "left: green flag above the knee, red above white below",
     "L above: Gf, below: RW",
@@ -32,12 +33,16 @@ test "a leg that isn't said to be bare is unseen" {
     "left red, right ?",
     "red on left, couldn't see the right leg",
     "left: red; no bands seen on the right",
+    "left: red; right: I saw no ring",
+    "I saw red on the left, but nothing on the right",
     "left: red, other leg tucked up",
   )
   expect reworded(text) == "left leg: red; right leg: not seen"
 }
 
 test reworded {
+  "I saw red on left, right bare"      => "left leg: red; right leg: no bands"
+  "I saw red on left. Right: none"     => "left leg: red; right leg: no bands"
   "LL: none"                           => "left leg: upper not seen, lower no bands; right leg: not seen"
   "UL - LL red UR ? LR -"              => "left leg: upper no bands, lower red; right leg: upper not seen, lower no bands"
   "left: none; right: none?"           => "left leg: no bands; right leg: possibly no bands"

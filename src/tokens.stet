@@ -15,15 +15,24 @@ pub fn split(text: [u8]) -> List<Token> fails Unreadable {
   // In a description that's all capitals, they don't set lettering apart from unknown words.
   is_all_capitals = not text.any(byte => byte is 'a'..='z')
 
-  var found = List<Token>(), at: Size = 0
+  var found = List<Token>(), at: Size = 0, is_after_saw = false
   while at < text.size {
-    token = if starts_word(text[at..]) {
+    var token = if starts_word(text[at..]) {
       read_word(text, at, found.last()?.meaning else :stop, is_all_capitals)
     } else {
       read_sign(text, at)
     }
 
     at = token.end
+
+    // "I saw red on the left, and nothing on the right" doesn't say that the right leg was in view.
+    spelling = text[token.start..token.end].lower_ascii()
+    if spelling.contains("saw") { is_after_saw = true }
+    if token.meaning is :stop and token.is_one_byte() { is_after_saw = false }
+    if is_after_saw and token.meaning is :bare and spelling.starts_with("no") {
+      token.meaning = :unseen
+    }
+
     if token.meaning is not :filler { found.push(token) }
   }
 
@@ -48,9 +57,9 @@ fn resolve_by_context(edit found: [Token]) {
           :under
         }
       }
-      :colors([:red]) if found[at].is_one_letter() => {
+      :colors([:red]) if found[at].is_one_byte() => {
         is_before_view = next is :shade(_) | :bare | :unseen
-          or (next is :colors(_) and found.get(at + 1)?.is_one_letter() == false)
+          or (next is :colors(_) and found.get(at + 1)?.is_one_byte() == false)
         if next is :colon or is_before_view { found[at].meaning = :side(:right) }
       }
       else => {}
@@ -58,7 +67,7 @@ fn resolve_by_context(edit found: [Token]) {
   }
 }
 
-fn Token.is_one_letter(self) -> Bool { @end - @start == 1 }
+fn Token.is_one_byte(self) -> Bool { @end - @start == 1 }
 
 const alphanumeric = ascii_set_where(c => c is 'a'..='z' | 'A'..='Z' | '0'..='9')
 const wildcards = ascii_set("?*")
@@ -98,10 +107,20 @@ fn read_word(text: [u8], start: Size, previous: Meaning, is_all_capitals: Bool) 
     return if follows_choice { known } else { as_initials }
   }
 
-  if phrase is some(known) { return known }
+  has_lower_case = word.any(byte => byte is 'a'..='z')
+  if phrase is some(known) {
+    // In "white IT" and "white code LR", the capitals may be lettering and not words.
+    may_be_lettering =
+      previous is :lettering or (known.meaning is :filler and previous is :colors(_) | :shape(_))
+    if may_be_lettering and not has_lower_case and not is_all_capitals {
+      fail known.refusal(:ambiguous)
+    }
+
+    return known
+  }
 
   reading_end = text.skip(start, word_bytes)
-  is_lettering = not word.any(byte => byte is 'a'..='z')
+  is_lettering = not has_lower_case
     and (awaits_lettering or not is_all_capitals or word.any(byte => byte.is_digit()))
   if is_lettering and as_reading(text[start..reading_end]) is some(reading) {
     return Token { meaning: :reading(reading), start, end: reading_end }
@@ -164,14 +183,19 @@ fn read_enclosed(text: [u8], start: Size, inside_start: Size, closer: Str) -> To
   inside = text[inside_start..inside_start + size]
   end = inside_start + size + closer.size
 
-  // Brackets also hold remarks, such as "(?)", "(faded)" or "(L)", which aren't lettering.
+  // Brackets also hold remarks, such as "(?)", "(faded)" or "(upper)", which aren't lettering.
   if closer is ")" | "]" {
     remark = inside.utf8_lossy().lower_ascii()
     if remark is "?" | "unsure" { return Token { meaning: :question_mark, start, end } }
+
     is_word = inside.any(byte => byte is 'a'..='z')
-    is_place = remark == "r"
-      or vocabulary.meaning_of(remark) is some(:side(_) | :height(_) | :position(_, _))
-    if is_word or is_place { fail Unreadable { reason: :ambiguous, start, end } }
+    ambiguous = Unreadable { reason: :ambiguous, start, end }
+    if vocabulary.place_phrase(remark) is some(meaning) {
+      if not is_word { fail ambiguous }
+      return Token { meaning, start, end }
+    }
+
+    if is_word or remark == "r" { fail ambiguous }
   }
 
   reading = as_reading(inside) else fail Unreadable { reason: :bad_lettering, start, end }

@@ -22,7 +22,8 @@ test "an unknown word is refused with its position" {
 }
 
 test "what could be read two ways is refused" {
-  text = each("BK", "GY", "red (faded)", "red (L)", "metal (R)", "red (UL)")
+  text =
+    each("BK", "GY", "red (faded)", "red (L)", "metal (R)", "red (UL)", "white IT", "white code LR")
   expect split(text) fails Unreadable { reason: :ambiguous, .. }
 }
 

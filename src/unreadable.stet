@@ -3,7 +3,7 @@
 pub table Reason  | advice: Str {
   empty           | "describe the bands, as in \"left: red over blue; right: not seen\""
   unknown_word    | "this isn't a known word; if it's a band's lettering, put it in quotes"
-  ambiguous       | "this could mean more than one thing, so spell it out"
+  ambiguous       | "this could mean more than one thing, so spell it out, or put lettering in quotes"
   bad_lettering   | "lettering is letters and digits in quotes, with ? or one * for what wasn't read"
   expected_bands  | "expected a band, \"none\" or \"not seen\" here"
   unexpected      | "expected \"over\" between bands, or a semicolon between positions"

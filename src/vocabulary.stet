@@ -82,7 +82,7 @@ table band_phrase(phrase: Str) -> Meaning? {
   else                            => none
 }
 
-table place_phrase(phrase: Str) -> Meaning? {
+pub table place_phrase(phrase: Str) -> Meaning? {
   "left" or "l"                => :side(:left)
   "right" or "r leg" or "on r" => :side(:right)
   "both legs" or "each leg"    => :side(:both)
@@ -106,12 +106,10 @@ table view_phrase(phrase: Str) -> Meaning? {
   "no bands" or "no band" or "no rings" or "no ring" => :bare
   "unseen" or "not seen" or "wasnt seen" or "not visible" or "unknown" => :unseen
   "hidden" or "obscured" or "tucked" or "tucked up" or "in water" or "underwater" => :unseen
-  "didnt see" or "did not see" or "couldnt see" or "could not see" => :unseen
+  "didnt see" or "did not see" or "couldnt see" or "could not see" or "cant see" => :unseen
   // These could as well be said of a hidden leg as of a bare one.
   "none seen" or "nothing seen" or "no bands seen" or "no rings seen" => :unseen
   "none visible" or "nothing visible" or "no bands visible" or "no rings visible" => :unseen
-  "saw none" or "saw nothing" or "saw no bands" or "saw no rings" => :unseen
-  "saw no band" or "saw no ring"   => :unseen
   "at least" or "only saw" or "saw only" or "could only see" => :partial_before
   "maybe more" or "possibly more" or "partly hidden" or "partly seen" => :partial_after
   "rest hidden" or "rest not seen" => :partial_after
