@@ -1,6 +1,9 @@
 // Reads a birdwatcher's description of colored leg bands, and rewrites it for each study that the
 // bird could belong to.
 
+// **No crash.** A panic would end the forum's server.
+must not panic
+
 import ./src/description
 import ./src/rewriting { Rewriting }
 import ./src/sighting { Sighting }
@@ -24,6 +27,8 @@ export fn Studies.read(text: [u8]) -> Studies fails BadTable { Studies { all: ta
 
 // Reads a member's description, which may be any bytes, and compares it with each study.
 export fn Studies.report(self, text: [u8]) -> Report fails Unreadable {
+  claim terminates
+
   seen = read_sighting(text)
   Report { sighting: seen, matches: @all.filter_map(target => rewriting.rewrite(seen, target)) }
 }

@@ -6,6 +6,8 @@ import ./vocabulary { Meaning }
 
 // With `commas_join`, "red, blue" is red over blue.
 pub fn read_view(edit input: Reader, commas_join: Bool) -> View {
+  claim if succeeds { input.rest.size < old input.rest.size }
+
   if read_bandless(edit input) is some(view) { return view }
 
   is_partial = input.accept(:partial_before)
@@ -44,8 +46,12 @@ fn accept_final_hedge(edit input: Reader) -> Bool {
 // Returns them from top to bottom. It's unclear how far a word such as "maybe" reaches, so it's
 // taken to cover every band after it, or at the end, every band before it.
 fn read_bands(edit input: Reader, commas_join: Bool) -> Bands {
+  claim if succeeds { input.rest.size < old input.rest.size }
+
   var bands = List<Band>(), is_hedged = false, goes_down = false, goes_up = false
   loop {
+    decreases input.rest.size
+
     if input.accept(:hedge) { is_hedged = true }
     unclear_order = input.refusal(:unclear_order)
     group = read_group(edit input)
@@ -91,6 +97,8 @@ fn continues_list(input: Reader) -> Bool {
 
 // Reads one band, or a run of initials.
 fn read_group(edit input: Reader) -> List<Band> {
+  claim if succeeds { input.rest.size < old input.rest.size }
+
   if input.accept(:question_mark) { return [Band {}] }
 
   var group = List<Band>()
@@ -106,6 +114,8 @@ fn read_group(edit input: Reader) -> List<Band> {
 }
 
 fn read_appearance(edit input: Reader) -> Band {
+  claim if succeeds { input.rest.size < old input.rest.size }
+
   var band = Band {}
   if input.accept(:plain) { band.lettering = :plain }
 
@@ -122,6 +132,8 @@ fn read_appearance(edit input: Reader) -> Band {
 }
 
 fn read_colors(edit input: Reader) -> List<Color> {
+  claim if succeeds { input.rest.size < old input.rest.size }
+
   var colors = List<Color>(), could_be_any = false
   loop {
     choice = read_color(edit input)
@@ -149,6 +161,8 @@ fn read_color(edit input: Reader) -> List<Color> {
 }
 
 fn read_lettering(edit input: Reader, edit band: Band) {
+  claim input.rest.size <= old input.rest.size
+
   if input.accept(:plain) { band.lettering = :plain }
   if band.lettering is :plain { return }
 

@@ -43,6 +43,8 @@ fn read_clauses(text: [u8]) -> Sighting {
 // The place may come first ("upper left: red"), last ("red on the upper left") or both ("left: red
 // above the knee").
 fn read_clause(edit input: Reader, first: Token) -> Clause {
+  claim if succeeds { input.rest.size < old input.rest.size }
+
   var place = Place {}
   while accept_place_word(edit input, edit place) {
     // After "upper: left flag", "right none" could be the whole leg or half of it.

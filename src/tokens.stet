@@ -89,6 +89,7 @@ fn word_end(text: [u8], start: Size) -> Size {
 
 fn read_word(text: [u8], start: Size, previous: Meaning, is_all_capitals: Bool) -> Token {
   require start < text.size
+  claim if succeeds { result.start == start and start < result.end <= text.size }
 
   end = word_end(text, start)
   word = text[start..end]
@@ -131,6 +132,7 @@ fn read_word(text: [u8], start: Size, previous: Meaning, is_all_capitals: Bool) 
 
 fn longest_phrase(text: [u8], start: Size) -> Token? {
   require start <= text.size
+  claim if result is some(token) { token.start == start and start < token.end <= text.size }
 
   var longest: Token? = none, phrase = "", at = start
   for _ in 0..vocabulary.max_phrase_words {
@@ -154,6 +156,7 @@ fn longest_phrase(text: [u8], start: Size) -> Token? {
 
 fn read_sign(text: [u8], start: Size) -> Token {
   require start < text.size
+  claim if succeeds { result.start == start and start < result.end <= text.size }
 
   (sign, size) = text.decode_char(start)
     else fail Unreadable { reason: :unknown_word, start, end: start + 1 }
