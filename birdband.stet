@@ -9,6 +9,7 @@ import ./src/rewriting { Rewriting }
 import ./src/sighting { Sighting }
 import ./src/study { Study }
 import ./src/tables { BadTable }
+import ./src/truth
 import ./src/unreadable { Unreadable }
 import ./src/wording
 
@@ -29,8 +30,28 @@ export fn Studies.read(text: [u8]) -> Studies fails BadTable { Studies { all: ta
 export fn Studies.report(self, text: [u8]) -> Report fails Unreadable {
   claim terminates
 
+  // **Ruled out by evidence.**
+  claim if succeeds {
+    every target in @all {
+      if truth.could_be_of(result.sighting, target.layouts) {
+        result.matches.any(found => found.study_name == target.name)
+      }
+    }
+  }
+
   seen = read_sighting(text)
-  Report { sighting: seen, matches: @all.filter_map(target => rewriting.rewrite(seen, target)) }
+  var matches = List<Rewriting>()
+  for at, target in @all {
+    invariant every earlier in @all[..at] {
+      if truth.could_be_of(seen, earlier.layouts) {
+        matches.any(found => found.study_name == earlier.name)
+      }
+    }
+
+    if rewriting.rewrite(seen, target) is some(found) { matches.push(found) }
+  }
+
+  Report { sighting: seen, matches }
 }
 
 // Reads a member's description, without comparing it with any study.

@@ -1,6 +1,7 @@
 // The kinds of band that a study uses, and whether a band that was seen could be one of them.
 
 import ./sighting { Band, Color, Lettering }
+import ./truth { RealBand }
 
 // In a pattern, `@` is any letter, `#` any digit and `?` either. With no patterns, `lettered`
 // allows any lettering. `either` may have lettering or not.
@@ -18,6 +19,10 @@ pub data Mark {
 
 // Whether nothing that was said of the band contradicts this mark.
 pub fn Mark.resembles(self, band: Band) -> Bool {
+  claim every real: RealBand {
+    if truth.describes(band, real) and truth.is_made_as(real, self) { result }
+  }
+
   could_be(band.colors, @color)
     and (band.shape is :unstated or (band.shape is :flag) == @is_flag)
     and @engraving.could_show(band.lettering)
@@ -41,7 +46,11 @@ fn Engraving.could_show(self, lettering: Lettering) -> Bool {
   }
 }
 
-pub fn could_read(reading: [u8], pattern: [u8]) -> Bool {
+fn could_read(reading: [u8], pattern: [u8]) -> Bool {
+  claim every real: List<u8> {
+    if truth.is_reading_of(reading, real) and truth.has_pattern(real, pattern) { result }
+  }
+
   // "A12?" may be a doubt about the whole reading, and not just a missing character.
   if reading.find('?') == reading.size - 1 { return true }
 
@@ -53,6 +62,10 @@ pub fn could_read(reading: [u8], pattern: [u8]) -> Bool {
 }
 
 fn agrees(reading: [u8], pattern: [u8]) -> Bool {
+  claim result
+    == (reading.size == pattern.size
+      and every at in 0..reading.size { reading[at] == '?' or allows(pattern[at], reading[at]) })
+
   if reading.size != pattern.size { return false }
   for at, character in reading {
     if character != '?' and not allows(pattern[at], character) { return false }
@@ -61,7 +74,7 @@ fn agrees(reading: [u8], pattern: [u8]) -> Bool {
   true
 }
 
-pub fn allows(symbol: u8, character: u8) -> Bool {
+fn allows(symbol: u8, character: u8) -> Bool {
   match symbol {
     '?' => true
     '@' => character.is_letter()

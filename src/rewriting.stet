@@ -5,6 +5,7 @@ import ./scheme { LegLayout }
 import ./sighting { Band, Halves, Leg, Legs, Sighting, View }
 import ./signs
 import ./study { Extent, LegSide, Position, Study }
+import ./truth
 import ./wording
 
 pub data Rewriting {
@@ -19,6 +20,9 @@ pub data Rewriting {
 
 // Returns none if the study is ruled out.
 pub fn rewrite(seen: Sighting, target: Study) -> Rewriting? {
+  claim if truth.could_be_of(seen, target.layouts) { result is not none }
+  claim if result is some(written) { written.study_name == target.name }
+
   fitting = scheme.fitting_sides(seen, target.layouts)
   legs = try fitting.first()
   if fitting.size > 1 {

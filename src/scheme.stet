@@ -1,7 +1,9 @@
 // Where a study puts its bands, and whether a sighting could be of one of its birds.
 
+import ./alignment { aligns }
 import ./marks { Mark }
 import ./sighting { Band, Halves, Leg, Legs, Sighting, Stack, View }
+import ./truth { RealBand, RealLeg }
 
 // A place for one band, which is any of `marks`.
 pub data Slot { marks: List<Mark>, is_optional: Bool = false }
@@ -13,6 +15,8 @@ pub data Layout { left: LegLayout = LegLayout {}, right: LegLayout = LegLayout {
 
 // Returns each way of naming the legs that fits a layout. If there's none, the study is ruled out.
 pub fn fitting_sides(seen: Sighting, layouts: [Layout]) -> List<Legs> {
+  claim if truth.could_be_of(seen, layouts) { not result.is_empty() }
+
   candidates: List<Legs> = match seen {
     :sided(legs) => [legs]
     :sides_unknown(legs) if legs.one == legs.other => [Legs { left: legs.one, right: legs.other }]
@@ -28,13 +32,26 @@ pub fn fitting_sides(seen: Sighting, layouts: [Layout]) -> List<Legs> {
 pub fn Layout.fits(self, legs: Legs) -> Bool { @left.fits(legs.left) and @right.fits(legs.right) }
 
 pub fn LegLayout.fits(self, leg: Leg) -> Bool {
+  claim every real: RealLeg {
+    if truth.leg_is_true(leg, real) and truth.leg_follows(real, self) { result }
+  }
+
   match leg {
     :halves(halves) => view_fits(halves.upper, @upper) and view_fits(halves.lower, @lower)
     :heights_unknown(stack) => not @fitting_joints(stack).is_empty()
   }
 }
 
-pub fn view_fits(view: View, slots: [Slot]) -> Bool {
+fn view_fits(view: View, slots: [Slot]) -> Bool {
+  claim every real: List<RealBand> {
+    if truth.view_is_true(view, real) and truth.fills(real, slots) { result }
+  } by {
+    alignment.only_optional_slots_are_empty(slots)
+    if view is :banded(stack) {
+      alignment.true_bands_align(stack.bands, real, slots, stack.may_have_more)
+    }
+  }
+
   match view {
     :unseen | :possibly_bare => true
     :bare => slots.all(slot => slot.is_optional)
@@ -45,14 +62,42 @@ pub fn view_fits(view: View, slots: [Slot]) -> Bool {
 // Returns each number of the stack's bands that could be above the joint. A half that gets none of
 // them may have been out of sight, so it always fits.
 fn LegLayout.fitting_joints(self, stack: Stack) -> List<Size> {
+  claim every joint in result { joint <= stack.bands.size }
+  claim every real: RealLeg {
+    every joint in 0..stack.bands.size + 1 {
+      if truth.split_is_true(stack, joint, real) and truth.leg_follows(real, self) {
+        result.has(joint)
+      }
+    }
+  }
+
   count = stack.bands.size
   from_top = fitting_prefixes(stack.bands, @upper, stack.may_have_more)
   from_bottom = fitting_prefixes(stack.bands.reversed(), @lower.reversed(), stack.may_have_more)
 
   var joints = List<Size>()
   for joint in 0..count + 1 {
+    invariant every real: RealLeg {
+      every earlier in 0..joint {
+        if truth.split_is_true(stack, earlier, real) and truth.leg_follows(real, self) {
+          joints.has(earlier)
+        }
+      }
+    }
+
     upper_fits = joint == 0 or from_top[joint]
     lower_fits = joint == count or from_bottom[count - joint]
+    prove every real: RealLeg {
+      if truth.split_is_true(stack, joint, real) and truth.leg_follows(real, self) {
+        upper_fits and lower_fits
+      }
+    } by {
+      alignment.true_bands_align(stack.bands[..joint], real.upper, @upper, stack.may_have_more)
+      alignment.true_bands_align(stack.bands[joint..], real.lower, @lower, stack.may_have_more)
+      alignment.aligns_upside_down(stack.bands[joint..], @lower, stack.may_have_more)
+      prove stack.bands.reversed()[..count - joint] == stack.bands[joint..].reversed()
+    }
+
     if upper_fits and lower_fits { joints.push(joint) }
   }
 
@@ -62,21 +107,38 @@ fn LegLayout.fitting_joints(self, stack: Stack) -> List<Size> {
 // Item n says whether the first n bands can be matched with the slots, in order. A guess can take
 // any slot or none, and a slot can stay empty if it's optional or the view was partial.
 fn fitting_prefixes(bands: [Band], slots: [Slot], is_partial: Bool) -> List<Bool> {
+  claim alignment.is_table_for(result, bands, slots, is_partial)
+
   var fits: List<Bool> = [true]
-  for at, band in bands { fits.push(fits[at] and band.is_guess) }
-  for slot in slots {
-    fits = with_slot(fits, bands, slot, is_partial or slot.is_optional)
+  for at, band in bands {
+    invariant fits.size == at + 1
+      and every count in 0..at + 1 { fits[count] == aligns(bands[..count], [], is_partial) }
+
+    fits.push(fits[at] and band.is_guess)
+  }
+
+  for last in 0..slots.size {
+    invariant alignment.is_table_for(fits, bands, slots[..last], is_partial)
+
+    fits = with_last_slot(fits, bands, slots[..last + 1], is_partial)
   }
 
   fits
 }
 
-// Given which prefixes of the bands fit some slots, returns those that fit with one more slot.
-fn with_slot(before: [Bool], bands: [Band], slot: Slot, may_stay_empty: Bool) -> List<Bool> {
-  require before.size == bands.size + 1
+// Given which prefixes of the bands fit all but the last slot, returns those that fit with it too.
+fn with_last_slot(before: [Bool], bands: [Band], slots: [Slot], is_partial: Bool) -> List<Bool> {
+  proved require slots.size > 0
+    and alignment.is_table_for(before, bands, slots[..slots.size - 1], is_partial)
+  claim alignment.is_table_for(result, bands, slots, is_partial)
 
+  slot = slots[slots.size - 1]
+  may_stay_empty = is_partial or slot.is_optional
   var fits: List<Bool> = [before[0] and may_stay_empty]
   for at, band in bands {
+    invariant fits.size == at + 1
+      and every count in 0..at + 1 { fits[count] == aligns(bands[..count], slots, is_partial) }
+
     takes_slot = before[at] and slot.could_hold(band)
     fits.push(takes_slot or (before[at + 1] and may_stay_empty) or (fits[at] and band.is_guess))
   }
@@ -84,7 +146,7 @@ fn with_slot(before: [Bool], bands: [Band], slot: Slot, may_stay_empty: Bool) ->
   fits
 }
 
-fn Slot.could_hold(self, band: Band) -> Bool {
+pub fn Slot.could_hold(self, band: Band) -> Bool {
   band.is_guess or @marks.any(mark => mark.resembles(band))
 }
 
