@@ -72,3 +72,7 @@ test "a height or a side is only inferred if the scheme leaves no choice, and ne
   expect written("Gulls", "metal")
     == "L ?; R ? (one leg: metal; other leg: not seen; left and right not given)"
 }
+
+test "a guess that the study never uses in that position has no code, and is given in words" {
+  expect written("Plovers", "UL: red?") == "?,?:?,? (upper left: red (unsure))"
+}

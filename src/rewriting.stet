@@ -46,6 +46,12 @@ pub fn rewrite(seen: Sighting, target: Study) -> Rewriting? {
 
 // Gives the bands heights, if the notation needs them and the layouts leave no choice.
 fn with_heights(leg: Leg, target: Study, side: LegSide, layouts: [LegLayout]) -> Leg {
+  // **Order.**
+  claim result.bands() == leg.bands()
+
+  // **Unseen isn't bare.**
+  claim every extent: Extent { is_seen_bare(result, extent) == is_seen_bare(leg, extent) }
+
   if target.writes(Position { side, extent: :whole }) { return leg }
   :heights_unknown(stack) = leg else return leg
   :halves(scheme.infer_heights(stack, layouts) else return leg)
@@ -65,14 +71,33 @@ fn finish(target: Study, legs: Legs?, take notes: List<Text>) -> Rewriting {
 }
 
 fn write_field(legs: Legs?, target: Study, position: Position) -> Text {
+  // **Unseen isn't bare.** With no bands to show, a field says "no bands" only if that was seen.
+  claim if result == target.signs.bare {
+    legs is some(known)
+      and (is_seen_bare(leg_on(known, position.side), position.extent)
+        or view_of(leg_on(known, position.side), position.extent) is some(:banded(_)))
+  }
+
   sided = legs else return target.signs.unknown
-  leg = if position.side is :left { sided.left } else { sided.right }
-  view = view_of(leg, position.extent) else return target.signs.unknown
+  view = view_of(leg_on(sided, position.side), position.extent) else return target.signs.unknown
   target.signs.write(view, target.palette(position))
+}
+
+fn leg_on(legs: Legs, side: LegSide) -> read Leg {
+  if side is :left { legs.left } else { legs.right }
+}
+
+spec fn is_seen_bare(leg: Leg, extent: Extent) -> Bool {
+  leg is :halves(halves)
+    and (extent is :lower or halves.upper is :bare)
+    and (extent is :upper or halves.lower is :bare)
 }
 
 // Returns none for half of a leg whose bands have no heights.
 fn view_of(leg: Leg, extent: Extent) -> View? {
+  // **Order.**
+  claim if extent is :whole { result is some(view) and view.bands() == leg.bands() }
+
   match leg {
     :heights_unknown(stack) => if extent is :whole { :banded(stack) } else { none }
     :halves(halves) => match extent {
@@ -88,10 +113,10 @@ fn leg_notes(leg: Leg, target: Study, side: LegSide) -> List<Text> {
   match leg {
     :heights_unknown(stack) if target.writes(whole) => view_notes(:banded(stack), target, whole)
     :heights_unknown(_) => [wording.of_leg(side.name, leg) + ", heights not given"]
-    :halves(halves) if not target.writes(whole) => view_notes(halves.upper, target, Position {
-      side,
-      extent: :upper,
-    }) + view_notes(halves.lower, target, Position { side, extent: :lower })
+    :halves(halves) if not target.writes(whole) => {
+      upper_notes = view_notes(halves.upper, target, Position { side, extent: :upper })
+      upper_notes + view_notes(halves.lower, target, Position { side, extent: :lower })
+    }
     :halves(halves) if halves.is_fully_seen() or halves == Halves {} =>
       view_notes(halves.joined(), target, whole)
     // One field can't say that only part of the leg was seen.
