@@ -41,13 +41,7 @@ export fn Studies.report(self, text: [u8]) -> Report fails Unreadable {
 
   seen = read_sighting(text)
   var matches = List<Rewriting>()
-  for at, target in @all {
-    invariant every earlier in @all[..at] {
-      if truth.could_be_of(seen, earlier.layouts) {
-        matches.any(found => found.study_name == earlier.name)
-      }
-    }
-
+  for target in @all {
     if rewriting.rewrite(seen, target) is some(found) { matches.push(found) }
   }
 

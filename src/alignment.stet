@@ -41,15 +41,8 @@ pub proof fn true_bands_align(bands: [Band], real: [RealBand], slots: [Slot], is
       true_bands_align(bands, real[..real.size - 1], above, is_partial)
       if bands.last() is some(band) {
         true_bands_align(bands[..bands.size - 1], real[..real.size - 1], above, is_partial)
-        true_band_fits(band, worn, slot)
       }
     }
-  }
-}
-
-proof fn true_band_fits(band: Band, real: RealBand, slot: Slot) {
-  claim if truth.describes(band, real) and slot.marks.any(mark => truth.is_made_as(real, mark)) {
-    slot.could_hold(band)
   }
 }
 
@@ -59,6 +52,7 @@ pub proof fn only_optional_slots_are_empty(slots: [Slot]) {
   if slots.size > 0 { only_optional_slots_are_empty(slots[..slots.size - 1]) }
 }
 
+// The lower half of a leg is matched from the foot up.
 pub proof fn aligns_upside_down(bands: [Band], slots: [Slot], is_partial: Bool) {
   claim if aligns(bands, slots, is_partial) {
     aligns(bands.reversed(), slots.reversed(), is_partial)

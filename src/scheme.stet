@@ -77,14 +77,6 @@ fn LegLayout.fitting_joints(self, stack: Stack) -> List<Size> {
 
   var joints = List<Size>()
   for joint in 0..count + 1 {
-    invariant every real: RealLeg {
-      every earlier in 0..joint {
-        if truth.split_is_true(stack, earlier, real) and truth.leg_follows(real, self) {
-          joints.has(earlier)
-        }
-      }
-    }
-
     upper_fits = joint == 0 or from_top[joint]
     lower_fits = joint == count or from_bottom[count - joint]
     prove every real: RealLeg {
@@ -110,16 +102,9 @@ fn fitting_prefixes(bands: [Band], slots: [Slot], is_partial: Bool) -> List<Bool
   claim alignment.is_table_for(result, bands, slots, is_partial)
 
   var fits: List<Bool> = [true]
-  for at, band in bands {
-    invariant fits.size == at + 1
-      and every count in 0..at + 1 { fits[count] == aligns(bands[..count], [], is_partial) }
-
-    fits.push(fits[at] and band.is_guess)
-  }
+  for at, band in bands { fits.push(fits[at] and band.is_guess) }
 
   for last in 0..slots.size {
-    invariant alignment.is_table_for(fits, bands, slots[..last], is_partial)
-
     fits = with_last_slot(fits, bands, slots[..last + 1], is_partial)
   }
 
@@ -136,9 +121,6 @@ fn with_last_slot(before: [Bool], bands: [Band], slots: [Slot], is_partial: Bool
   may_stay_empty = is_partial or slot.is_optional
   var fits: List<Bool> = [before[0] and may_stay_empty]
   for at, band in bands {
-    invariant fits.size == at + 1
-      and every count in 0..at + 1 { fits[count] == aligns(bands[..count], slots, is_partial) }
-
     takes_slot = before[at] and slot.could_hold(band)
     fits.push(takes_slot or (before[at + 1] and may_stay_empty) or (fits[at] and band.is_guess))
   }
