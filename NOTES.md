@@ -4,6 +4,8 @@
 - **Which shorthand do members write?** SPEC.md gives no grammar. The library reads a fixed vocabulary, and refuses any other word with its position, since a skipped "not" would change the sighting. So the forum should pass the description of the bands, and not a whole post.
 - **Does "left: red over blue" say that the rest of that leg was bare?** It's taken not to, since feathers often hide the upper leg. So it fits a study that also puts a flag there.
 - **Should a lost or faded band rule a study out?** It does, since it was observed. A study that expects losses can mark those bands as optional in its table.
+- **Are two-color bands, neck collars or notations that read from the foot up needed?** They aren't supported.
+- **How long may a description be?** SPEC.md gives no limit, so the library has none, and the forum should set one.
 
 ## Rules that must always hold
 1. **Unseen isn't bare.** A leg, or half of one, that I didn't see is never written as having no bands.
@@ -11,3 +13,17 @@
 3. **Ruled out by evidence.** If what I said is true of a study's bird, that study is listed, however little I saw.
 4. **Doubt survives.** Doubt that a study's notation can't express is added in words.
 5. **No crash.** Nothing that a member types, and no mistake in a table, brings the forum's server down.
+
+## Other rules
+- "No bands seen", and "nothing" or "no bands" after "saw" in the same sentence, mean unseen. "Maybe none" is matched and written as unseen, with words.
+- Bands that are listed for a height are all that's there, unless the member says "at least", "maybe more" or the like.
+- A band that the member is unsure of may be any band, or none. `?` doubts the band or the initials before it. "Maybe" doubts the rest of its list, or at the end, all of it.
+- Lettering whose only `?` is at its end, as in "A12?", fits any pattern, since all of it may be in doubt. Lettering is ASCII, and is recorded in capitals.
+- `B` is blue or black, `P` is pink or purple, `G` is green, `K` is black and `LL` is lower left. A description is never read by a study's own codes.
+- A slash means "over", and never "or". "Red and blue" gives no order, and is refused.
+- "Blue" and "green" fit either shade. The shade of any other color is dropped.
+- "Ring" rules out a flag, and "band" doesn't. If a band could be either, it's written as the ring, with words.
+- A lone list of bands with no leg is on one leg, and the other is unseen.
+- A side or a height that wasn't given is filled in only if the study's scheme leaves one choice, and the words then say so. Otherwise those fields get the `unknown` sign, and the bands go in words.
+- A band is written only with codes that the study uses in that position. A color that wasn't made out is never filled in.
+- A table is refused if its `unseen` or `unknown` sign is blank or the same as `bare`, if one of those three is a band's code, or if `unsure` or `either` would look like certain bands.
