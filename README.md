@@ -74,7 +74,7 @@ Proved:
 - If the record is true of a bird that's banded by a study's scheme, that study is listed. [src/truth.stet](src/truth.stet) says what "true" means.
 - A field of a notation that has no bands to show gets the sign for "no bands" only if the record has all of that position as bare. Inferring heights never makes a position bare.
 - Inferring heights, and joining a leg's halves into one field, keep every band in its order.
-- No description and no table makes the library panic, and every report ends. Running out of memory still aborts the process.
+- No description and no table makes the library panic, and every call ends. Running out of memory still aborts the process.
 
 Only tested:
 - That descriptions and tables are read correctly, including that a leg nobody mentioned is recorded as unseen.

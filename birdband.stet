@@ -1,8 +1,11 @@
 // Reads a birdwatcher's description of colored leg bands, and rewrites it for each study that the
 // bird could belong to.
 
-// **No crash.** A panic would end the forum's server.
+// **No crash.** A panic would end the forum's server, and an endless loop would hang it.
 must not panic
+
+// Only a release checks this line, so each export with a loop also has a claim for `stet prove`.
+must terminate
 
 import ./src/description
 import ./src/rewriting { Rewriting }
@@ -24,7 +27,11 @@ pub data Report {
 }
 
 // Reads the tables of any number of studies. The text may be freed afterward.
-export fn Studies.read(text: [u8]) -> Studies fails BadTable { Studies { all: tables.read(text) } }
+export fn Studies.read(text: [u8]) -> Studies fails BadTable {
+  claim terminates
+
+  Studies { all: tables.read(text) }
+}
 
 // Reads a member's description, which may be any bytes, and compares it with each study.
 export fn Studies.report(self, text: [u8]) -> Report fails Unreadable {
@@ -49,10 +56,18 @@ export fn Studies.report(self, text: [u8]) -> Report fails Unreadable {
 }
 
 // Reads a member's description, without comparing it with any study.
-export fn read_sighting(text: [u8]) -> Sighting fails Unreadable { description.read(text) }
+export fn read_sighting(text: [u8]) -> Sighting fails Unreadable {
+  claim terminates
+
+  description.read(text)
+}
 
 // Returns the record in plain words, for the member to confirm.
-export fn in_words(seen: Sighting) -> Text { wording.of_sighting(seen) }
+export fn in_words(seen: Sighting) -> Text {
+  claim terminates
+
+  wording.of_sighting(seen)
+}
 
 // Returns what to tell the member whose description was refused.
 export fn description_advice(problem: Unreadable) -> Str { problem.reason.advice }
