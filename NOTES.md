@@ -15,7 +15,8 @@
 5. **No crash.** Nothing that a member types, and no mistake in a table, brings the forum's server down.
 
 ## Other rules
-- "No bands seen", and "nothing" or "no bands" after "saw" in the same sentence, mean unseen. "Maybe none" is matched and written as unseen, with words.
+- "No bands seen", and "nothing" or "no bands" after "saw" or "could only see" in the same sentence, mean unseen. "Maybe none" is matched and written as unseen, with words.
+- A dash after a leg's name is a heading, and not "no bands", if the next line or sentence gives a height of that leg.
 - Bands that are listed for a height are all that's there, unless the member says "at least", "maybe more" or the like.
 - A band that the member is unsure of may be any band, or none. `?` doubts the band or the initials before it. "Maybe" doubts the rest of its list, or at the end, all of it.
 - Lettering whose only `?` is at its end, as in "A12?", fits any pattern, since all of it may be in doubt. Lettering is ASCII, and is recorded in capitals.

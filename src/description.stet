@@ -52,7 +52,7 @@ fn read_clause(edit input: Reader, first: Token) -> Clause {
       fail first.refusal(:ambiguous)
     }
 
-    skip_label_sign(edit input)
+    skip_label_sign(edit input, place)
   }
 
   is_labeled = place != Place {}
@@ -86,13 +86,24 @@ fn accept_place_word(edit input: Reader, edit place: Place) -> Bool {
 }
 
 // Skips the sign in "left: red" or "left - red". A dash with nothing after it means "no bands".
-fn skip_label_sign(edit input: Reader) {
-  if input.accept(:colon) {
+fn skip_label_sign(edit input: Reader, place: Place) {
+  has_colon = input.accept(:colon)
+  if place.height is none and is_heading_dash(input) {
+    input.skip(2)
+  } else if has_colon {
     // "Left leg:" may head a line for each height.
     if input.peek(1) is :height(_) { _ = input.accept(:stop) }
   } else if not bands.is_last_of_view(input) {
     _ = input.accept(:dash)
   }
+}
+
+// In "Left leg -", above a line such as "upper: hidden", the dash doesn't say that the leg is bare.
+fn is_heading_dash(input: Reader) -> Bool {
+  input.peek() is :dash
+    and input.peek(1) is :stop
+    and input.peek(2) is :height(_)
+    and input.peek(3) is not :side(_)
 }
 
 fn assemble(clauses: [Clause]) -> Sighting {

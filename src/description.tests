@@ -40,6 +40,28 @@ test "a leg that isn't said to be bare is unseen" {
   expect reworded(text) == "left leg: red; right leg: not seen"
 }
 
+test "after \"could only see\", as after \"only saw\", \"nothing\" isn't bare" {
+  lead = each("only saw", "could only see")
+  expect reworded("I {lead} red on the left, nothing on the right")
+    == "left leg: at least red; right leg: not seen"
+}
+
+test "a dash that heads a line for each height doesn't make the leg bare" {
+  heading = each("Left leg -", "Left:-", "Left leg:")
+  expect reworded("{heading}\n upper: hidden") == "left leg: not seen; right leg: not seen"
+  expect reworded("{heading}\n upper: none")
+    == "left leg: upper no bands, lower not seen; right leg: not seen"
+  expect reworded("{heading}\n upper: none\n lower: red")
+    == "left leg: upper no bands, lower red; right leg: not seen"
+}
+
+test "a dash at the end of any other line means no bands" {
+  expect reworded("left -\nupper right: red")
+    == "left leg: no bands; right leg: upper red, lower not seen"
+  expect reworded("upper left -\nlower: red")
+    == "left leg: upper no bands, lower red; right leg: not seen"
+}
+
 test reworded {
   "I saw red on left, right bare"      => "left leg: red; right leg: no bands"
   "I saw red on left. Right: none"     => "left leg: red; right leg: no bands"

@@ -27,7 +27,7 @@ pub fn split(text: [u8]) -> List<Token> fails Unreadable {
 
     // "I saw red on the left, and nothing on the right" doesn't say that the right leg was in view.
     spelling = text[token.start..token.end].lower_ascii()
-    if spelling.contains("saw") { is_after_saw = true }
+    if spelling.contains("saw") or spelling.ends_with("only see") { is_after_saw = true }
     if token.meaning is :stop and token.is_one_byte() { is_after_saw = false }
     if is_after_saw and token.meaning is :bare and spelling.starts_with("no") {
       token.meaning = :unseen
