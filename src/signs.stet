@@ -6,7 +6,7 @@ import ./sighting { Band, View }
 // Text that goes around something, such as "(" and ")".
 pub data Frame { before: Text, after: Text }
 
-fn Frame.around(self, inside: Str) -> Text { "{@before}{inside}{@after}" }
+pub fn Frame.around(self, inside: Str) -> Text { "{@before}{inside}{@after}" }
 
 pub fn Frame.is_blank(self) -> Bool { @before.is_blank() and @after.is_blank() }
 

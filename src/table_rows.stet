@@ -18,8 +18,9 @@ pub table Mistake  | advice: Str {
   bad_template     | "\"write\" needs some of L, R, UL, LL, UR and LR in braces, and no place twice"
   bad_frame        | "put one * where the text goes, or two in \"either\", as in (*/*)"
   incomplete       | "a study needs a \"layout\", a \"write\" and a \"bare\" row"
-  confusable_signs | "\"unseen\" and \"unknown\" can't be blank or the same as \"bare\", and no sign can be a band's code"
+  confusable_signs | "\"unseen\" and \"unknown\" can't be blank or the same as \"bare\", and no sign can look like the codes of some bands"
   hidden_doubt     | "\"unsure\" and \"either\" have to look different from bands that are certain"
+  touching_fields  | "if \"bare\" is blank, \"write\" needs something besides spaces between its fields"
 }
 
 // As in "Gf light-green flag lettered @# @## in black".

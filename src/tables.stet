@@ -3,7 +3,7 @@
 import ./marks { Mark }
 import ./scheme { Layout }
 import ./signs { Signs }
-import ./study { Study }
+import ./study { Piece, Study }
 import ./table_rows { Mistake, Names }
 
 // Lines are counted from 1.
@@ -63,13 +63,22 @@ fn read_study(heading: Row, rows: [Row]) -> Study {
 
   template =
     read_single(rows, "write", table_rows.read_template) else fail heading.refusal(:incomplete)
-  Study {
-    name: heading.value,
-    marks: study_marks,
-    layouts,
-    template,
-    signs: read_signs(heading, rows, study_marks),
+  study_signs = read_signs(heading, rows, study_marks)
+  if study_signs.bare.is_blank() and has_touching_fields(template) {
+    fail heading.refusal(:touching_fields)
   }
+
+  Study { name: heading.value, marks: study_marks, layouts, template, signs: study_signs }
+}
+
+// If "no bands" is written as nothing, "{L}{R}" can't show which leg was bare and which was unseen.
+fn has_touching_fields(template: [Piece]) -> Bool {
+  visible = template.filter(piece => not (piece is :literal(text) and text.is_blank()))
+  for at, piece in visible {
+    if piece is :field(_) and visible.get(at + 1) is some(:field(_)) { return true }
+  }
+
+  false
 }
 
 fn read_marks(rows: [Row]) -> List<Mark> {
@@ -118,34 +127,63 @@ fn read_signs(heading: Row, rows: [Row], study_marks: [Mark]) -> Signs {
   bare = single_row(rows, "bare")?.value else fail heading.refusal(:incomplete)
   unseen = single_row(rows, "unseen")?.value
   unknown = single_row(rows, "unknown")?.value else "?"
+  between_bands = single_row(rows, "between")?.value else ""
 
   // A blank would be read as "no bands".
   stand_ins = [unseen else unknown, unknown]
-  if stand_ins.any(sign => sign == bare or sign.is_blank())
-      or study_marks.any(mark => mark.code == bare or stand_ins.has(mark.code)) {
-    fail heading.refusal(:confusable_signs)
-  }
+  looks_bare = stand_ins.any(sign => sign == bare or sign.trim() == bare.trim() or sign.is_blank())
+  looks_banded = [bare, stand_ins[0], stand_ins[1]].any(
+    sign => spells_bands(sign.trim(), study_marks, between_bands)
+  )
+  if looks_bare or looks_banded { fail heading.refusal(:confusable_signs) }
 
   found = Signs {
     bare,
     unseen,
     unknown,
-    between_bands: single_row(rows, "between")?.value else "",
+    between_bands,
     lettering: read_single(rows, "lettering", table_rows.read_frame),
     unsure: read_single(rows, "unsure", table_rows.read_frame),
     either: read_single(rows, "either", table_rows.read_alternatives),
   }
 
-  if hides_doubt(found) { fail heading.refusal(:hidden_doubt) }
+  if hides_doubt(found, study_marks) { fail heading.refusal(:hidden_doubt) }
   found
 }
 
 // Whether a guess would look like a sure band, or "blue or green" like blue over green.
-fn hides_doubt(found: Signs) -> Bool {
-  (found.unsure is some(frame) and frame.is_blank())
-    or (found.either is some(either)
-      and either.frame.is_blank()
-      and either.between.trim() == found.between_bands.trim())
+fn hides_doubt(found: Signs, study_marks: [Mark]) -> Bool {
+  var examples = List<Text>()
+  if found.unsure is some(frame) {
+    if frame.is_blank() { return true }
+    examples += study_marks.map(mark => frame.around(mark.code))
+  }
+
+  if found.either is some(either) {
+    if either.frame.is_blank() and either.between.trim() == found.between_bands.trim() {
+      return true
+    }
+
+    examples += study_marks.map(mark => either.frame.around(mark.code + either.between + mark.code))
+  }
+
+  examples.any(example => spells_bands(example, study_marks, found.between_bands))
+}
+
+// Whether the text is one or more codes, with `between` between them.
+fn spells_bands(text: [u8], study_marks: [Mark], between: [u8]) -> Bool {
+  var code_starts = Set<Int>()
+  code_starts.add(0)
+  for at in 0..text.size {
+    if not code_starts.has(at) { continue }
+    for mark in study_marks {
+      rest = text[at..].strip_prefix(mark.code) else continue
+      if rest.is_empty() { return true }
+      if rest.strip_prefix(between) is some(next) { code_starts.add(text.size - next.size) }
+    }
+  }
+
+  false
 }
 
 // Finds a row that a study may have only one of.

@@ -42,6 +42,39 @@ test "a table can't make an unseen leg look bare, or look like a band" {
   expect mistake_with(row) == (Mistake.confusable_signs, 1)
 }
 
+// The mistake in a study that has the codes R, W, Wf and RR, and the rows that are given.
+fn mistake_in(rows: Str) -> Mistake? {
+  bands = "band R red\nband W white\nband Wf white flag\nband RR pink"
+  _ = read("study S\n{bands}\nlayout LL: R W\n" + rows.replace("; ", "\n")) catch e {
+    return e.mistake
+  }
+
+  none
+}
+
+test mistake_in {
+  `write {L}; bare RW`                         => some(:confusable_signs)
+  `write {L}; bare WfRRR`                      => some(:confusable_signs)
+  `write {L}; bare R/W; between /`             => some(:confusable_signs)
+  `write {L}; bare -; unseen WR`               => some(:confusable_signs)
+  `write {L}; bare -; unseen U; unknown WW`    => some(:confusable_signs)
+  `write {L}; bare -; unseen " -"`             => some(:confusable_signs)
+  `write {L}; bare " R"`                       => some(:confusable_signs)
+  `write {L}; bare RW; between /`              => none
+  `write {L}; bare R/; between /`              => none
+  `write {L}; bare Rf; unseen xR; unknown Wx`  => none
+  `write {L}; bare -; unsure *f`               => some(:hidden_doubt)
+  `write {L}; bare -; unsure "* "`             => some(:hidden_doubt)
+  `write {L}; bare -; either *f*`              => some(:hidden_doubt)
+  `write {L}; bare -; either * / *; between /` => some(:hidden_doubt)
+  `write {L}; bare -; unsure *?; either */*`   => none
+  `write {L}; bare -; either (*/*); between /` => none
+  `write {L}{R}; bare ""`                      => some(:touching_fields)
+  `write {UL},{LL} {R}; bare " "`              => some(:touching_fields)
+  `write {L}{R}; bare -`                       => none
+  `write {L}:{R}; bare ""`                     => none
+}
+
 test "text that isn't a table is refused" {
   expect read("band R red") fails BadTable { mistake: :no_study, line: 1 }
   expect read(['\n', 0xff]) fails BadTable { mistake: :not_utf8, line: 2 }
