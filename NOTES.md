@@ -27,6 +27,7 @@
 - A lone list of bands with no leg is on one leg, and the other is unseen.
 - A side or a height that wasn't given is filled in only if the study's scheme leaves one choice, and the words then say so. Otherwise those fields get the `unknown` sign, and the bands go in words.
 - A band is written only with codes that the study uses in that position. A color that wasn't made out is never filled in.
+- Bands whose doubts or lettering would spell the `bare` or the `unseen` sign get the `unknown` sign, with words.
 - A table is refused if its `unseen` or `unknown` sign is blank or the same as `bare`, or if one of those three spells a list of its codes, as `bare RW` does with the codes `R` and `W`.
 - A table is refused if `unsure` or `either` adds nothing to show the doubt, or turns one of its codes into other codes, as `unsure *f` does with `G` and `Gf`.
 - A table is refused if `bare` is blank and its template has only spaces, or nothing, between two fields.

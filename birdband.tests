@@ -76,3 +76,19 @@ test "a height or a side is only inferred if the scheme leaves no choice, and ne
 test "a guess that the study never uses in that position has no code, and is given in words" {
   expect written("Plovers", "UL: red?") == "?,?:?,? (upper left: red (unsure))"
 }
+
+fn written_with(rows: Str, text: Str) -> Text {
+  tables = "study S; band R red; band W white lettered; layout LL: [R] [W]; write \{LL}; {rows}"
+  Studies.read(tables.replace("; ", "\n")).report("LL: {text}").matches[0].text
+}
+
+test "bands that would spell the sign for no bands, or for unseen, are given in words" {
+  expect written_with("bare ??", "something/something")
+    == "? (lower left: unknown color over unknown color)"
+  expect written_with("bare R!; unsure *!", "red?") == "? (lower left: red (unsure))"
+  expect written_with("bare W0; lettering *", "white 0")
+    == `? (lower left: white with lettering "0")`
+  expect written_with("bare -; unseen W0; lettering *", "white 0")
+    == `? (lower left: white with lettering "0")`
+  expect written_with("bare W0; lettering *", "white 1") == "W1"
+}

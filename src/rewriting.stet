@@ -71,12 +71,9 @@ fn finish(target: Study, legs: Legs?, take notes: List<Text>) -> Rewriting {
 }
 
 fn write_field(legs: Legs?, target: Study, position: Position) -> Text {
-  // **Unseen isn't bare.** With no bands to show, a field says "no bands" only if that was seen.
-  claim if result == target.signs.bare {
-    legs is some(known)
-      and (is_seen_bare(leg_on(known, position.side), position.extent)
-        or view_of(leg_on(known, position.side), position.extent) is some(:banded(_)))
-  }
+  // **Unseen isn't bare.** A field says "no bands" exactly when that was seen.
+  claim (result == target.signs.bare)
+    == (legs is some(known) and is_seen_bare(leg_on(known, position.side), position.extent))
 
   sided = legs else return target.signs.unknown
   view = view_of(leg_on(sided, position.side), position.extent) else return target.signs.unknown

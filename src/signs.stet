@@ -26,11 +26,21 @@ pub data Signs {
 
 // `palette` has the marks that the study uses in this position.
 pub fn Signs.write(self, view: View, palette: [Mark]) -> Text {
+  // **Unseen isn't bare,** and nor are bands.
+  claim (result == @bare) == (view is :bare)
+
   match view {
     :unseen | :possibly_bare => @unseen else @unknown
     :bare => @bare
-    :banded(stack) => stack.bands.map(band => @write_band(band, palette)).join(@between_bands)
+    :banded(stack) => @write_bands(stack.bands, palette) else @unknown
   }
+}
+
+// Returns none if the bands would be mistaken for a bare or an unseen position. A table is refused
+// if its codes alone can spell those signs, but doubts and lettering can spell them too.
+fn Signs.write_bands(self, bands: [Band], palette: [Mark]) -> Text? {
+  text = bands.map(band => @write_band(band, palette)).join(@between_bands)
+  if text == @bare or text == @unseen { none } else { text }
 }
 
 pub fn Signs.write_band(self, band: Band, palette: [Mark]) -> Text {
@@ -60,8 +70,9 @@ pub fn Signs.can_express(self, view: View, palette: [Mark]) -> Bool {
     :unseen => @unseen is not none
     :possibly_bare => false
     :bare => true
-    :banded(stack) =>
-      not stack.may_have_more and stack.bands.all(band => @can_express_band(band, palette))
+    :banded(stack) => not stack.may_have_more
+      and stack.bands.all(band => @can_express_band(band, palette))
+      and @write_bands(stack.bands, palette) is not none
   }
 }
 
