@@ -1,6 +1,9 @@
 // Checks the rules on the finished text, for generated sightings and several kinds of notation.
 
+import random
+import ./model
 import ./samples { Sample, sample_bands }
+import ./scenes
 import ./tables
 
 // A study that has no way to write any doubt.
@@ -116,5 +119,26 @@ test "each doubt that the notation can't express is in the words" (sample: Sampl
     }
 
     if needs_words { expect written.text.contains(wording.of_view(view)) }
+  }
+}
+
+test "any notation, layouts and sighting give the text that the model does" (seed: Int) {
+  var rng = random.new(seed)
+  for _ in 0..20 {
+    scene = scenes.draw(edit rng)
+    written = rewrite(scene.seen, tables.read(scene.table())[0])
+    expect written.map(found => (found.notation, found.notes)) == model.expected(scene)
+  }
+}
+
+test "the drawn scenes reach each way of placing the legs, and rule some studies out" {
+  var rng = random.new(1)
+  outcomes = List.filled_by(400, _ => model.expected(scenes.draw(edit rng)))
+  expect 10 <= outcomes.count(outcome => outcome is none) <= 100
+  expect outcomes.count(outcome => outcome is some((_, []))) >= 5
+  for words in ["right not given", "right inferred", "heights not given", "heights inferred"] {
+    expect outcomes.count(
+      outcome => outcome is some((_, notes)) and notes.any(note => note.contains(words))
+    ) >= 10
   }
 }
