@@ -1,6 +1,7 @@
 // Writes one position in a study's codes and signs, and knows what they can't express.
 
 import ./marks { Mark }
+import ./notation
 import ./sighting { Band, View }
 
 // Text that goes around something, such as "(" and ")".
@@ -28,6 +29,10 @@ pub data Signs {
 pub fn Signs.write(self, view: View, palette: [Mark]) -> Text {
   // **Unseen isn't bare,** and nor are bands.
   claim (result == @bare) == (view is :bare)
+  claim if view is :unseen | :possibly_bare { result == (@unseen else @unknown) }
+
+  // **Order.**
+  claim if view is :banded(stack) { notation.shows_bands(result, stack.bands, self, palette) }
 
   match view {
     :unseen | :possibly_bare => @unseen else @unknown
@@ -39,11 +44,15 @@ pub fn Signs.write(self, view: View, palette: [Mark]) -> Text {
 // Returns none if the bands would be mistaken for a bare or an unseen position. A table is refused
 // if its codes alone can spell those signs, but doubts and lettering can spell them too.
 fn Signs.write_bands(self, bands: [Band], palette: [Mark]) -> Text? {
+  claim notation.shows_bands(result else @unknown, bands, self, palette)
+
   text = bands.map(band => @write_band(band, palette)).join(@between_bands)
   if text == @bare or text == @unseen { none } else { text }
 }
 
 pub fn Signs.write_band(self, band: Band, palette: [Mark]) -> Text {
+  claim notation.shows_band(result, band, self, palette)
+
   codes = codes_of(closest_marks(band, palette))
   var text = if codes is [only] {
     only
@@ -120,6 +129,8 @@ pub fn unstated_details(band: Band, palette: [Mark]) -> List<Text> {
 // The marks to write for a band, in the order that the member named them. A color that wasn't made
 // out is never filled in from the scheme.
 fn closest_marks(band: Band, palette: [Mark]) -> List<Mark> {
+  claim every mark in result { palette.has(mark) and notation.has_color_of(mark, band) }
+
   if band.colors.is_empty() { return [] }
 
   possible = palette.filter(mark => mark.resembles(band))
@@ -135,6 +146,9 @@ fn is_closer(mark: Mark, than: Mark, band: Band) -> Bool {
 }
 
 fn codes_of(written: [Mark]) -> List<Text> {
+  claim every code in result { written.any(mark => mark.code == code) }
+  claim every mark in written { result.has(mark.code) }
+
   var codes = List<Text>()
   for mark in written { codes.push_unique(mark.code) }
   codes
