@@ -8,6 +8,7 @@ must not panic
 must terminate
 
 import ./src/description
+import ./src/notation
 import ./src/rewriting { Rewriting }
 import ./src/sighting { Sighting }
 import ./src/study { Study }
@@ -42,6 +43,16 @@ export fn Studies.report(self, text: [u8]) -> Report fails Unreadable {
     every target in @all {
       if truth.could_be_of(result.sighting, target.layouts) {
         result.matches.any(found => found.study_name == target.name)
+      }
+    }
+  }
+
+  // **Unseen isn't bare** and **Order.**
+  claim if succeeds {
+    every found in result.matches {
+      any target in @all {
+        found.study_name == target.name
+          and notation.shows_sighting(found.notation, result.sighting, target)
       }
     }
   }

@@ -2,12 +2,104 @@
 // code that writes one.
 
 import ./marks { Mark }
-import ./sighting { Band }
+import ./sighting { Band, Leg, Legs, Sighting, Stack, View }
 import ./signs { Frame, Signs }
+import ./study { Extent, Position, Study }
 import ./truth
 
-// **Order.** The text has one part for each band, from top to bottom. `palette` has the marks that
-// the study uses in this position.
+// The text is the sighting in the study's notation.
+pub spec fn shows_sighting(text: [u8], seen: Sighting, target: Study) -> Bool {
+  (seen is :sides_unknown(_) and fills_template(text, none, target)) or any legs: Legs {
+    is_placing_of(legs, seen) and fills_template(text, legs, target)
+  }
+}
+
+// The legs are the sighting's, with no change but for sides and heights that it didn't give.
+pub spec fn is_placing_of(legs: Legs, seen: Sighting) -> Bool {
+  match seen {
+    :sided(given) => is_same_leg(legs.left, given.left) and is_same_leg(legs.right, given.right)
+    :sides_unknown(given) => (is_same_leg(legs.left, given.one)
+        and is_same_leg(legs.right, given.other))
+      or (is_same_leg(legs.left, given.other) and is_same_leg(legs.right, given.one))
+  }
+}
+
+pub spec fn is_same_leg(placed: Leg, given: Leg) -> Bool {
+  placed == given
+    or (given is :heights_unknown(stack)
+      and placed is :halves(halves)
+      and bands_in(halves.upper) + bands_in(halves.lower) == stack.bands
+      and is_part_of(halves.upper, stack)
+      and is_part_of(halves.lower, stack))
+}
+
+// A half that gets none of the stack's bands is unseen, and a partial view stays partial.
+spec fn is_part_of(half: View, stack: Stack) -> Bool {
+  half is :unseen or (half is :banded(part) and part.may_have_more == stack.may_have_more)
+}
+
+// The text is the study's template with each field filled in. `legs` is none if it isn't known
+// which is the left.
+pub spec fn fills_template(text: [u8], legs: Legs?, target: Study) -> Bool {
+  any parts: List<Text> {
+    parts.size == target.template.size
+      and text == parts.join("")
+      and every at, piece in target.template {
+        match piece {
+          :literal(literal) => parts[at] == literal
+          :field(position) => is_field(parts[at], legs, position, target)
+        }
+      }
+  }
+}
+
+pub spec fn is_field(text: [u8], legs: Legs?, position: Position, target: Study) -> Bool {
+  using = target.signs
+  sided = legs else return text == using.unknown
+  leg = if position.side is :left { sided.left } else { sided.right }
+
+  // **Unseen isn't bare,** and nor are bands.
+  if is_seen_bare(leg, position.extent) { return text == using.bare }
+  if text == using.bare { return false }
+
+  if leg is :heights_unknown(_) and position.extent is not :whole { return text == using.unknown }
+  bands = bands_at(leg, position.extent)
+  if bands.is_empty() { return text == (using.unseen else using.unknown) }
+  shows_bands(text, bands, using, marks_at(position, target))
+}
+
+pub spec fn is_seen_bare(leg: Leg, extent: Extent) -> Bool {
+  leg is :halves(halves)
+    and (extent is :lower or halves.upper is :bare)
+    and (extent is :upper or halves.lower is :bare)
+}
+
+// From top to bottom.
+pub spec fn bands_at(leg: Leg, extent: Extent) -> [Band] {
+  match leg {
+    :heights_unknown(stack) => stack.bands
+    :halves(halves) => match extent {
+      :upper => bands_in(halves.upper)
+      :lower => bands_in(halves.lower)
+      :whole => bands_in(halves.upper) + bands_in(halves.lower)
+    }
+  }
+}
+
+pub spec fn bands_in(view: View) -> [Band] {
+  if view is :banded(stack) { stack.bands } else { [] }
+}
+
+// The marks that one of the study's layouts has in this position.
+pub spec fn marks_at(position: Position, target: Study) -> [Mark] {
+  target.marks.filter(mark => target.layouts.any(layout => {
+    leg = if position.side is :left { layout.left } else { layout.right }
+    (position.extent is :upper | :whole and leg.upper.any(slot => slot.marks.has(mark)))
+      or (position.extent is :lower | :whole and leg.lower.any(slot => slot.marks.has(mark)))
+  }))
+}
+
+// **Order.** The text has one part for each band, from top to bottom.
 pub spec fn shows_bands(text: [u8], bands: [Band], using: Signs, palette: [Mark]) -> Bool {
   any parts: List<Text> {
     parts.size == bands.size

@@ -1,6 +1,7 @@
 // Writes a sighting the way that one study expects it.
 
 import ./marks { Mark }
+import ./notation { is_seen_bare }
 import ./scheme { LegLayout }
 import ./sighting { Band, Halves, Leg, Legs, Sighting, View }
 import ./signs
@@ -22,6 +23,7 @@ pub data Rewriting {
 pub fn rewrite(seen: Sighting, target: Study) -> Rewriting? {
   claim if truth.could_be_of(seen, target.layouts) { result is not none }
   claim if result is some(written) { written.study_name == target.name }
+  claim if result is some(written) { notation.shows_sighting(written.notation, seen, target) }
 
   fitting = scheme.fitting_sides(seen, target.layouts)
   legs = try fitting.first()
@@ -51,6 +53,7 @@ fn with_heights(leg: Leg, target: Study, side: LegSide, layouts: [LegLayout]) ->
 
   // **Unseen isn't bare.**
   claim every extent: Extent { is_seen_bare(result, extent) == is_seen_bare(leg, extent) }
+  claim notation.is_same_leg(result, leg)
 
   if target.writes(Position { side, extent: :whole }) { return leg }
   :heights_unknown(stack) = leg else return leg
@@ -59,21 +62,24 @@ fn with_heights(leg: Leg, target: Study, side: LegSide, layouts: [LegLayout]) ->
 
 // `legs` is none if it isn't known which is the left.
 fn finish(target: Study, legs: Legs?, take notes: List<Text>) -> Rewriting {
-  notation = target.template
+  claim notation.fills_template(result.notation, legs, target)
+
+  filled = target.template
     .map(piece => match piece {
       :literal(text) => text
       :field(position) => write_field(legs, target, position)
     })
     .join("")
 
-  text = if notes.is_empty() { notation } else { notation + " (" + notes.join("; ") + ")" }
-  Rewriting { study_name: target.name, text, notation, notes }
+  text = if notes.is_empty() { filled } else { filled + " (" + notes.join("; ") + ")" }
+  Rewriting { study_name: target.name, text, notation: filled, notes }
 }
 
 fn write_field(legs: Legs?, target: Study, position: Position) -> Text {
   // **Unseen isn't bare.** A field says "no bands" exactly when that was seen.
   claim (result == target.signs.bare)
     == (legs is some(known) and is_seen_bare(leg_on(known, position.side), position.extent))
+  claim notation.is_field(result, legs, position, target)
 
   sided = legs else return target.signs.unknown
   view = view_of(leg_on(sided, position.side), position.extent) else return target.signs.unknown
@@ -82,12 +88,6 @@ fn write_field(legs: Legs?, target: Study, position: Position) -> Text {
 
 fn leg_on(legs: Legs, side: LegSide) -> read Leg {
   if side is :left { legs.left } else { legs.right }
-}
-
-spec fn is_seen_bare(leg: Leg, extent: Extent) -> Bool {
-  leg is :halves(halves)
-    and (extent is :lower or halves.upper is :bare)
-    and (extent is :upper or halves.lower is :bare)
 }
 
 // Returns none for half of a leg whose bands have no heights.

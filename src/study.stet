@@ -1,6 +1,7 @@
 // A study's scheme and its notation.
 
 import ./marks { Mark }
+import ./notation
 import ./scheme { Layout, LegLayout, Slot }
 import ./signs { Signs }
 
@@ -35,6 +36,8 @@ pub fn Study.writes(self, position: Position) -> Bool { @template.has(:field(pos
 
 // The marks that the study ever puts in this position.
 pub fn Study.palette(self, position: Position) -> List<Mark> {
+  claim result == notation.marks_at(position, self)
+
   @marks.filter(mark => @layouts.any(layout => match position.side {
     :left => is_used_on(layout.left, position.extent, mark)
     :right => is_used_on(layout.right, position.extent, mark)
