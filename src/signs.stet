@@ -1,5 +1,6 @@
 // Writes one position in a study's codes and signs, and knows what they can't express.
 
+import ./doubt
 import ./marks { Mark }
 import ./notation
 import ./sighting { Band, View }
@@ -34,6 +35,9 @@ pub fn Signs.write(self, view: View, palette: [Mark]) -> Text {
   // **Order.**
   claim if view is :banded(stack) { notation.shows_bands(result, stack.bands, self, palette) }
 
+  // **Doubt survives.**
+  claim if @can_express(view, palette) returns true { doubt.says_all(result, view, self, palette) }
+
   match view {
     :unseen | :possibly_bare => @unseen else @unknown
     :bare => @bare
@@ -45,6 +49,10 @@ pub fn Signs.write(self, view: View, palette: [Mark]) -> Text {
 // if its codes alone can spell those signs, but doubts and lettering can spell them too.
 fn Signs.write_bands(self, bands: [Band], palette: [Mark]) -> Text? {
   claim notation.shows_bands(result else @unknown, bands, self, palette)
+  claim if result is some(text)
+      and every band in bands { @can_express_band(band, palette) returns true } {
+    doubt.says_all_of_bands(text, bands, self, palette)
+  }
 
   text = bands.map(band => @write_band(band, palette)).join(@between_bands)
   if text == @bare or text == @unseen { none } else { text }
@@ -52,6 +60,9 @@ fn Signs.write_bands(self, bands: [Band], palette: [Mark]) -> Text? {
 
 pub fn Signs.write_band(self, band: Band, palette: [Mark]) -> Text {
   claim notation.shows_band(result, band, self, palette)
+  claim if @can_express_band(band, palette) returns true {
+    doubt.says_all_of_band(result, band, self, palette)
+  }
 
   codes = codes_of(closest_marks(band, palette))
   var text = if codes is [only] {
@@ -129,7 +140,9 @@ pub fn unstated_details(band: Band, palette: [Mark]) -> List<Text> {
 // The marks to write for a band, in the order that the member named them. A color that wasn't made
 // out is never filled in from the scheme.
 fn closest_marks(band: Band, palette: [Mark]) -> List<Mark> {
-  claim every mark in result { palette.has(mark) and notation.has_color_of(mark, band) }
+  claim every mark in result {
+    palette.has(mark) and mark.resembles(band) and notation.has_color_of(mark, band)
+  }
 
   if band.colors.is_empty() { return [] }
 
