@@ -8,6 +8,7 @@ must not panic
 must terminate
 
 import ./src/description
+import ./src/doubt
 import ./src/notation
 import ./src/rewriting { Rewriting }
 import ./src/sighting { Sighting }
@@ -47,12 +48,13 @@ export fn Studies.report(self, text: [u8]) -> Report fails Unreadable {
     }
   }
 
-  // **Unseen isn't bare** and **Order.**
+  // **Unseen isn't bare,** **Order** and **Doubt survives.**
   claim if succeeds {
     every found in result.matches {
       any target in @all {
         found.study_name == target.name
-          and notation.shows_sighting(found.notation, result.sighting, target)
+          and notation.shows_sighting(found.notation, found.notes, result.sighting, target)
+          and doubt.has_notes(found.text, found.notation, found.notes)
       }
     }
   }

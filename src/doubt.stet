@@ -1,9 +1,114 @@
-// For proofs only: what it takes for a notation to leave no doubt out.
+// For proofs only: what it takes for a notation and its notes to leave no doubt out.
+// The words come from `wording` and `Position.label`, which are only tested. Nothing else here
+// calls the code that writes a sighting.
 
 import ./marks { Mark }
 import ./notation
-import ./sighting { Band, View }
+import ./sighting { Band, Leg, Legs, Sighting, View }
 import ./signs { Signs }
+import ./study { Extent, LegSide, Position, Study }
+import ./wording
+
+// The text to show is the notation, and then every note.
+pub spec fn has_notes(text: [u8], written: [u8], notes: [Text]) -> Bool {
+  text == if notes.is_empty() { written } else { written + " (" + notes.join("; ") + ")" }
+}
+
+// With the sides unknown, the words have the whole record.
+pub spec fn gives_whole_record(notes: [Text], seen: Sighting) -> Bool {
+  wording.of_sighting(seen) returns _
+    and notes.has(wording.of_sighting(seen))
+    and notes.has("left and right not given")
+}
+
+// A side or a height that the member didn't give is never filled in silently.
+pub spec fn admits_inferences(notes: [Text], legs: Legs, seen: Sighting) -> Bool {
+  has_given_heights = match seen {
+    :sided(given) => legs == given
+    :sides_unknown(given) => (legs.left == given.one and legs.right == given.other)
+      or (legs.left == given.other and legs.right == given.one)
+  }
+
+  (seen is :sided(_) or notes.has("left and right inferred from the study's scheme"))
+    and (has_given_heights or notes.has("heights inferred from the study's scheme"))
+}
+
+// A field says all that the member did of its position, or else the notes do.
+pub spec fn is_kept(
+  text: [u8],
+  notes: [Text],
+  legs: Legs,
+  position: Position,
+  target: Study,
+) -> Bool {
+  leg = notation.leg_at(legs, position.side)
+  has_words(notes, leg, position) or field_says_all(text, leg, position, target)
+}
+
+pub spec fn field_says_all(text: [u8], leg: Leg, position: Position, target: Study) -> Bool {
+  any view: View {
+    is_view_of(view, leg, position.extent)
+      and says_all(text, view, target.signs, notation.marks_at(position, target))
+  }
+}
+
+// Where the template has no field, the notes have any bands that were or may have been there.
+pub spec fn covers_gaps(notes: [Text], leg: Leg, side: LegSide, target: Study) -> Bool {
+  every extent: Extent {
+    position = Position { side, extent }
+    extent is :whole
+      or target.template.has(:field(position))
+      or target.template.has(:field(Position { side, extent: :whole }))
+      or is_view_of(:unseen, leg, extent)
+      or is_view_of(:bare, leg, extent)
+      or has_words(notes, leg, position)
+  }
+}
+
+// A note begins with the words for the whole leg, or with those for this position.
+pub spec fn has_words(notes: [Text], leg: Leg, position: Position) -> Bool {
+  any note in notes {
+    is_note_on_leg(note, leg, position.side) or is_note_on_position(note, leg, position)
+  }
+}
+
+pub spec fn is_note_on_leg(note: [u8], leg: Leg, side: LegSide) -> Bool {
+  wording.of_leg(side.name, leg) returns _
+    and wording.of_leg(side.name, leg).bytes.is_prefix_of(note)
+}
+
+pub spec fn is_note_on_position(note: [u8], leg: Leg, position: Position) -> Bool {
+  any view: View {
+    is_view_of(view, leg, position.extent) and is_note_on_view(note, view, position)
+  }
+}
+
+pub spec fn is_note_on_view(note: [u8], view: View, position: Position) -> Bool {
+  position.label() returns _
+    and wording.of_view(view) returns _
+    and (position.label().bytes + ": " + wording.of_view(view).bytes).is_prefix_of(note)
+}
+
+// The view is all that was seen of this part of the leg. One view can't stand for two halves if
+// either has a doubt that the other hasn't.
+pub spec fn is_view_of(view: View, leg: Leg, extent: Extent) -> Bool {
+  match leg {
+    :heights_unknown(stack) => extent is :whole and view is :banded(whole) and whole == stack
+    :halves(halves) => match extent {
+      :upper => view == halves.upper
+      :lower => view == halves.lower
+      :whole => (view is :unseen and halves.upper is :unseen and halves.lower is :unseen)
+        or (is_complete(view)
+          and is_complete(halves.upper)
+          and is_complete(halves.lower)
+          and notation.bands_in(view) == notation.bands_at(leg, :whole))
+    }
+  }
+}
+
+spec fn is_complete(view: View) -> Bool {
+  view is :bare or (view is :banded(stack) and not stack.may_have_more)
+}
 
 // The text says all that the member did, so it needs no words.
 pub spec fn says_all(text: [u8], view: View, using: Signs, palette: [Mark]) -> Bool {

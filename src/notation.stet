@@ -1,17 +1,25 @@
 // For proofs only: what a sighting has to look like in a study's notation. None of this calls the
 // code that writes one.
 
+import ./doubt
 import ./marks { Mark }
 import ./sighting { Band, Leg, Legs, Sighting, Stack, View }
 import ./signs { Frame, Signs }
-import ./study { Extent, Position, Study }
+import ./study { Extent, LegSide, Position, Study }
 import ./truth
 
-// The text is the sighting in the study's notation.
-pub spec fn shows_sighting(text: [u8], seen: Sighting, target: Study) -> Bool {
-  (seen is :sides_unknown(_) and fills_template(text, none, target)) or any legs: Legs {
-    is_placing_of(legs, seen) and fills_template(text, legs, target)
-  }
+// The text is the sighting in the study's notation, and the notes have what it leaves out.
+pub spec fn shows_sighting(text: [u8], notes: [Text], seen: Sighting, target: Study) -> Bool {
+  (seen is :sides_unknown(_)
+      and fills_template(text, notes, none, target)
+      and doubt.gives_whole_record(notes, seen))
+    or any legs: Legs {
+      is_placing_of(legs, seen)
+        and fills_template(text, notes, legs, target)
+        and doubt.admits_inferences(notes, legs, seen)
+        and doubt.covers_gaps(notes, legs.left, :left, target)
+        and doubt.covers_gaps(notes, legs.right, :right, target)
+    }
 }
 
 // The legs are the sighting's, with no change but for sides and heights that it didn't give.
@@ -40,7 +48,7 @@ spec fn is_part_of(half: View, stack: Stack) -> Bool {
 
 // The text is the study's template with each field filled in. `legs` is none if it isn't known
 // which is the left.
-pub spec fn fills_template(text: [u8], legs: Legs?, target: Study) -> Bool {
+pub spec fn fills_template(text: [u8], notes: [Text], legs: Legs?, target: Study) -> Bool {
   any parts: List<Text> {
     parts.size == target.template.size
       and text == parts.join("")
@@ -48,6 +56,7 @@ pub spec fn fills_template(text: [u8], legs: Legs?, target: Study) -> Bool {
         match piece {
           :literal(literal) => parts[at] == literal
           :field(position) => is_field(parts[at], legs, position, target)
+            and if legs is some(sided) { doubt.is_kept(parts[at], notes, sided, position, target) }
         }
       }
   }
@@ -56,7 +65,7 @@ pub spec fn fills_template(text: [u8], legs: Legs?, target: Study) -> Bool {
 pub spec fn is_field(text: [u8], legs: Legs?, position: Position, target: Study) -> Bool {
   using = target.signs
   sided = legs else return text == using.unknown
-  leg = if position.side is :left { sided.left } else { sided.right }
+  leg = leg_at(sided, position.side)
 
   // **Unseen isn't bare,** and nor are bands.
   if is_seen_bare(leg, position.extent) { return text == using.bare }
@@ -66,6 +75,10 @@ pub spec fn is_field(text: [u8], legs: Legs?, position: Position, target: Study)
   bands = bands_at(leg, position.extent)
   if bands.is_empty() { return text == (using.unseen else using.unknown) }
   shows_bands(text, bands, using, marks_at(position, target))
+}
+
+pub spec fn leg_at(legs: Legs, side: LegSide) -> Leg {
+  if side is :left { legs.left } else { legs.right }
 }
 
 pub spec fn is_seen_bare(leg: Leg, extent: Extent) -> Bool {

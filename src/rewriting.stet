@@ -1,5 +1,6 @@
 // Writes a sighting the way that one study expects it.
 
+import ./doubt
 import ./marks { Mark }
 import ./notation { is_seen_bare }
 import ./scheme { LegLayout }
@@ -23,7 +24,10 @@ pub data Rewriting {
 pub fn rewrite(seen: Sighting, target: Study) -> Rewriting? {
   claim if truth.could_be_of(seen, target.layouts) { result is not none }
   claim if result is some(written) { written.study_name == target.name }
-  claim if result is some(written) { notation.shows_sighting(written.notation, seen, target) }
+  claim if result is some(written) {
+    notation.shows_sighting(written.notation, written.notes, seen, target)
+      and doubt.has_notes(written.text, written.notation, written.notes)
+  }
 
   fitting = scheme.fitting_sides(seen, target.layouts)
   legs = try fitting.first()
@@ -62,7 +66,13 @@ fn with_heights(leg: Leg, target: Study, side: LegSide, layouts: [LegLayout]) ->
 
 // `legs` is none if it isn't known which is the left.
 fn finish(target: Study, legs: Legs?, take notes: List<Text>) -> Rewriting {
-  claim notation.fills_template(result.notation, legs, target)
+  proved require if legs is some(sided) {
+    is_accounted_for(sided.left, :left, notes, target)
+      and is_accounted_for(sided.right, :right, notes, target)
+  }
+
+  claim result.notes == old notes and doubt.has_notes(result.text, result.notation, result.notes)
+  claim notation.fills_template(result.notation, result.notes, legs, target)
 
   filled = target.template
     .map(piece => match piece {
@@ -80,6 +90,10 @@ fn write_field(legs: Legs?, target: Study, position: Position) -> Text {
   claim (result == target.signs.bare)
     == (legs is some(known) and is_seen_bare(leg_on(known, position.side), position.extent))
   claim notation.is_field(result, legs, position, target)
+  claim if legs is some(known)
+      and is_expressed(notation.leg_at(known, position.side), position, target) {
+    doubt.field_says_all(result, notation.leg_at(known, position.side), position, target)
+  }
 
   sided = legs else return target.signs.unknown
   view = view_of(leg_on(sided, position.side), position.extent) else return target.signs.unknown
@@ -105,7 +119,32 @@ fn view_of(leg: Leg, extent: Extent) -> View? {
   }
 }
 
+// Each of the leg's fields has words, or needs none.
+spec fn is_accounted_for(leg: Leg, side: LegSide, notes: [Text], target: Study) -> Bool {
+  every piece in target.template {
+    if piece is :field(position) and position.side == side {
+      doubt.has_words(notes, leg, position) or is_expressed(leg, position, target)
+    }
+  }
+}
+
+spec fn is_expressed(leg: Leg, position: Position, target: Study) -> Bool {
+  view_of(leg, position.extent) returns _
+    and view_of(leg, position.extent) is some(view)
+    and doubt.is_view_of(view, leg, position.extent)
+    and can_write(view, position, target)
+}
+
+spec fn can_write(view: View, position: Position, target: Study) -> Bool {
+  target.palette(position) returns _
+    and target.signs.can_express(view, target.palette(position)) returns _
+    and target.signs.can_express(view, target.palette(position))
+}
+
 fn leg_notes(leg: Leg, target: Study, side: LegSide) -> List<Text> {
+  claim is_accounted_for(leg, side, result, target)
+  claim doubt.covers_gaps(result, leg, side, target)
+
   whole = Position { side, extent: :whole }
   match leg {
     :heights_unknown(stack) if target.writes(whole) => view_notes(:banded(stack), target, whole)
@@ -125,6 +164,13 @@ fn leg_notes(leg: Leg, target: Study, side: LegSide) -> List<Text> {
 
 // Returns a note with the whole view, or no notes if the notation has said it all.
 fn view_notes(view: View, target: Study, position: Position) -> List<Text> {
+  claim result.any(note => doubt.is_note_on_view(note, view, position))
+    or if target.template.has(:field(position)) {
+      can_write(view, position, target)
+    } else {
+      view is :unseen | :bare
+    }
+
   palette = target.palette(position)
   is_covered = if target.writes(position) {
     target.signs.can_express(view, palette)

@@ -22,12 +22,20 @@ pub fn Position.label(self) -> Text {
 // A part of a template such as "UL,LL:UR,LR".
 pub type Piece = literal(Text) | field(Position)
 
+// No two fields are for a leg and for half of that leg.
+pub type Template = List<Piece>
+  where every a in it {
+    every b in it {
+      if a is :field(one) and b is :field(other) and one.overlaps(other) { one == other }
+    }
+  }
+
 pub data Study {
   name: Text,
   marks: List<Mark>,
   // Each of the study's birds is banded in one of these ways.
   layouts: List<Layout>,
-  template: List<Piece>,
+  template: Template,
   signs: Signs,
 }
 

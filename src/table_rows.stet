@@ -4,7 +4,7 @@ import ./marks { Engraving, Mark }
 import ./scheme { Layout, Slot }
 import ./sighting { Color }
 import ./signs { Alternatives, Frame }
-import ./study { Piece, Position }
+import ./study { Piece, Position, Template }
 
 pub table Mistake  | advice: Str {
   not_utf8         | "a table has to be UTF-8"
@@ -115,7 +115,7 @@ table position_named(name: Str) -> Position? {
 }
 
 // As in "{UL},{LL}:{UR},{LR}".
-pub fn read_template(value: Str) -> List<Piece> fails Mistake {
+pub fn read_template(value: Str) -> Template fails Mistake {
   var pieces = List<Piece>(), rest = value
   loop {
     (literal, opened) = rest.cut('{')
