@@ -58,10 +58,18 @@ test reworded {
   "white maybe A12"                     => `white with lettering "A12" (unsure)`
   "white ring, unreadable"              => "white ring with lettering not read"
   "uncoded green flag"                  => "plain green flag"
+  "green flag plain"                    => "plain green flag"
+  "dark green over DG over LB"          => "dark green over dark green over light blue"
+  "brown ‘A1’ over brn [2]"             => `brown with lettering "A1" over brown with lettering "2"`
 }
 
 test "two colors with nothing to relate them are refused" {
   text = each("blue green", "blue-green", "black on white", "red bands", "white A1 B2")
+  expect reworded(text) fails Unreadable { reason: :unexpected, .. }
+}
+
+test "a band that's described in two ways at once is refused, so that neither is lost" {
+  text = each("plain white A1", "green flag or red", "green flag over ring flag")
   expect reworded(text) fails Unreadable { reason: :unexpected, .. }
 }
 

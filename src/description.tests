@@ -1,4 +1,4 @@
-import ./samples { Sample }
+import ./samples { Sample, ViewChoice }
 import ./wording
 
 fn reworded(text: Str) -> Text { wording.of_sighting(read(text)) }
@@ -60,9 +60,15 @@ test "a dash at the end of any other line means no bands" {
     == "left leg: no bands; right leg: upper red, lower not seen"
   expect reworded("upper left -\nlower: red")
     == "left leg: upper no bands, lower red; right leg: not seen"
+  expect reworded("left -\nright: red") == "left leg: no bands; right leg: red"
+  expect reworded("left -, upper hidden")
+    == "left leg: upper not seen, lower no bands; right leg: not seen"
 }
 
 test reworded {
+  "L red R hidden"                     => "left leg: red; right leg: not seen"
+  "right: red, other leg bare"         => "left leg: no bands; right leg: red"
+  "left: red, lower hidden"            => "left leg: upper red, lower not seen; right leg: not seen"
   "I saw red on left, right bare"      => "left leg: red; right leg: no bands"
   "I saw red on left. Right: none"     => "left leg: red; right leg: no bands"
   "LL: none"                           => "left leg: upper not seen, lower no bands; right leg: not seen"
@@ -84,6 +90,7 @@ test "the compact form is left:right, with the upper half first" {
   expect reworded("?,R:Gf(a1)M,-")
     == "left leg: upper not seen, lower red; "
       + `right leg: upper green flag with lettering "A1" over metal, lower no bands`
+  expect reworded("W(?):-") == "left leg: white with lettering not read; right leg: no bands"
   expect reworded("R: M") == "left leg: not seen; right leg: metal"
 }
 
@@ -116,4 +123,60 @@ test refusal {
 
 test "a record's words read back as the same record" (sample: Sample) {
   expect read(wording.of_sighting(sample.sighting())) == sample.sighting()
+}
+
+// **Unseen isn't bare.**
+test "no way of saying that a leg was out of sight makes it bare" {
+  phrase = each(
+    "unseen",
+    "not seen",
+    "wasn't seen",
+    "not visible",
+    "unknown",
+    "hidden",
+    "obscured",
+    "tucked",
+    "tucked up",
+    "in water",
+    "underwater",
+    "didn't see",
+    "did not see",
+    "couldn't see",
+    "could not see",
+    "can't see",
+    "none seen",
+    "nothing seen",
+    "no bands seen",
+    "no rings seen",
+    "none visible",
+    "nothing visible",
+    "no bands visible",
+    "no rings visible",
+    "couldn't see any bands",
+    "saw no bands",
+  )
+  text = each("left: red; right: {phrase}", "red on the left, {phrase} on the right")
+  expect reworded(text) == "left leg: red; right leg: not seen"
+}
+
+// What a member says of each position, which may be nothing at all.
+data Mentions { views: [ViewChoice?; 4], first: u8, is_reversed: Bool, is_place_last: Bool }
+
+test "positions may come in any order, and one that's left out is unseen" (mentions: Mentions) {
+  var clauses = List<Text>()
+  for step in 0..4 {
+    at = (Int(mentions.first) + step) % 4
+    words = wording.of_view((mentions.views[at] else continue).view())
+    place = ["upper left", "lower left", "upper right", "lower right"][at]
+    clauses.push(if mentions.is_place_last { "{words} on the {place}" } else { "{place}: {words}" })
+  }
+
+  if mentions.is_reversed { clauses.reverse() }
+  if clauses.is_empty() { return }
+
+  views = mentions.views.map(choice => choice?.view() else :unseen)
+  expect read(clauses.join("; ")) == :sided(Legs {
+    left: :halves(Halves { upper: views[0], lower: views[1] }),
+    right: :halves(Halves { upper: views[2], lower: views[3] }),
+  })
 }

@@ -9,6 +9,7 @@ test could_read {
   "A??", "@#"    => false
   "A12?", "B##"  => true
   "A*", "@##"    => true
+  "1*", "@##"    => false
   "*2", "@##"    => true
   "*B", "@##"    => false
   "A1*2", "@##"  => true

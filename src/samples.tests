@@ -22,7 +22,7 @@ pub type ViewChoice = unseen | possibly_bare | whole(BandChoices) | partial(Band
 pub type LegChoice = halves(ViewChoice, ViewChoice) | whole(ViewChoice)
 pub data Sample { first: LegChoice, second: LegChoice, is_sided: Bool }
 
-fn ViewChoice.view(self) -> View {
+pub fn ViewChoice.view(self) -> View {
   match self {
     :unseen => :unseen
     :possibly_bare => :possibly_bare

@@ -77,5 +77,6 @@ test mistake_in {
 
 test "text that isn't a table is refused" {
   expect read("band R red") fails BadTable { mistake: :no_study, line: 1 }
+  expect read(smallest.replace("layout LL: R", "")) fails BadTable { mistake: :incomplete, line: 1 }
   expect read(['\n', 0xff]) fails BadTable { mistake: :not_utf8, line: 2 }
 }
