@@ -39,6 +39,9 @@ export fn Studies.read(text: [u8]) -> Studies fails BadTable {
 export fn Studies.report(self, text: [u8]) -> Report fails Unreadable {
   claim terminates
 
+  // Any description that can be read gets a report, of just the record that was read.
+  claim if read_sighting(text) returns record { succeeds and result.sighting == record }
+
   // **Ruled out by evidence.**
   claim if succeeds {
     every target in @all {
