@@ -5,6 +5,7 @@
 - **Does "left: red over blue" say that the rest of that leg was bare?** It's taken not to, since feathers often hide the upper leg. So it fits a study that also puts a flag there.
 - **Should a lost or faded band rule a study out?** It does, since it was observed. A study that expects losses can mark those bands as optional in its table.
 - **Are two-color bands, neck collars or notations that read from the foot up needed?** They aren't supported.
+- **Should a table be refused whenever its notation could be read two ways?** Only the clashes under "Other rules" are. With the codes `R`, `W` and `RW` and no `between`, or with the same brackets for `unsure` and `lettering`, the library writes what the table says.
 - **How long may a description be?** SPEC.md gives no limit, so the library has none, and the forum should set one.
 
 ## Rules that must always hold
@@ -19,6 +20,7 @@
 - A dash after a leg's name is a heading, and not "no bands", if the next line or sentence gives a height of that leg.
 - Bands that are listed for a height are all that's there, unless the member says "at least", "maybe more" or the like.
 - A band that the member is unsure of may be any band, or none. `?` doubts the band or the initials before it. "Maybe" doubts the rest of its list, or at the end, all of it.
+- In the compact form, a `?` beside initials is a band whose color wasn't made out, so `GY:R?` has two bands on the right.
 - Lettering whose only `?` is at its end, as in "A12?", fits any pattern, since all of it may be in doubt. Lettering is ASCII, and is recorded in capitals.
 - `B` is blue or black, `P` is pink or purple, `G` is green, `K` is black and `LL` is lower left. A description is never read by a study's own codes.
 - A slash means "over", and never "or". "Red and blue" gives no order, and is refused.

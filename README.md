@@ -70,15 +70,26 @@ The tables are one text, with a row on each line. A line that begins with `#` is
 | `unseen NS`, `lettering (*)`, `unsure *?`, `either (*/*)` | How to write each of those, if the notation can. Otherwise it goes in words |
 
 ## What's proved and what's tested
-Proved:
-- If the record is true of a bird that's banded by a study's scheme, that study is listed. [src/truth.stet](src/truth.stet) says what "true" means.
-- A field of a notation that has no bands to show gets the sign for "no bands" only if the record has all of that position as bare. Inferring heights never makes a position bare.
-- Inferring heights, and joining a leg's halves into one field, keep every band in its order.
-- No description and no table makes the library panic, and every call ends. Running out of memory still aborts the process.
+The proofs start from the record and the studies as they were read. Whether those match what was typed is only tested.
+
+Proved of `Studies.report`:
+- Any description that can be read gets a report, of just that record.
+- **Ruled out by evidence.** If the record is true of a bird that's banded by a study's scheme, that study is listed. [src/truth.stet](src/truth.stet) says what "true" means.
+- **Unseen isn't bare.** Each match's notation is its study's template with the fields filled in. A field has the sign for "no bands" exactly when the record has all of that position as bare, except that every field has the `unknown` sign if the sides stay unknown. Inferring heights never makes a position bare.
+- **Order.** A field that shows bands has one part for each, from top to bottom. Any code in that part is one that the study uses there, for a color that the member named, perhaps in another shade. The whole field has the `unknown` sign instead if the sides or heights stay unknown, or if its bands would spell the `bare` or `unseen` sign, which is checked on every call. [src/notation.stet](src/notation.stet) has the details of both rules.
+- **Doubt survives.** Either a field says all that the member did, or a note has that position in words. That covers an unseen position, "maybe none", a partial view, a guess, a choice of colors, a color that wasn't made out, and lettering, whether whole, half read or unread, with its color. Bands in a position that has no field get a note too, as does an inferred side or height. `text` has the notation and every note. [src/doubt.stet](src/doubt.stet) has the details.
+
+Proved of every call:
+- No description and no table makes the library panic, and every call ends. That doesn't limit how long it takes, and running out of memory still aborts the process, which is why `stet release` says that a call "may stop: uses the heap". `in_words` and the two advice functions check the struct that they're given at run time, so pass only one that the library made.
 
 Only tested:
-- That descriptions and tables are read correctly, including that a leg nobody mentioned is recorded as unseen.
-- That a study which can't fit is left out.
-- That the finished text has the right codes, in order and in the right fields.
-- That doubt which a notation can't express is added in words.
+- That descriptions and tables are read correctly. That includes the order of the bands in the record, that a leg nobody mentioned is unseen, and that a table with misleading signs is refused.
+- That the words themselves are right. Generated records are put into words and read back.
+- That a study which can't fit is left out, and that an inferred side or height is the only one that the scheme allows.
+- That a band gets the closest code, and gets the `unknown` sign or words only when it needs them.
+- That the words say when a shade, "ring or flag" or lettering that matters to the study wasn't given.
 - The C side: the structs, threads, leaks and megabyte descriptions ([test/hosts.sh](test/hosts.sh)).
+
+To test the finished text, [src/scenes.tests](src/scenes.tests) generates studies with up to three layouts and any mix of signs, and [src/model.tests](src/model.tests) says exactly what each should get.
+
+Neither proved nor tested: that a reader can always split a finished notation back into its fields and bands. That depends on the study's own codes and signs, and only the clashes that NOTES.md lists are refused.

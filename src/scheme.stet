@@ -87,6 +87,8 @@ fn LegLayout.fitting_joints(self, stack: Stack) -> List<Size> {
       alignment.true_bands_align(stack.bands[..joint], real.upper, @upper, stack.may_have_more)
       alignment.true_bands_align(stack.bands[joint..], real.lower, @lower, stack.may_have_more)
       alignment.aligns_upside_down(stack.bands[joint..], @lower, stack.may_have_more)
+
+      // `from_bottom` counts the bands that are below the joint.
       prove stack.bands.reversed()[..count - joint] == stack.bands[joint..].reversed()
     }
 
