@@ -55,6 +55,17 @@ test "a dash that heads a line for each height doesn't make the leg bare" {
     == "left leg: upper no bands, lower red; right leg: not seen"
 }
 
+test "a dash that may head the clauses after it is refused" {
+  text = each(
+    "lower legs - left red/blue, right metal",
+    "Upper legs -\nleft: hidden\nright: hidden",
+    "Left leg -\n\nupper: hidden",
+    "Left leg -\nUL: hidden",
+    "both legs -\nupper left: hidden",
+  )
+  expect read(text) fails Unreadable { reason: :ambiguous, .. }
+}
+
 test "a dash at the end of any other line means no bands" {
   expect reworded("left -\nupper right: red")
     == "left leg: no bands; right leg: upper red, lower not seen"
