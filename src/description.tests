@@ -191,3 +191,32 @@ test "positions may come in any order, and one that's left out is unseen" (menti
     right: :halves(Halves { upper: views[2], lower: views[3] }),
   })
 }
+
+// Returns none if the description is refused.
+fn record_of(text: Str) -> Sighting? {
+  read(text) catch _ { none }
+}
+
+// **Unseen isn't bare.**
+test "a heading adds nothing to what's under it" {
+  (heading, label, place) = each(
+    ("Left leg", "upper", "upper left"),
+    ("Left leg", "below the knee", "lower left"),
+    ("Left leg", "UL", "upper left"),
+    ("Right", "lower right", "lower right"),
+    ("Both legs", "upper", "upper legs"),
+    ("Both legs", "upper left", "upper left"),
+    ("Both legs", "right", "right"),
+    ("Upper legs", "left", "upper left"),
+    ("Below the knees", "right leg", "lower right"),
+    ("Lower legs", "LL", "lower left"),
+  )
+  sign = each("", ":", " -", ":-", " –", "—")
+  gap = each(" ", "\n", "\n\n", "\r\n\r\n  ", ". ")
+  view = each("hidden", "none", "red over blue")
+  line = each("{label}: {view}", "{label} - {view}", "{label} {view}", "{view} on the {label}")
+
+  if record_of(heading + sign + gap + line) is some(seen) {
+    expect wording.of_sighting(seen) == reworded("{place}: {view}")
+  }
+}
