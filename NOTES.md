@@ -17,7 +17,7 @@
 
 ## Other rules
 - "No bands seen", and "nothing" or "no bands" after "saw" or "could only see" in the same sentence, mean unseen. "Maybe none" is matched and written as unseen, with words.
-- A dash after a leg's name is a heading, and not "no bands", if the next line or sentence gives a height of that leg.
+- A dash after a leg's name is a heading, and not "no bands", if the next line or sentence begins with a height. Any other dash that could head a later clause about the same place, as in "lower legs - left red", is refused.
 - Bands that are listed for a height are all that's there, unless the member says "at least", "maybe more" or the like.
 - A band that the member is unsure of may be any band, or none. `?` doubts the band or the initials before it. "Maybe" doubts the rest of its list, or at the end, all of it.
 - In the compact form, a `?` beside initials is a band whose color wasn't made out, so `GY:R?` has two bands on the right.

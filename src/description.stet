@@ -15,6 +15,8 @@ data Clause {
   view: View,
   // The clause begins with its place.
   is_labeled: Bool,
+  // Its view is a dash that could instead lead on to the next clause, as in "upper legs -".
+  may_be_heading: Bool,
   // The token to blame if the clause is refused.
   first: Token,
 }
@@ -56,11 +58,12 @@ fn read_clause(edit input: Reader, first: Token) -> Clause {
   }
 
   is_labeled = place != Place {}
+  may_be_heading = is_labeled and input.peek() is :dash and input.peek(1) is not :comma
   var view = bands.read_view(edit input, commas_join: is_labeled)
 
   // In "L red R metal", a new label ends the clause.
   if is_labeled and input.peek() is :side(_) | :position(_, _) {
-    return Clause { place, view, is_labeled, first }
+    return Clause { place, view, is_labeled, may_be_heading, first }
   }
 
   while accept_place_word(edit input, edit place) {}
@@ -69,7 +72,7 @@ fn read_clause(edit input: Reader, first: Token) -> Clause {
   }
 
   if not input.is_break() { fail input.refusal(:unexpected) }
-  Clause { place, view, is_labeled, first }
+  Clause { place, view, is_labeled, may_be_heading, first }
 }
 
 // Takes the next token if it gives a part of the place that's still missing.
@@ -147,6 +150,12 @@ fn leg_of(clause: Clause, previous: Side?, is_alone: Bool) -> Side {
 data LegDraft { upper: Clause? = none, lower: Clause? = none, whole: Clause? = none }
 
 fn LegDraft.add(edit self, clause: Clause) {
+  // **Unseen isn't bare.** A dash is only "no bands" if no later clause is about the same place.
+  overlapping = if clause.place.height is none { @upper else @lower } else { @whole }
+  if overlapping is some(heading) and heading.may_be_heading {
+    fail heading.first.refusal(:ambiguous)
+  }
+
   edit earlier = match clause.place.height {
     some(:upper) => @upper
     some(:lower) => @lower
