@@ -46,6 +46,16 @@ test "after \"could only see\", as after \"only saw\", \"nothing\" isn't bare" {
     == "left leg: at least red; right leg: not seen"
 }
 
+test "a semicolon or a wrapped line doesn't end the reach of \"saw\"" {
+  joint = each("; ", ",\n")
+  expect reworded("I saw red on the left{joint}nothing on the right")
+    == "left leg: red; right leg: not seen"
+}
+
+test "a line with a label of its own is out of the reach of \"saw\"" {
+  expect reworded("I saw a bird\nleft: red\nright: none") == "left leg: red; right leg: no bands"
+}
+
 test "a dash that heads a line for each height doesn't make the leg bare" {
   heading = each("Left leg -", "Left:-", "Left leg:")
   expect reworded("{heading}\n upper: hidden") == "left leg: not seen; right leg: not seen"
