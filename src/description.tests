@@ -230,3 +230,14 @@ test "a heading adds nothing to what's under it" {
     expect wording.of_sighting(seen) == reworded("{place}: {view}")
   }
 }
+
+// **Unseen isn't bare.**
+test "seeing nothing isn't bare, however the sentence is joined and wrapped" {
+  lead = each("I saw", "Only saw", "could only see")
+  nothing = each("nothing", "none", "no bands", "no ring")
+  second = each("{nothing} on the right", "on the right {nothing}", "{nothing} on the other leg")
+  joint = each(",", ";", " and", ", but", "\n") + each(" ", "\n", "\r\n") + each("", "and ")
+
+  seen = read("{lead} red on the left{joint}{second}")
+  expect wording.of_sighting(seen).ends_with("red; right leg: not seen")
+}
