@@ -16,7 +16,7 @@
 5. **No crash.** Nothing that a member types, and no mistake in a table, brings the forum's server down.
 
 ## Other rules
-- "No bands seen", and "nothing" or "no bands" after "saw" or "could only see" in the same sentence, mean unseen. "Maybe none" is matched and written as unseen, with words.
+- "No bands seen", and "nothing" or "no bands" after "saw" or "could only see" in the same sentence, mean unseen. A sentence ends at `.` or `!`, or before a line that has a colon. "Maybe none" is matched and written as unseen, with words.
 - A dash after a leg's name is a heading, and not "no bands", if the next line or sentence begins with a height. Any other dash that could head a later clause about the same place, as in "lower legs - left red", is refused.
 - Bands that are listed for a height are all that's there, unless the member says "at least", "maybe more" or the like.
 - A band that the member is unsure of may be any band, or none. `?` doubts the band or the initials before it. "Maybe" doubts the rest of its list, or at the end, all of it.

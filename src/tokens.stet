@@ -28,7 +28,7 @@ pub fn split(text: [u8]) -> List<Token> fails Unreadable {
     // "I saw red on the left, and nothing on the right" doesn't say that the right leg was in view.
     spelling = text[token.start..token.end].lower_ascii()
     if spelling.contains("saw") or spelling.ends_with("only see") { is_after_saw = true }
-    if token.meaning is :stop and token.is_one_byte() { is_after_saw = false }
+    if ends_sentence(spelling, text[at..]) { is_after_saw = false }
     if is_after_saw and token.meaning is :bare and spelling.starts_with("no") {
       token.meaning = :unseen
     }
@@ -38,6 +38,11 @@ pub fn split(text: [u8]) -> List<Token> fails Unreadable {
 
   resolve_by_context(edit found)
   found
+}
+
+// A sentence may be wrapped, so a line break only ends one before a line such as "right: none".
+fn ends_sentence(sign: [u8], rest: [u8]) -> Bool {
+  sign == "." or sign == "!" or (sign == "\n" and rest.cut('\n').0.has(':'))
 }
 
 // Settles whether "R" is red or right, and whether "above" and "below" refer to the joint.
