@@ -77,3 +77,13 @@ test "a comma that could be inside one band is refused" {
   text = each("white, black letters A1", "red, orange or pink")
   expect reworded(text) fails Unreadable { reason: :ambiguous, .. }
 }
+
+test "a choice between two lists isn't read as one list" {
+  text = each(
+    "red/blue or blue/red",
+    "either red/white or red/yellow",
+    "red under blue or blue under red",
+    "red or red/blue",
+  )
+  expect reworded(text) fails Unreadable { reason: :ambiguous, .. }
+}
