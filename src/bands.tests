@@ -87,3 +87,19 @@ test "a choice between two lists isn't read as one list" {
   )
   expect reworded(text) fails Unreadable { reason: :ambiguous, .. }
 }
+
+const band_names: List<Text> = ["red", "W", "B", "light blue", "metal", "something", "green flag"]
+
+type BandName = Int where 0 <= it < 7
+type BandNames = List<BandName> where 2 <= it.size <= 4
+
+// **Order,** and **Doubt survives.** The record has no way to hold such a doubt.
+test "a second try at a list never becomes part of the first" (names: BandNames, other: BandName) {
+  var second = copy names
+  at = each(0..names.size)
+  if each(true, false) { second[at] = other } else { second.swap(0, at) }
+
+  link = each("/", " over ", " under ", ", ")
+  lists = [names, second].map(list => list.map(name => band_names[name]).join(link))
+  expect reworded(lists.join(each(" or ", " or maybe "))) fails Unreadable { .. }
+}
