@@ -38,7 +38,7 @@ Time and memory grow with a description's length times the number of studies, an
 | Color | red, orange, yellow, green, blue, purple, pink, brown, white, gray, black, metal, `light green`, `dark blue`, and the initials `R O Y G B P W K M` |
 | Shape | `green ring`, `green flag`, `Gf` |
 | Lettering | `white A12`, `Gf(A12)`, `yellow with black letters "AB"`, `white, unreadable`, `plain white` |
-| Doubt | `blue or green`, `red?`, `maybe red`, `something over red`, `white A3 or A8`, `white A?3`, `white A*`, `at least red` |
+| Doubt | `blue or green`, `red over either blue or green over red`, `red?`, `maybe red`, `something over red`, `white A3 or A8`, `white A?3`, `white A*`, `at least red` |
 | Bare | `none`, `no bands`, `bare`, `-` |
 | Unseen | `not seen`, `hidden`, `?`, or just leaving it out |
 | All at once | `RW:MG` is left:right, and `M,RW:Gf,-` has the upper and lower half of each |

@@ -2,6 +2,7 @@
 
 import ./reader { Reader }
 import ./sighting { Band, Bands, Color, Readings, Stack, View }
+import ./unreadable { Unreadable }
 import ./vocabulary { Meaning }
 
 // With `commas_join`, "red, blue" is red over blue.
@@ -49,10 +50,15 @@ fn read_bands(edit input: Reader, commas_join: Bool) -> Bands {
   claim if succeeds { input.rest.size < old input.rest.size }
 
   var bands = List<Band>(), is_hedged = false, goes_down = false, goes_up = false
+  var choices = List<Choice>()
   loop {
     decreases input.rest.size
+    invariant every choice in choices { choice.at < bands.size }
 
+    has_either = input.accept(:either)
     if input.accept(:hedge) { is_hedged = true }
+    if not has_either and peek_choice(input, bands.size) is some(choice) { choices.push(choice) }
+
     unclear_order = input.refusal(:unclear_order)
     group = read_group(edit input)
     if goes_up and (goes_down or group.size > 1) { fail unclear_order }
@@ -69,10 +75,42 @@ fn read_bands(edit input: Reader, commas_join: Bool) -> Bands {
     input.skip()
   }
 
+  for choice in choices {
+    if choice.may_join_lists(bands) { fail choice.refusal }
+  }
+
   if bands.size > 1 { _ = input.accept(:plural_noun) }
   if accept_final_hedge(edit input) { bands = as_guesses(bands) }
   if goes_up { bands.reverse() }
   Bands.of(bands) else fail input.refusal(:expected_bands)
+}
+
+// The colors on each side of a band's "or", and the band's place in its list.
+data Choice { first: List<Color>, second: List<Color>, at: Size, refusal: Unreadable }
+
+fn peek_choice(input: Reader, at: Size) -> Choice? {
+  claim if succeeds and result is some(choice) { choice.at == at }
+
+  var ahead = copy input
+  _ = ahead.accept(:plain)
+  if ahead.peek() is not :shade(_) | :colors(_) { return none }
+
+  first = read_color(edit ahead)
+  if not ahead.accept(:alternative) { return none }
+  Choice { first, second: read_colors(edit ahead), at, refusal: input.refusal(:unclear_choice) }
+}
+
+// Whether the "or" may end one try at the list and begin another, as in "red/blue or blue/red".
+// The sign of that is a color that's named on both sides of it.
+fn Choice.may_join_lists(self, bands: [Band]) -> Bool {
+  require @at < bands.size
+
+  if @at == 0 or @at == bands.size - 1 { return bands.size > 1 and @first == @second }
+  if @first.is_empty() or @second.is_empty() { return true }
+
+  before = Set.of(bands[..@at].flat_map(band => band.colors) + @first)
+  after = @second + bands[@at + 1..].flat_map(band => band.colors)
+  after.any(later => before.any(color => color.overlaps(later)))
 }
 
 fn as_guesses(bands: [Band]) -> List<Band> { bands.map(band => Band { ..band, is_guess: true }) }
@@ -97,7 +135,7 @@ fn continues_list(input: Reader) -> Bool {
 
 // Reads one band, or a run of initials.
 fn read_group(edit input: Reader) -> List<Band> {
-  claim if succeeds { input.rest.size < old input.rest.size }
+  claim if succeeds { input.rest.size < old input.rest.size and result.size > 0 }
 
   if input.accept(:question_mark) { return [Band {}] }
 

@@ -85,7 +85,17 @@ test "a choice between two lists isn't read as one list" {
     "red under blue or blue under red",
     "red or red/blue",
   )
-  expect reworded(text) fails Unreadable { reason: :ambiguous, .. }
+  expect reworded(text) fails Unreadable { reason: :unclear_choice, .. }
+}
+
+test "a band in a list may still have a choice of colors" {
+  expect reworded("red/blue or green/metal") == "red over either blue or green over metal"
+  expect reworded("red over either blue or red over blue")
+    == "red over either blue or red over blue"
+  expect reworded("red over red or orange") == "red over red or orange"
+  expect reworded("either blue or green over blue") == "blue or green over blue"
+  expect reworded("blue/light or dark blue/blue")
+    == "blue over either light blue or dark blue over blue"
 }
 
 const band_names: List<Text> = ["red", "W", "B", "light blue", "metal", "something", "green flag"]

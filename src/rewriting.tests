@@ -118,7 +118,9 @@ test "each doubt that the notation can't express is in the words" (sample: Sampl
       :banded(stack) => stack.may_have_more or stack.bands.any(band => expected_for(band).1)
     }
 
-    if needs_words { expect written.text.contains(wording.of_view(view)) }
+    // A band that ends one half gains an "either" when it's in the middle of the whole leg.
+    words = wording.of_view(view).replace("either ", "")
+    if needs_words { expect written.text.replace("either ", "").contains(words) }
   }
 }
 

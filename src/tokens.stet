@@ -17,8 +17,9 @@ pub fn split(text: [u8]) -> List<Token> fails Unreadable {
 
   var found = List<Token>(), at: Size = 0, is_after_saw = false
   while at < text.size {
+    previous = found.last()?.meaning else :stop
     var token = if starts_word(text[at..]) {
-      read_word(text, at, found.last()?.meaning else :stop, is_all_capitals)
+      read_word(text, at, previous, is_all_capitals)
     } else {
       read_sign(text, at)
     }
@@ -31,6 +32,11 @@ pub fn split(text: [u8]) -> List<Token> fails Unreadable {
     if ends_sentence(spelling, text[at..]) { is_after_saw = false }
     if is_after_saw and token.meaning is :bare and spelling.starts_with("no") {
       token.meaning = :unseen
+    }
+
+    // "Either" only matters inside a list, where it shows that a choice is of one band's color.
+    if token.meaning is :either and previous is not :over | :under | :relative(_) {
+      token.meaning = :filler
     }
 
     if token.meaning is not :filler { found.push(token) }

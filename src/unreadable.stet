@@ -11,6 +11,7 @@ pub table Reason  | advice: Str {
   no_leg          | "say which leg this was on, or join it to the other bands with \"over\""
   mixed_sides     | "use either \"left\" and \"right\", or \"one leg\" and \"other leg\""
   described_twice | "this leg was already described; give it once, or each half of it once"
+  unclear_choice  | "give one list, with \"either\" before a choice of colors, or \"maybe\" before a list that's in doubt"
 }
 
 // `start..end` are the bytes of the description that are at fault.

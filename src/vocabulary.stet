@@ -23,6 +23,7 @@ pub type Meaning =
   | over
   | under
   | alternative
+  | either
   | hedge
   | partial_before
   | partial_after
@@ -122,11 +123,12 @@ table linking_phrase(phrase: Str) -> Meaning? {
   "under" or "beneath"  => :under
   "below"               => :relative(:lower)
   "or" or "or maybe" or "or possibly" or "or perhaps" => :alternative
+  "either"              => :either
   "maybe" or "possibly" or "probably" or "perhaps" or "poss" or "prob" or "i think" => :hedge
   "and" or "but"        => :stop
   "a" or "an" or "the" or "i" or "it" or "its" or "bird" or "birds" or "leg" => :filler
   "is" or "was" or "has" or "had" or "saw" or "wearing" or "with" or "on" or "only" => :filler
-  "color" or "colour" or "either" or "any bands" or "any rings" => :filler
+  "color" or "colour" or "any bands" or "any rings" => :filler
   else                  => none
 }
 

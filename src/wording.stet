@@ -30,7 +30,14 @@ pub fn of_band(band: Band) -> Text {
 }
 
 pub fn of_stack(stack: Stack) -> Text {
-  bands = stack.bands.map(of_band).join(" over ")
+  var words = List<Text>()
+  for at, band in stack.bands {
+    // Without "either", "red over blue or green over red" could be a choice between two lists.
+    needs_either = band.colors.size > 1 and 0 < at < stack.bands.size - 1
+    words.push(if needs_either { "either {of_band(band)}" } else { of_band(band) })
+  }
+
+  bands = words.join(" over ")
   if stack.may_have_more { "at least {bands}" } else { bands }
 }
 
