@@ -78,6 +78,11 @@ test "a comma that could be inside one band is refused" {
   expect reworded(text) fails Unreadable { reason: :ambiguous, .. }
 }
 
+test "a second thought or a detail after a comma isn't another band" {
+  text = each("blue, maybe green", "a flag, green", "green, flag")
+  expect reworded(text) fails Unreadable { reason: :ambiguous, .. }
+}
+
 test "a choice between two lists isn't read as one list" {
   text = each(
     "red/blue or blue/red",
