@@ -118,3 +118,24 @@ test "a second try at a list never becomes part of the first" (names: BandNames,
   lists = [names, second].map(list => list.map(name => band_names[name]).join(link))
   expect reworded(lists.join(each(" or ", " or maybe "))) fails Unreadable { .. }
 }
+
+// **Ruled out by evidence.** A band that was never there would rule out the bird's own study.
+test "commas among the words for one band never make it two" {
+  color = each("green", "dark green")
+  shape = each("flag", "ring", "a band", "plain flag")
+  doubt = each("maybe blue", "or blue", "possibly light blue", "I think", "perhaps a flag")
+  code = each("A12", "code A12", "white letters A12", "unreadable")
+  var parts: List<Text> = [color, shape, doubt, code]
+  parts.swap(0, each(0, 1))
+  parts.swap(each(1, 2), each(2, 3))
+
+  text = parts[..each(2, 3, 4)].join(", ")
+  words = reworded(text) catch _ { return }
+  expect not words.contains(" over ")
+}
+
+test "a comma between two bands still joins them" {
+  expect reworded("flag, green flag") == "unknown color flag over green flag"
+  expect reworded("green ring, flag") == "green ring over unknown color flag"
+  expect reworded("red, ?, blue?") == "red over unknown color over blue (unsure)"
+}
