@@ -60,14 +60,19 @@ fn read_bands(edit input: Reader, commas_join: Bool) -> Bands {
     if not has_either and peek_choice(input, bands.size) is some(choice) { choices.push(choice) }
 
     unclear_order = input.refusal(:unclear_order)
+    lacks_color = starts_with_shape(input)
     group = read_group(edit input)
+    lacks_shape = group.last()?.shape == :unstated
     if goes_up and (goes_down or group.size > 1) { fail unclear_order }
     if group.size > 1 { goes_down = true }
     bands += if is_hedged { as_guesses(group) } else { group }
 
     match input.peek() {
       :over => goes_down = true
-      :comma if commas_join and continues_list(input) => goes_down = true
+      :comma if commas_join and continues_list(input) => {
+        if may_add_to_band(input, lacks_color, lacks_shape) { fail input.refusal(:ambiguous) }
+        goes_down = true
+      }
       :under => goes_up = true
       else => break
     }
@@ -125,12 +130,27 @@ fn continues_list(input: Reader) -> Bool {
   var after = copy input
   after.skip()
   _ = after.accept(:hedge)
-  if after.is_break() or after.peek() is :partial_after { return false }
+  not after.is_break() and after.peek() is not :partial_after
+}
 
-  // "white, black letters A1" and "red, orange or pink" could each be one band or two.
-  after_color = after.rest.first_where(token => token.meaning is not :shade(_) | :colors(_))
-  if after_color?.meaning is some(:lettering | :alternative) { fail input.refusal(:ambiguous) }
-  true
+// Whether what follows the comma that's next could be more about the band before it. Each of
+// "blue, maybe green", "red, orange or pink", "white, black letters A1", "a flag, green" and
+// "green, flag" could be one band or two.
+fn may_add_to_band(input: Reader, lacks_color: Bool, lacks_shape: Bool) -> Bool {
+  var after = copy input
+  after.skip()
+  after_color =
+    after.rest.first_where(token => token.meaning is not :shade(_) | :colors(_))?.meaning else :end
+  is_just_color = after.peek() is :shade(_) | :colors(_) and after_color is not :shape(_)
+
+  after.peek() is :hedge
+    or after_color is :lettering | :alternative
+    or (lacks_color and is_just_color)
+    or (lacks_shape and starts_with_shape(after))
+}
+
+fn starts_with_shape(input: Reader) -> Bool {
+  input.peek(if input.peek() is :plain { 1 } else { 0 }) is :shape(_)
 }
 
 // Reads one band, or a run of initials.
