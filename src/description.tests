@@ -142,6 +142,12 @@ test refusal {
   "red on the left?"                     => "unexpected at '?'"
 }
 
+test "bands aren't given the height where more of them may be" {
+  text =
+    each("left: red over blue, maybe more above the knee", "left: red; rest hidden on the tibia")
+  expect read(text) fails Unreadable { reason: :ambiguous, .. }
+}
+
 test "a record's words read back as the same record" (sample: Sample) {
   expect read(wording.of_sighting(sample.sighting())) == sample.sighting()
 }
