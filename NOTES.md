@@ -18,7 +18,7 @@
 ## Other rules
 - "No bands seen", and "nothing" or "no bands" after "saw" or "could only see" in the same sentence, mean unseen. A sentence ends at `.` or `!`, or before a line that has a colon. "Maybe none" is matched and written as unseen, with words.
 - A dash after a leg's name is a heading, and not "no bands", if the next line or sentence begins with a height. Any other dash that could head a later clause about the same place, as in "lower legs - left red", is refused.
-- Bands that are listed for a height are all that's there, unless the member says "at least", "maybe more" or the like.
+- Bands that are listed for a height are all that's there, unless the member says "at least", "maybe more" or the like. "Red, maybe more above the knee" is refused, since the height may not be the red band's.
 - A band that the member is unsure of may be any band, or none. `?` doubts the band or the initials before it. "Maybe" doubts the rest of its list, or at the end, all of it.
 - In the compact form, a `?` beside initials is a band whose color wasn't made out, so `GY:R?` has two bands on the right.
 - Lettering whose only `?` is at its end, as in "A12?", fits any pattern, since all of it may be in doubt. Lettering is ASCII, and is recorded in capitals.

@@ -18,7 +18,20 @@ pub fn read_view(edit input: Reader, commas_join: Bool) -> View {
 
 pub fn accept_partial_after(edit input: Reader) -> Bool {
   if input.is_break() and input.peek(1) is :partial_after { input.skip() }
-  input.accept(:partial_after)
+  ambiguous = input.refusal(:ambiguous)
+  if not input.accept(:partial_after) { return false }
+
+  // In "red, maybe more above the knee", the height may not be the red band's.
+  if ends_with_height(input) { fail ambiguous }
+  true
+}
+
+// Whether all that's left of the clause is a place that has a height.
+fn ends_with_height(input: Reader) -> Bool {
+  size = input.rest.find_where(
+    token => token.meaning is not :side(_) | :height(_) | :position(_, _)
+  ) else input.rest.size
+  input.is_break(size) and input.rest[..size].any(token => token.meaning is not :side(_))
 }
 
 // Whether the clause ends after the next token.
