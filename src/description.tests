@@ -115,6 +115,11 @@ test "the compact form is left:right, with the upper half first" {
   expect reworded("R: M") == "left leg: not seen; right leg: metal"
 }
 
+test "a remark in brackets isn't lettering in the compact form" {
+  text = each("RW(faded):M", "RW(unsure):M", "RW(R):M(L)", "M(upper):RW")
+  expect read(text) fails Unreadable { .. }
+}
+
 fn refusal(text: Str) -> Text {
   _ = read(text) catch e {
     return "{e.reason.name} at '{text.bytes[e.start..e.end].utf8_lossy()}'"
