@@ -271,3 +271,16 @@ test "a partial view may still have a height, or come before another position" {
     == "left leg: upper at least red, lower blue; right leg: not seen"
   expect reworded("red, maybe more on the left") == "left leg: at least red; right leg: not seen"
 }
+
+type Letter = u8 where 'a' <= it <= 'z'
+type Word = List<Letter> where 1 <= it.size <= 8
+
+test "the compact form finds lettering only where a description in words does" (word: Word) {
+  drawn = word.map(letter => "{Char(letter)}").join("")
+  spelling = each(drawn, drawn.first_bytes(1), "l", "r", "ul", "lr", "upper", "left", "unsure")
+  inside = each("{spelling}", spelling.upper_ascii(), spelling.upper_ascii() + "12")
+
+  in_words = record_of("left: red over white ({inside}); right: metal")
+  has_lettering = in_words is some(seen) and wording.of_sighting(seen).contains("lettering")
+  expect record_of("RW({inside}):M") == if has_lettering { in_words } else { none }
+}
