@@ -259,9 +259,9 @@ test "a remark on the rest of the leg never moves the bands that were seen" {
   remark = each("maybe more", "possibly more", "partly hidden", "rest hidden", "rest not seen")
   place = each("above the knee", "on the tibia", "(upper)", "on the upper left", "left tibia", "UL")
 
-  if record_of(seen + each(", ", "; ", " and ", " ") + "{remark} {place}") is some(record) {
-    expect not wording.of_sighting(record).contains("upper at least red")
-  }
+  text = seen + each(", ", "; ", " and ", " ") + "{remark} {place}"
+  words = record_of(text).map(wording.of_sighting) else "refused"
+  expect not words.contains("upper at least red")
 }
 
 test "a partial view may still have a height, or come before another position" {
