@@ -36,6 +36,10 @@ fn read_view(text: [u8]) -> View? {
     rest = rest[end..]
     if rest.strip_prefix("(") is some(inside) and edit bands.last() is some(band) {
       (lettering, after) = inside.cut(')')
+      if tokens.may_be_remark(lettering) and not lettering.any(byte => byte.is_digit()) {
+        return none
+      }
+
       band.lettering = if lettering == "?" {
         :unread
       } else {

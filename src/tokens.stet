@@ -13,7 +13,7 @@ pub fn Token.refusal(self, reason: Reason) -> Unreadable {
 // Leaves out spaces and filler words.
 pub fn split(text: [u8]) -> List<Token> fails Unreadable {
   // In a description that's all capitals, they don't set lettering apart from unknown words.
-  is_all_capitals = not text.any(byte => byte is 'a'..='z')
+  is_all_capitals = not has_lower_case(text)
 
   var found = List<Token>(), at: Size = 0, is_after_saw = false
   while at < text.size {
@@ -119,12 +119,11 @@ fn read_word(text: [u8], start: Size, previous: Meaning, is_all_capitals: Bool) 
     return if follows_choice { known } else { as_initials }
   }
 
-  has_lower_case = word.any(byte => byte is 'a'..='z')
   if phrase is some(known) {
     // In "white IT" and "white code LR", the capitals may be lettering and not words.
     may_be_lettering =
       previous is :lettering or (known.meaning is :filler and previous is :colors(_) | :shape(_))
-    if may_be_lettering and not has_lower_case and not is_all_capitals {
+    if may_be_lettering and not has_lower_case(word) and not is_all_capitals {
       fail known.refusal(:ambiguous)
     }
 
@@ -132,7 +131,7 @@ fn read_word(text: [u8], start: Size, previous: Meaning, is_all_capitals: Bool) 
   }
 
   reading_end = text.skip(start, word_bytes)
-  is_lettering = not has_lower_case
+  is_lettering = not has_lower_case(word)
     and (awaits_lettering or not is_all_capitals or word.any(byte => byte.is_digit()))
   if is_lettering and as_reading(text[start..reading_end]) is some(reading) {
     return Token { meaning: :reading(reading), start, end: reading_end }
@@ -202,19 +201,24 @@ fn read_enclosed(text: [u8], start: Size, inside_start: Size, closer: Str) -> To
     remark = inside.utf8_lossy().lower_ascii()
     if remark is "?" | "unsure" { return Token { meaning: :question_mark, start, end } }
 
-    is_word = inside.any(byte => byte is 'a'..='z')
-    ambiguous = Unreadable { reason: :ambiguous, start, end }
-    if vocabulary.place_phrase(remark) is some(meaning) {
-      if not is_word { fail ambiguous }
+    if has_lower_case(inside) and vocabulary.place_phrase(remark) is some(meaning) {
       return Token { meaning, start, end }
     }
 
-    if is_word or remark == "r" { fail ambiguous }
+    if may_be_remark(inside) { fail Unreadable { reason: :ambiguous, start, end } }
   }
 
   reading = as_reading(inside) else fail Unreadable { reason: :bad_lettering, start, end }
   Token { meaning: :reading(reading), start, end }
 }
+
+// Whether what's in a pair of brackets could be a word or a place, and so not lettering.
+pub fn may_be_remark(inside: [u8]) -> Bool {
+  remark = inside.utf8_lossy().lower_ascii()
+  has_lower_case(inside) or remark is "r" | "unsure" or vocabulary.place_phrase(remark) is not none
+}
+
+fn has_lower_case(text: [u8]) -> Bool { text.any(byte => byte is 'a'..='z') }
 
 pub fn as_reading(word: [u8]) -> Text? {
   if word.is_empty() or not word.all(byte => word_bytes.has(byte)) { return none }
