@@ -27,6 +27,11 @@ test "what could be read two ways is refused" {
   expect split(text) fails Unreadable { reason: :ambiguous, .. }
 }
 
+test "capitals that spell a small word aren't dropped after a band" {
+  text = each("Gf AN", "GREEN FLAG IT ON THE LEFT", "white code: IT", "WHITE CODE A", "white, A")
+  expect split(text) fails Unreadable { reason: :ambiguous, .. }
+}
+
 test "malformed lettering is refused" {
   expect split(each("'A1", "''", "'A*1*'", "(A 1)")) fails Unreadable { reason: :bad_lettering, .. }
 }
