@@ -284,3 +284,32 @@ test "the compact form finds lettering only where a description in words does" (
   has_lettering = in_words is some(seen) and wording.of_sighting(seen).contains("lettering")
   expect record_of("RW({inside}):M") == if has_lettering { in_words } else { none }
 }
+
+test "no capitals that could be a band's lettering are ever skipped" {
+  (before, after) = each(
+    ("left: white ", ""),
+    ("left: Gf ", " over metal"),
+    ("left: green flag, ", "; right: metal"),
+    ("left: white code: ", "."),
+    ("left: white? ", "/red"),
+    ("LEFT: GREEN FLAG WITH ", ", RIGHT: METAL"),
+    ("LL: W ", "\r\n"),
+  )
+  without = read(before + after)
+
+  letters = "ABCDEFGHIJKLMNOPQRSTUVWXYZ".char_list().map(letter => "{letter}")
+  var codes: List<Text> = [""]
+  for _ in 0..3 {
+    codes = codes.flat_map(code => letters.map(letter => code + letter))
+    expect codes.filter(code => record_of(before + code + after) == without) == []
+  }
+}
+
+test "a description in capitals may still have small words" {
+  text = each(
+    "IT HAD A RED LEG BAND ON THE LEFT LEG AND METAL ON THE RIGHT",
+    "LEFT: RED ONLY, THE RIGHT HAS METAL",
+    "A RED BAND WAS ON ITS LEFT, I SAW METAL ON THE RIGHT",
+  )
+  expect reworded(text) == "left leg: red; right leg: metal"
+}
