@@ -22,6 +22,7 @@
 - A band that the member is unsure of may be any band, or none. `?` doubts the band or the initials before it. "Maybe" doubts the rest of its list, or at the end, all of it.
 - In the compact form, a `?` beside initials is a band whose color wasn't made out, so `GY:R?` has two bands on the right.
 - A word or a place in brackets, as in `W(faded)` or `W(L)`, is never lettering. Lettering in quotes always is.
+- Capitals after a band that could be lettering or a small word, as in `Gf AN`, are refused.
 - Lettering whose only `?` is at its end, as in "A12?", fits any pattern, since all of it may be in doubt. Lettering is ASCII, and is recorded in capitals.
 - `B` is blue or black, `P` is pink or purple, `G` is green, `K` is black and `LL` is lower left. A description is never read by a study's own codes.
 - A slash means "over", and never "or". "Red and blue" gives no order, and is refused.

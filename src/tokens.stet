@@ -17,9 +17,8 @@ pub fn split(text: [u8]) -> List<Token> fails Unreadable {
 
   var found = List<Token>(), at: Size = 0, is_after_saw = false
   while at < text.size {
-    previous = found.last()?.meaning else :stop
     var token = if starts_word(text[at..]) {
-      read_word(text, at, previous, is_all_capitals)
+      read_word(text, at, found, is_all_capitals)
     } else {
       read_sign(text, at)
     }
@@ -35,7 +34,8 @@ pub fn split(text: [u8]) -> List<Token> fails Unreadable {
     }
 
     // "Either" only matters inside a list, where it shows that a choice is of one band's color.
-    if token.meaning is :either and previous is not :over | :under | :relative(_) {
+    if token.meaning is :either
+        and found.last()?.meaning is not some(:over | :under | :relative(_)) {
       token.meaning = :filler
     }
 
@@ -98,10 +98,11 @@ fn word_end(text: [u8], start: Size) -> Size {
   end
 }
 
-fn read_word(text: [u8], start: Size, previous: Meaning, is_all_capitals: Bool) -> Token {
+fn read_word(text: [u8], start: Size, earlier: [Token], is_all_capitals: Bool) -> Token {
   require start < text.size
   claim if succeeds { result.start == start and start < result.end <= text.size }
 
+  previous = earlier.last()?.meaning else :stop
   end = word_end(text, start)
   word = text[start..end]
   phrase = longest_phrase(text, start)
@@ -127,6 +128,7 @@ fn read_word(text: [u8], start: Size, previous: Meaning, is_all_capitals: Bool) 
       fail known.refusal(:ambiguous)
     }
 
+    if is_stray_code(text, known, earlier) { fail known.refusal(:ambiguous) }
     return known
   }
 
@@ -139,6 +141,35 @@ fn read_word(text: [u8], start: Size, previous: Meaning, is_all_capitals: Bool) 
 
   fail Unreadable { reason: :unknown_word, start, end }
 }
+
+// Whether a small word in capitals follows a band and leads nowhere, as in "Gf AN" or "FLAG IT ON
+// THE LEFT". It may be the band's lettering, which skipping it would lose.
+fn is_stray_code(text: [u8], token: Token, earlier: [Token]) -> Bool {
+  require token.start <= token.end <= text.size
+
+  word = text[token.start..token.end]
+  if token.meaning is not :filler | :stop or word.size > 3 or has_lower_case(word) { return false }
+
+  band = earlier.last_items(2).last_where(other => other.meaning is not :comma | :colon)
+    else return false
+  if band.meaning is not :colors(_) | :shape(_) | :initials(_) | :lettering | :question_mark {
+    return false
+  }
+
+  is_next_to_band = band.end <= token.start and text.skip(band.end, " ") == token.start
+  (is_next_to_band and word.utf8_lossy() is "A" | "AN" | "THE" | "I" | "IT" | "ITS")
+    or ends_band(text[token.end..])
+}
+
+// Whether the text begins with something that comes after the whole of a band.
+fn ends_band(text: [u8]) -> Bool {
+  rest = text[text.skip(0, blanks)..]
+  (sign, _) = rest.decode_char(0) else return true
+  next = vocabulary.meaning_of_sign(sign) else longest_phrase(rest, 0)?.meaning
+  next is some(:stop | :comma | :question_mark | :over | :under | :relative(_))
+}
+
+const blanks = ascii_set(" \t\r")
 
 fn longest_phrase(text: [u8], start: Size) -> Token? {
   require start <= text.size
