@@ -120,6 +120,10 @@ test "a remark in brackets isn't lettering in the compact form" {
   expect read(text) fails Unreadable { .. }
 }
 
+test "after L for left, an R that could be the right leg isn't taken for red" {
+  expect read(each("L metal, R flag", "L metal, R ?")) fails Unreadable { reason: :ambiguous, .. }
+}
+
 fn refusal(text: Str) -> Text {
   _ = read(text) catch e {
     return "{e.reason.name} at '{text.bytes[e.start..e.end].utf8_lossy()}'"
