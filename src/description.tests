@@ -317,3 +317,21 @@ test "a description in capitals may still have small words" {
   )
   expect reworded(text) == "left leg: red; right leg: metal"
 }
+
+test "L and R never mean anything but what left and right would" {
+  first = each("metal", "RW", "lower metal", "none")
+  start = each("", "blue ", "W ", "maybe ", "plain ", "at least ", "something ", "upper ", "- ")
+  end = each("", "?", "flag", "ring", "band", "A12", "code A12", "unreadable", "hidden", "none")
+  second = start + end + each("", " over blue", " above the knee")
+  joint = each(", ", "; ", " ", "\n")
+  if (start + end).is_empty() { return }
+
+  short = record_of("L {first}{joint}R {second}")
+  expect short is none or short == record_of("left {first}{joint}right {second}")
+}
+
+test "R is still red in a list, or where the legs are named in full" {
+  expect reworded("L: W, R, right: metal") == "left leg: white over red; right leg: metal"
+  expect reworded("L: R flag/R?") == "left leg: red flag over red (unsure); right leg: not seen"
+  expect reworded("left: W, R flag") == "left leg: white over red flag; right leg: not seen"
+}
