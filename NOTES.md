@@ -25,6 +25,7 @@
 - Capitals after a band that could be lettering or a small word, as in `Gf AN`, are refused.
 - Lettering whose only `?` is at its end, as in "A12?", fits any pattern, since all of it may be in doubt. Lettering is ASCII, and is recorded in capitals.
 - `B` is blue or black, `P` is pink or purple, `G` is green, `K` is black and `LL` is lower left. A description is never read by a study's own codes.
+- Where `L` names the left leg, an `R` that could be red or right, as in "L metal, R flag", is refused.
 - A slash means "over", and never "or". "Red and blue" gives no order, and is refused.
 - A comma between bands means "over". It's refused where both parts could be about one band, as in "blue, maybe green" or "a flag, green".
 - "Or" is a choice of one band's color. Between other bands, it's refused if a color is named on both sides of it, as in "red/blue or blue/red", unless that band begins with "either".

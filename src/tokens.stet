@@ -53,6 +53,7 @@ fn ends_sentence(sign: [u8], rest: [u8]) -> Bool {
 
 // Settles whether "R" is red or right, and whether "above" and "below" refer to the joint.
 fn resolve_by_context(edit found: [Token]) {
+  has_l_for_left = found.any(token => token.meaning is :side(:left) and token.is_one_byte())
   var has_named_height = false
   for at in 0..found.size {
     next = found.get(at + 1)?.meaning else :end
@@ -71,7 +72,15 @@ fn resolve_by_context(edit found: [Token]) {
       :colors([:red]) if found[at].is_one_byte() => {
         is_before_view = next is :shade(_) | :bare | :unseen
           or (next is :colors(_) and found.get(at + 1)?.is_one_byte() == false)
-        if next is :colon or is_before_view { found[at].meaning = :side(:right) }
+        may_start_clause =
+          found.get(at - 1)?.meaning is some(:comma | :stop | :colors(_) | :initials(_) | :shape(_))
+        is_whole_band = next is :over | :under | :relative(_) | :comma | :stop | :end
+        if next is :colon or is_before_view {
+          found[at].meaning = :side(:right)
+        } else if has_l_for_left and may_start_clause and not is_whole_band {
+          // "L metal, R flag" has a flag on the right, or a red flag on the left.
+          fail found[at].refusal(:ambiguous)
+        }
       }
       else => {}
     }
