@@ -124,6 +124,11 @@ test "after L for left, an R that could be the right leg isn't taken for red" {
   expect read(each("L metal, R flag", "L metal, R ?")) fails Unreadable { reason: :ambiguous, .. }
 }
 
+test "a band that could be on either leg isn't put on the last one named" {
+  text = "red on the lower left, metal on the lower right, and a green flag above the knee"
+  expect read(text) fails Unreadable { reason: :no_leg, .. }
+}
+
 fn refusal(text: Str) -> Text {
   _ = read(text) catch e {
     return "{e.reason.name} at '{text.bytes[e.start..e.end].utf8_lossy()}'"
