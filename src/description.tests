@@ -340,3 +340,25 @@ test "R is still red in a list, or where the legs are named in full" {
   expect reworded("L: R flag/R?") == "left leg: red flag over red (unsure); right leg: not seen"
   expect reworded("left: W, R flag") == "left leg: white over red flag; right leg: not seen"
 }
+
+// **Ruled out by evidence.**
+test "a band with no leg of its own is only placed where one leg can be meant" {
+  (known, open) = each(("lower", "upper"), ("upper", "lower"))
+  (first, second) = each(("left", "right"), ("right", "left"))
+  form = each("BAND on the HEIGHT SIDE", "HEIGHT SIDE: BAND", "SIDE HEIGHT: BAND")
+  clauses = [(first, "red"), (second, "metal")].map(
+    ((side, band)) => form.replace("BAND", band).replace("HEIGHT", known).replace("SIDE", side)
+  )
+  joint = each(", ", "; ", " and ", "\n")
+  extra = each("green flag on the {open} leg", "{open}: green flag")
+  expect read(clauses.join(joint) + joint + extra) fails Unreadable { reason: :no_leg, .. }
+
+  // The other leg isn't mentioned, or has that height already, or the clause is under a label.
+  start = each(
+    clauses[1],
+    "{open} {first}: none; " + clauses.join(joint),
+    "{first}: hidden; " + clauses[1],
+    "{clauses[0]}; {second} leg: {known} metal",
+  )
+  expect read(start + joint + extra) == read("{start}; {open} {second}: green flag")
+}
