@@ -31,6 +31,7 @@
 - "Or" is a choice of one band's color. Between other bands, it's refused if a color is named on both sides of it, as in "red/blue or blue/red", unless that band begins with "either".
 - "Blue" and "green" fit either shade. The shade of any other color is dropped.
 - "Ring" rules out a flag, and "band" doesn't. If a band could be either, it's written as the ring, with words.
+- A height with no leg is of the last leg that was named. Bands there are refused if the other leg lacks just that height too, unless they're under a label such as "right:".
 - A lone list of bands with no leg is on one leg, and the other is unseen.
 - A side or a height that wasn't given is filled in only if the study's scheme leaves one choice, and the words then say so. Otherwise those fields get the `unknown` sign, and the bands go in words.
 - A band is written only with codes that the study uses in that position. A color that wasn't made out is never filled in.

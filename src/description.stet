@@ -15,6 +15,8 @@ data Clause {
   view: View,
   // The clause begins with its place.
   is_labeled: Bool,
+  // It begins with a label for the whole leg, such as "left:", which later clauses may share.
+  opens_leg: Bool,
   // Its view is a dash that could instead lead on to the next clause, as in "upper legs -".
   may_be_heading: Bool,
   // The token to blame if the clause is refused.
@@ -47,6 +49,7 @@ fn read_clauses(text: [u8]) -> Sighting {
 fn read_clause(edit input: Reader, first: Token) -> Clause {
   claim if succeeds { input.rest.size < old input.rest.size }
 
+  opens_leg = input.peek() is :side(_) and input.peek(1) is :colon | :dash
   var place = Place {}
   while accept_place_word(edit input, edit place) {
     // After "upper: left flag", "right none" could be the whole leg or half of it.
@@ -63,7 +66,7 @@ fn read_clause(edit input: Reader, first: Token) -> Clause {
 
   // In "L red R metal", a new label ends the clause.
   if is_labeled and input.peek() is :side(_) | :position(_, _) {
-    return Clause { place, view, is_labeled, may_be_heading, first }
+    return Clause { place, view, is_labeled, opens_leg, may_be_heading, first }
   }
 
   while accept_place_word(edit input, edit place) {}
@@ -72,7 +75,7 @@ fn read_clause(edit input: Reader, first: Token) -> Clause {
   }
 
   if not input.is_break() { fail input.refusal(:unexpected) }
-  Clause { place, view, is_labeled, may_be_heading, first }
+  Clause { place, view, is_labeled, opens_leg, may_be_heading, first }
 }
 
 // Takes the next token if it gives a part of the place that's still missing.
@@ -112,6 +115,7 @@ fn is_heading_dash(input: Reader) -> Bool {
 fn assemble(clauses: [Clause]) -> Sighting {
   are_sides_named = clauses.any(clause => clause.place.side is some(:left | :right))
   var drafts = [LegDraft {}, LegDraft {}], are_sides_known = true, previous: Side? = none
+  var is_under_label = false
   for at, clause in clauses {
     // In "red on the left, nothing above the knee and metal on the right", it's unclear whose knee.
     next_with_side = clauses[at..].first_where(later => later.place.side is not none)
@@ -123,6 +127,14 @@ fn assemble(clauses: [Clause]) -> Sighting {
     if side is :one | :other {
       if are_sides_named { fail clause.first.refusal(:mixed_sides) }
       are_sides_known = false
+    }
+
+    // In "LL red, LR metal, flag on the tibia", the flag could be on either leg.
+    if clause.place.side is not none {
+      is_under_label = clause.opens_leg
+    } else if clause.view is :banded(_) and not is_under_label and side is not :both {
+      other_leg = drafts[if side is :left | :one { 1 } else { 0 }]
+      if other_leg.lacks_only(clause.place.height) { fail clause.first.refusal(:no_leg) }
     }
 
     if side is :left | :one | :both { drafts[0].add(clause) }
@@ -164,6 +176,12 @@ fn LegDraft.add(edit self, clause: Clause) {
 
   if earlier is not none { fail clause.first.refusal(:described_twice) }
   earlier = clause
+}
+
+// Whether the other half of the leg has been described, and this one hasn't.
+fn LegDraft.lacks_only(self, height: Height?) -> Bool {
+  (half, other_half) = if height == :upper { (@upper, @lower) } else { (@lower, @upper) }
+  @whole is none and half is none and other_half is not none
 }
 
 fn LegDraft.finish(self) -> Leg {
