@@ -92,3 +92,18 @@ test "bands that would spell the sign for no bands, or for unseen, are given in 
     == `? (lower left: white with lettering "0")`
   expect written_with("bare W0; lettering *", "white 1") == "W1"
 }
+
+test "a field for a whole leg doesn't pass off half a leg as all of it" {
+  tables = """
+    study S
+    band R red
+    band Of orange flag
+    layout UL: [Of] LL: R
+    write \{L}
+    bare -
+    """
+  studies = Studies.read(tables)
+  expect studies.report("left: red").matches[0].text
+    == "R (left leg: may have bands that weren't seen)"
+  expect studies.report("left: orange flag over red").matches[0].text == "OfR"
+}
