@@ -7,6 +7,7 @@ import ./notation
 import ./sighting { Band, Leg, Legs, Sighting, View }
 import ./signs { Signs }
 import ./study { Extent, LegSide, Position, Study }
+import ./truth { Bird, RealLeg }
 import ./wording
 
 // The text to show is the notation, and then every note.
@@ -31,6 +32,33 @@ pub spec fn admits_inferences(notes: [Text], legs: Legs, seen: Sighting) -> Bool
 
   (seen is :sided(_) or notes.has("left and right inferred from the study's scheme"))
     and (has_given_heights or notes.has("heights inferred from the study's scheme"))
+}
+
+// A field for a whole leg reads as all that's on it. If one of the study's birds could have been
+// described this way and have more bands, the words say so.
+pub spec fn admits_hidden_bands(notes: [Text], legs: Legs, target: Study) -> Bool {
+  every bird: Bird {
+    if truth.is_true_of(:sided(legs), bird)
+        and target.layouts.any(layout => truth.is_banded_by(bird, layout)) {
+      hides_nothing(notes, legs.left, bird.left, :left, target)
+        and hides_nothing(notes, legs.right, bird.right, :right, target)
+    }
+  }
+}
+
+// `is_kept` covers a leg with heights, and a view that the member called partial.
+pub spec fn hides_nothing(
+  notes: [Text],
+  leg: Leg,
+  real: RealLeg,
+  side: LegSide,
+  target: Study,
+) -> Bool {
+  :heights_unknown(stack) = leg else return true
+  stack.may_have_more
+    or not target.template.has(:field(Position { side, extent: :whole }))
+    or truth.lists_whole_leg(stack, real)
+    or notes.has("{side.name} leg: may have bands that weren't seen")
 }
 
 // A field says all that the member did of its position, or else the notes do.

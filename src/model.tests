@@ -182,6 +182,21 @@ fn as_one_view(leg: Leg) -> View? {
 
 fn is_certain(view: View) -> Bool { view is :bare | :banded(Stack { may_have_more: false, .. }) }
 
+// A warning, if the leg's one field leaves out a half that may be hidden, and may have bands.
+fn hidden_notes(scene: Scene, leg: Leg, side: Side, layouts: [LayoutPlan]) -> List<Text> {
+  is_given_as_whole = leg is :heights_unknown(Stack { may_have_more: false, .. })
+  may_hide_bands = placings(leg).any(
+    halves => layouts.any(
+      layout => halves_fit(halves, layout, side)
+        and ((halves.upper is :unseen and not layout[side.upper].is_empty())
+          or (halves.lower is :unseen and not layout[side.lower].is_empty()))
+    )
+  )
+
+  if not (has_field(scene, side.letter) and is_given_as_whole and may_hide_bands) { return [] }
+  ["{side.name} leg: may have bands that weren't seen"]
+}
+
 // Returns the notation and the notes, or none if the study is ruled out.
 pub fn expected(scene: Scene) -> (Text, List<Text>)? {
   var namings = List<Legs>()
@@ -206,6 +221,7 @@ pub fn expected(scene: Scene) -> (Text, List<Text>)? {
   right = with_heights(scene, legs.right, :right, layouts)
 
   var notes = leg_notes(scene, left, :left) + leg_notes(scene, right, :right)
+  notes += hidden_notes(scene, left, :left, layouts) + hidden_notes(scene, right, :right, layouts)
   if scene.seen is :sides_unknown(_) {
     notes.push("left and right inferred from the study's scheme")
   }

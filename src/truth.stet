@@ -98,6 +98,14 @@ pub spec fn split_is_true(stack: Stack, joint: Int, real: RealLeg) -> Bool {
     and (joint == stack.bands.size or lists(stack.bands[joint..], real.lower, stack.may_have_more))
 }
 
+// The stack accounts for both halves of the leg, so no hidden half has bands.
+pub spec fn lists_whole_leg(stack: Stack, real: RealLeg) -> Bool {
+  any joint in 0..stack.bands.size + 1 {
+    lists(stack.bands[..joint], real.upper, false)
+      and lists(stack.bands[joint..], real.lower, false)
+  }
+}
+
 pub spec fn view_is_true(view: View, real: [RealBand]) -> Bool {
   match view {
     :unseen | :possibly_bare => true
