@@ -2,7 +2,7 @@
 
 ## Open questions
 - **Which shorthand do members write?** SPEC.md gives no grammar. The library reads a fixed vocabulary, and refuses any other word with its position, since a skipped "not" would change the sighting. So the forum should pass the description of the bands, and not a whole post.
-- **Does "left: red over blue" say that the rest of that leg was bare?** It's taken not to, since feathers often hide the upper leg. So it fits a study that also puts a flag there.
+- **Does "left: red over blue" say that the rest of that leg was bare?** It's taken not to, since feathers often hide the upper leg. So it fits a study that also puts a flag there. If that study has one field for the whole leg, the words say that it may have more bands.
 - **Should a lost or faded band rule a study out?** It does, since it was observed. A study that expects losses can mark those bands as optional in its table.
 - **Are two-color bands, neck collars or notations that read from the foot up needed?** They aren't supported.
 - **Should a table be refused whenever its notation could be read two ways?** Only the clashes under "Other rules" are. With the codes `R`, `W` and `RW` and no `between`, or with the same brackets for `unsure` and `lettering`, the library writes what the table says.

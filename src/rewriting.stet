@@ -7,7 +7,7 @@ import ./scheme { LegLayout }
 import ./sighting { Band, Halves, Leg, Legs, Sighting, View }
 import ./signs
 import ./study { Extent, LegSide, Position, Study }
-import ./truth
+import ./truth { Bird }
 import ./wording
 
 pub data Rewriting {
@@ -42,6 +42,7 @@ pub fn rewrite(seen: Sighting, target: Study) -> Rewriting? {
   }
 
   var notes = leg_notes(placed.left, target, :left) + leg_notes(placed.right, target, :right)
+  notes += hidden_band_notes(placed, target, :left) + hidden_band_notes(placed, target, :right)
   if seen is :sides_unknown(_) {
     notes.push("left and right inferred from the study's scheme")
   }
@@ -160,6 +161,28 @@ fn leg_notes(leg: Leg, target: Study, side: LegSide) -> List<Text> {
       wording.of_leg(side.name, leg) + list_unstated(leg.bands(), target.palette(whole)),
     ]
   }
+}
+
+// A field for a whole leg reads as all that's on it, but "left: red" may be of just one half.
+fn hidden_band_notes(legs: Legs, target: Study, side: LegSide) -> List<Text> {
+  claim every bird: Bird {
+    if truth.is_true_of(:sided(legs), bird)
+        and target.layouts.any(layout => truth.is_banded_by(bird, layout)) {
+      real = if side is :left { bird.left } else { bird.right }
+      doubt.hides_nothing(result, notation.leg_at(legs, side), real, side, target)
+    }
+  }
+
+  :heights_unknown(stack) = leg_on(legs, side) else return []
+  if stack.may_have_more or not target.writes(Position { side, extent: :whole }) { return [] }
+
+  may_hide_bands = target.layouts.any(
+    layout => layout.fits(legs) and match side {
+      :left => layout.left.may_hide_bands(stack)
+      :right => layout.right.may_hide_bands(stack)
+    }
+  )
+  if may_hide_bands { ["{side.name} leg: may have bands that weren't seen"] } else { [] }
 }
 
 // Returns a note with the whole view, or no notes if the notation has said it all.

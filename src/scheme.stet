@@ -98,6 +98,19 @@ fn LegLayout.fitting_joints(self, stack: Stack) -> List<Size> {
   joints
 }
 
+// Whether the stack could all be on one half of the leg, while the other half has bands too.
+pub fn LegLayout.may_hide_bands(self, stack: Stack) -> Bool {
+  claim every real: RealLeg {
+    if truth.leg_is_true(:heights_unknown(stack), real) and truth.leg_follows(real, self) {
+      result or stack.may_have_more or truth.lists_whole_leg(stack, real)
+    }
+  }
+
+  joints = @fitting_joints(stack)
+  (joints.has(0) and not @upper.is_empty())
+    or (joints.has(stack.bands.size) and not @lower.is_empty())
+}
+
 // Item n says whether the first n bands can be matched with the slots, in order. A guess can take
 // any slot or none, and a slot can stay empty if it's optional or the view was partial.
 fn fitting_prefixes(bands: [Band], slots: [Slot], is_partial: Bool) -> List<Bool> {
