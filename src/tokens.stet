@@ -165,7 +165,7 @@ fn is_stray_code(text: [u8], token: Token, earlier: [Token]) -> Bool {
     return false
   }
 
-  is_next_to_band = band.end <= token.start and text.skip(band.end, " ") == token.start
+  is_next_to_band = text[..token.start].trim_end().size == band.end
   (is_next_to_band and word.utf8_lossy() is "A" | "AN" | "THE" | "I" | "IT" | "ITS")
     or ends_band(text[token.end..])
 }

@@ -108,7 +108,8 @@ static void test_huge_descriptions(void) {
   static char text[1 << 20];
   const struct { const char *piece; bool is_read; } cases[] = {
       {"R?/", true}, {"red, ", true}, {"red or ", true}, {"W A1 or A2/", true}, {"the ", true},
-      {" ", true},   {"dark ", true}, {"?", false},      {"R", false},          {"upper red; ", false}};
+      {" ", true},   {"dark ", true}, {"?", false},      {"R", false},          {"upper red; ", false},
+      {"R or W/", false}, {"R/either R or W/", true}};
   for (size_t i = 0; i < COUNT(cases); i++) {
     char *end = stpcpy(text, "left: ");
     while (end < text + sizeof text - 32) end = stpcpy(end, cases[i].piece);
