@@ -27,7 +27,7 @@ Start from [hosts/c/lookup.c](hosts/c/lookup.c). out/birdband.h documents each s
 
 Show a match's `text`, which has both the notation and the words. Text has no zero byte after it, and isn't escaped for HTML.
 
-Time and memory grow with a description's length times the number of studies, and the library sets no limit, so cap the length as you would a post's. Reading 1,000 studies and reporting an ordinary sighting took 25 ms, but a hostile 60 KB description took 11 s and 650 MB.
+Time and memory grow with a description's length times the number of studies, and the library sets no limit, so cap the length at about 1 KB. Reading 1,000 studies and reporting an ordinary sighting took 25 ms. A hostile description took 1 s and 45 MB at 1 KB, and 50 s and 2.5 GB at 60 KB.
 
 ## What a member can write
 | | Examples |
@@ -77,7 +77,7 @@ Proved of `Studies.report`:
 - **Ruled out by evidence.** If the record is true of a bird that's banded by a study's scheme, that study is listed. [src/truth.stet](src/truth.stet) says what "true" means.
 - **Unseen isn't bare.** Each match's notation is its study's template with the fields filled in. A field has the sign for "no bands" exactly when the record has all of that position as bare, except that every field has the `unknown` sign if the sides stay unknown. Inferring heights never makes a position bare.
 - **Order.** A field that shows bands has one part for each, from top to bottom. Any code in that part is one that the study uses there, for a color that the member named, perhaps in another shade. The whole field has the `unknown` sign instead if the sides or heights stay unknown, or if its bands would spell the `bare` or `unseen` sign, which is checked on every call. [src/notation.stet](src/notation.stet) has the details of both rules.
-- **Doubt survives.** Either a field says all that the member did, or a note has that position in words. That covers an unseen position, "maybe none", a partial view, a guess, a choice of colors, a color that wasn't made out, and lettering, whether whole, half read or unread, with its color. Bands in a position that has no field get a note too, as does an inferred side or height, and a field for a whole leg if the study's bird could have bands on a half that wasn't described. `text` has the notation and every note. [src/doubt.stet](src/doubt.stet) has the details.
+- **Doubt survives.** Either a field shows each of the record's doubts, or a note has that position in words. That covers an unseen position, "maybe none", a partial view, a guess, a choice of colors, a color that wasn't made out, and lettering, whether whole, half read or unread, with its color. Bands in a position that has no field get a note too, as does an inferred side or height. So does a field for a whole leg, if the study's bird could have more bands on a half that wasn't described. `text` has the notation and every note. [src/doubt.stet](src/doubt.stet) has the details.
 
 Proved of every call:
 - No description and no table makes the library panic, and every call ends. That doesn't limit how long it takes, and running out of memory still aborts the process, which is why `stet release` says that a call "may stop: uses the heap". `in_words` and the two advice functions check the struct that they're given at run time, so pass only one that the library made.
