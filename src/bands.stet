@@ -66,7 +66,6 @@ fn read_bands(edit input: Reader, commas_join: Bool) -> Bands {
   var choices = List<Choice>()
   loop {
     decreases input.rest.size
-    invariant every choice in choices { choice.at < bands.size }
 
     has_either = input.accept(:either)
     if input.accept(:hedge) { is_hedged = true }

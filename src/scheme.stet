@@ -84,6 +84,7 @@ fn LegLayout.fitting_joints(self, stack: Stack) -> List<Size> {
         upper_fits and lower_fits
       }
     } by {
+      // Each half's bands line up with its own slots.
       alignment.true_bands_align(stack.bands[..joint], real.upper, @upper, stack.may_have_more)
       alignment.true_bands_align(stack.bands[joint..], real.lower, @lower, stack.may_have_more)
       alignment.aligns_upside_down(stack.bands[joint..], @lower, stack.may_have_more)
