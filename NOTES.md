@@ -1,19 +1,13 @@
 # Notes
 
 ## Open questions
-- **Which shorthand do members write?** SPEC.md gives no grammar. The library reads a fixed vocabulary, and refuses any other word with its position, since a skipped "not" would change the sighting. So the forum should pass the description of the bands, and not a whole post.
-- **Does "left: red over blue" say that the rest of that leg was bare?** It's taken not to, since feathers often hide the upper leg. So it fits a study that also puts a flag there. If that study has one field for the whole leg, the words say that it may have more bands.
-- **Should a lost or faded band rule a study out?** It does, since it was observed. A study that expects losses can mark those bands as optional in its table. Fading has no such remedy.
-- **Are two-color bands, neck collars or notations that read from the foot up needed?** They aren't supported. A two-color band that's written "red/white" is read as two bands, with no warning.
 - **Should a table be refused whenever its notation could be read two ways?** Only the clashes under "Other rules" are. With the codes `R`, `W` and `RW` and no `between`, or with the same brackets for `unsure` and `lettering`, the library writes what the table says. So with `G`, `Y` and `GY`, a gray band and green over yellow are both `GY`, with no words. The alternative is to refuse such a table, or to add words.
 - **How long may a description be?** SPEC.md gives no limit, so the library has none, and the forum has to set one. Without it, a hostile post can use up the server's memory, which breaks rule 5. README.md has the figures.
 - **Should these be refused?** Each is read one way, and a member who meant the other can have their bird's study ruled out. A refusal would also turn away those who meant the first.
   - `RW?:M` has a third band of unknown color on the left, though "left: RW?" doubts the two.
-  - `GY:BK` has four bands, though "left: GY" is refused because it may be gray.
   - "Left leg -" above "Right leg - red" has a bare left leg, and not a line that was left blank.
   - "Red/blue or green/yellow" is three bands, and not a choice between two pairs.
   - "I think red on the left, nothing on the right" doubts only the red band.
-  - Once any height has been named, a last "above" or "below" means the joint. So "left tarsus: red, white above" has white on the tibia.
 
 ## Rules that must always hold
 1. **Unseen isn't bare.** A leg, or half of one, that I didn't see is never written as having no bands.

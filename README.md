@@ -45,6 +45,14 @@ Time and memory grow with a description's length times the number of studies, an
 
 Separate positions with `;` or `,`. [src/vocabulary.stet](src/vocabulary.stet) has every word.
 
+These rules could surprise a member:
+- A word outside the vocabulary is refused, since a skipped "not" would change the sighting. So pass the description of the bands, and not a whole post.
+- `left: red over blue` doesn't say that the rest of that leg was bare, so it fits a study that also puts a flag above the joint.
+- A lost or faded band rules its study out. A study that expects losses can mark those bands as optional.
+- Two-color bands, neck collars and notations that read from the foot up aren't supported. `red/white` is always two bands.
+- In the compact form each capital is a band, so `GY:BK` has four.
+- Once a height is named, a last "above" or "below" means the joint. So `left tarsus: red, white above` has white on the tibia.
+
 ## A study's table
 The tables are one text, with a row on each line. A line that begins with `#` is a comment, and quotes keep a value's spaces.
 
