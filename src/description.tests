@@ -86,6 +86,28 @@ test "a dash at the end of any other line means no bands" {
     == "left leg: upper not seen, lower no bands; right leg: not seen"
 }
 
+test "a line that was left blank is refused" {
+  text = each(
+    "Left leg - red over blue\nRight leg -",
+    "Left leg -\nRight leg - red",
+    "UL -\nLL - red/blue\nUR -\nLR - metal",
+  )
+  expect read(text) fails Unreadable { .. }
+}
+
+test "a bare leg and a heading aren't lines that were left blank" {
+  text = each(
+    "Left leg - red over blue\nRight leg - none",
+    "Left leg - red over blue\nRight leg - -",
+    "Left leg - red over blue\nRight leg: -",
+    "left: red over blue; right: -",
+    "left: red over blue; right -",
+  )
+  expect reworded(text) == "left leg: red over blue; right leg: no bands"
+  expect reworded("Left leg -\nlower - red over blue\nRight leg - metal")
+    == "left leg: upper not seen, lower red over blue; right leg: metal"
+}
+
 test reworded {
   "L red R hidden"                     => "left leg: red; right leg: not seen"
   "right: red, other leg bare"         => "left leg: no bands; right leg: red"
