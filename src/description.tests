@@ -273,6 +273,50 @@ test "a heading adds nothing to what's under it" {
   }
 }
 
+type Answer = blank | none_there | hidden | red
+
+// **Unseen isn't bare.**
+test "a form that's partly filled in is read as it is, or refused at a blank" (
+  answers: [Answer; 4],
+) {
+  labels: List<Text> = each(
+    ["Left leg", "Right leg"],
+    ["right", "other leg"],
+    ["UL", "LL", "UR", "LR"],
+    ["upper legs", "lower left", "right tarsus"],
+    ["Left leg:\nupper", "lower", "Right leg -\nupper", "lower"],
+  )
+  sign = each(" -", "-", " – ", "—")
+  gap = each("\n", "\r\n", "; ", ", ")
+
+  var lines = List<Text>(), filled_in = List<Text>()
+  for at, label in labels {
+    answer = ["", " none", " hidden", " red"][Int(answers[at])]
+    lines.push(label + sign + answer)
+    filled_in.push(label + ":" + if answer.is_empty() { " not seen" } else { answer })
+  }
+
+  // With nothing filled in, the dashes may all mean "no bands".
+  used = answers[..labels.size]
+  if used.all(answer => answer is :blank) { return }
+
+  text = lines.join(gap)
+  seen = read(text) catch e {
+    at = used.find(:blank) else panic("a form with no blanks was refused")
+    expect lines[..at].join(gap).size <= e.start < e.end <= lines[..at + 1].join(gap).size
+    return
+  }
+
+  expect seen == read(filled_in.join(gap))
+}
+
+// **Unseen isn't bare.**
+test "a heading with nothing under it isn't bare" {
+  sign = each(" -", ":-", "—")
+  parts: List<Text> = ["Left leg{sign}\nupper: red\nlower: blue", "Right leg{sign}"]
+  expect read(each(parts, parts.reversed()).join("\n")) fails Unreadable { .. }
+}
+
 // **Unseen isn't bare.**
 test "seeing nothing isn't bare, however the sentence is joined and wrapped" {
   lead = each("I saw", "Only saw", "could only see")
