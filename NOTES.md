@@ -5,12 +5,11 @@
 - **How long may a description be?** SPEC.md gives no limit, so the library has none, and the forum has to set one. Without it, a hostile post can use up the server's memory, which breaks rule 5. README.md has the figures.
 - **Should these be refused?** Each is read one way, and a member who meant the other can have their bird's study ruled out. A refusal would also turn away those who meant the first.
   - `RW?:M` has a third band of unknown color on the left, though "left: RW?" doubts the two.
-  - "Left leg -" above "Right leg - red" has a bare left leg, and not a line that was left blank.
   - "Red/blue or green/yellow" is three bands, and not a choice between two pairs.
   - "I think red on the left, nothing on the right" doubts only the red band.
 
 ## Rules that must always hold
-1. **Unseen isn't bare.** A leg, or half of one, that I didn't see is never written as having no bands.
+1. **Unseen isn't bare.** A leg, or half of one, that I didn't see is never written as having no bands. Nor is a place that I left blank.
 2. **Order.** My bands keep their top-to-bottom order in the record and in every study's notation.
 3. **Ruled out by evidence.** If what I said is true of a study's bird, that study is listed, however little I saw.
 4. **Doubt survives.** Doubt that a study's notation can't express is added in words.
@@ -19,6 +18,7 @@
 ## Other rules
 - "No bands seen", and "nothing" or "no bands" after "saw" or "could only see" in the same sentence, mean unseen. A sentence ends at `.` or `!`, or before a line that has a colon. "Maybe none" is matched and written as unseen, with words.
 - A dash after a leg's name is a heading, and not "no bands", if the next line or sentence begins with a height. Any other dash that could head a later clause about the same place, as in "lower legs - left red", is refused.
+- Where a dash leads from any place to what's there, a place with only a dash after it is refused. A heading's dash counts as leading, and `:-` counts as a dash. "Right: -" and "right - -" still mean no bands.
 - Bands that are listed for a height are all that's there, unless the member says "at least", "maybe more" or the like. "Red, maybe more above the knee" is refused, since the height may not be the red band's.
 - A band that the member is unsure of may be any band, or none. `?` doubts the band or the initials before it. "Maybe" doubts the rest of its list, or at the end, all of it.
 - In the compact form, a `?` beside initials is a band whose color wasn't made out, so `GY:R?` has two bands on the right.

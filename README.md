@@ -46,6 +46,7 @@ Time and memory grow with a description's length times the number of studies, an
 Separate positions with `;` or `,`. [src/vocabulary.stet](src/vocabulary.stet) has every word.
 
 These rules could surprise a member:
+- Beside `Left leg - red`, a line such as `Right leg -` is refused, since it may have been left blank. Write `none` or `not seen`.
 - A word outside the vocabulary is refused, since a skipped "not" would change the sighting. So pass the description of the bands, and not a whole post.
 - `left: red over blue` doesn't say that the rest of that leg was bare, so it fits a study that also puts a flag above the joint.
 - A lost or faded band rules its study out. A study that expects losses can mark those bands as optional.

@@ -19,6 +19,10 @@ data Clause {
   opens_leg: Bool,
   // Its view is a dash that could instead lead on to the next clause, as in "upper legs -".
   may_be_heading: Bool,
+  // A dash leads from its place to what's there, as in "left - red".
+  has_leading_dash: Bool,
+  // The dash, if that's all there is after its place.
+  lone_dash: Token?,
   // The token to blame if the clause is refused.
   first: Token,
 }
@@ -41,7 +45,20 @@ fn read_clauses(text: [u8]) -> Sighting {
   }
 
   if clauses.is_empty() { fail Unreadable { reason: :empty, start: 0, end: text.size } }
-  assemble(clauses)
+  seen = assemble(clauses)
+  refuse_blanks(clauses)
+  seen
+}
+
+// **Unseen isn't bare.** Beside "Left leg - red", "Right leg -" is a line that was left blank.
+fn refuse_blanks(clauses: [Clause]) {
+  if not clauses.any(clause => clause.has_leading_dash) { return }
+
+  for clause in clauses {
+    if clause.lone_dash is some(dash) {
+      fail Unreadable { reason: :left_blank, start: clause.first.start, end: dash.end }
+    }
+  }
 }
 
 // The place may come first ("upper left: red"), last ("red on the upper left") or both ("left: red
@@ -50,14 +67,15 @@ fn read_clause(edit input: Reader, first: Token) -> Clause {
   claim if succeeds { input.rest.size < old input.rest.size }
 
   opens_leg = input.peek() is :side(_) and input.peek(1) is :colon | :dash
-  var place = Place {}
+  var place = Place {}, has_leading_dash = false, lone_dash: Token? = none
   while accept_place_word(edit input, edit place) {
     // After "upper: left flag", "right none" could be the whole leg or half of it.
     if place.side is none and input.peek() is :colon | :dash and input.peek(1) is :side(_) {
       fail first.refusal(:ambiguous)
     }
 
-    skip_label_sign(edit input, place)
+    dash = peek_dash(input)
+    if skip_label_sign(edit input, place) { has_leading_dash = true } else { lone_dash = dash }
   }
 
   is_labeled = place != Place {}
@@ -65,17 +83,16 @@ fn read_clause(edit input: Reader, first: Token) -> Clause {
   var view = bands.read_view(edit input, commas_join: is_labeled)
 
   // In "L red R metal", a new label ends the clause.
-  if is_labeled and input.peek() is :side(_) | :position(_, _) {
-    return Clause { place, view, is_labeled, opens_leg, may_be_heading, first }
+  if not is_labeled or input.peek() is not :side(_) | :position(_, _) {
+    while accept_place_word(edit input, edit place) {}
+    if edit view is :banded(stack) and bands.accept_partial_after(edit input) {
+      stack.may_have_more = true
+    }
+
+    if not input.is_break() { fail input.refusal(:unexpected) }
   }
 
-  while accept_place_word(edit input, edit place) {}
-  if edit view is :banded(stack) and bands.accept_partial_after(edit input) {
-    stack.may_have_more = true
-  }
-
-  if not input.is_break() { fail input.refusal(:unexpected) }
-  Clause { place, view, is_labeled, opens_leg, may_be_heading, first }
+  Clause { place, view, is_labeled, opens_leg, may_be_heading, has_leading_dash, lone_dash, first }
 }
 
 // Takes the next token if it gives a part of the place that's still missing.
@@ -91,16 +108,32 @@ fn accept_place_word(edit input: Reader, edit place: Place) -> Bool {
   true
 }
 
-// Skips the sign in "left: red" or "left - red". A dash with nothing after it means "no bands".
-fn skip_label_sign(edit input: Reader, place: Place) {
+// Returns the dash that's next. With no space in it, ":-" is one too.
+fn peek_dash(input: Reader) -> Token? {
+  next = try input.rest.first()
+  if next.meaning is :dash { return next }
+
+  after = try input.rest.get(1)
+  if next.meaning is :colon and after.meaning is :dash and next.end == after.start {
+    after
+  } else {
+    none
+  }
+}
+
+// Skips the sign in "left: red" or "left - red", and says whether it had a dash. A dash with
+// nothing after it is left to be read as the view.
+fn skip_label_sign(edit input: Reader, place: Place) -> Bool {
   has_colon = input.accept(:colon)
   if place.height is none and is_heading_dash(input) {
     input.skip(2)
+    true
   } else if has_colon {
     // "Left leg:" may head a line for each height.
     if input.peek(1) is :height(_) { _ = input.accept(:stop) }
-  } else if not bands.is_last_of_view(input) {
-    _ = input.accept(:dash)
+    false
+  } else {
+    not bands.is_last_of_view(input) and input.accept(:dash)
   }
 }
 

@@ -92,7 +92,7 @@ test "a line that was left blank is refused" {
     "Left leg -\nRight leg - red",
     "UL -\nLL - red/blue\nUR -\nLR - metal",
   )
-  expect read(text) fails Unreadable { .. }
+  expect read(text) fails Unreadable { reason: :left_blank, .. }
 }
 
 test "a bare leg and a heading aren't lines that were left blank" {
@@ -175,6 +175,7 @@ test refusal {
   "left: red; L: blue"                   => "described_twice at 'L'"
   "left: none; LL: blue"                 => "described_twice at 'left'"
   "left: red; one leg: blue"             => "mixed_sides at 'one leg'"
+  "left - red; upper right -"            => "left_blank at 'upper right -'"
   "red on the left?"                     => "unexpected at '?'"
 }
 

@@ -12,6 +12,7 @@ pub table Reason  | advice: Str {
   mixed_sides     | "use either \"left\" and \"right\", or \"one leg\" and \"other leg\""
   described_twice | "this leg was already described; give it once, or each half of it once"
   unclear_choice  | "give one list, with \"either\" before a choice of colors, or \"maybe\" before a list that's in doubt"
+  left_blank      | "write \"not seen\" after this place, or \"none\" if it had no bands"
 }
 
 // `start..end` are the bytes of the description that are at fault.
