@@ -107,3 +107,31 @@ test "a field for a whole leg doesn't pass off half a leg as all of it" {
     == "R (left leg: may have bands that weren't seen)"
   expect studies.report("left: orange flag over red").matches[0].text == "OfR"
 }
+
+// `rows` are those of one study, with "; " between them.
+fn match_in(rows: Str, text: Str) -> Rewriting {
+  Studies.read("study S\n" + rows.replace("; ", "\n")).report(text).matches[0]
+}
+
+const gray_rows = "band G green; band Y yellow; band GY gray; band M metal; group c G Y GY; "
+  + `layout LL: c [c] LR: M; write {LL}:{LR}; bare -`
+
+test "a code that spells two others gets words, and so do they" {
+  bands = each("gray", "green over yellow")
+  found = match_in(gray_rows, "lower left: {bands}; lower right: metal")
+  expect found.notation == "GY:M"
+  expect found.notes.has("lower left: {bands}")
+}
+
+test "fields that touch get words if a band could be in either" {
+  rows = "band R red; band W white; band M metal; group c R W; "
+    + `layout LL: c [c] LR: [c] M; write {LL}{LR}; bare -`
+  (left, right) = each(("red", "white over metal"), ("red over white", "metal"))
+  expect match_in(rows, "lower left: {left}; lower right: {right}").text
+    == "RWM (lower left: {left}; lower right: {right})"
+}
+
+test "a sample study's bird that was seen in full still has no words" {
+  expect written("Plovers", "UL: metal, LL: red/yellow, UR: green flag A12, LR: black")
+    == "X,RY:Gf(A12),L"
+}
