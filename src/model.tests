@@ -144,7 +144,9 @@ fn view_notes(scene: Scene, view: View, field: Str, label: Str, places: [Size]) 
   needs_words = match view {
     :unseen => has_field(scene, field) and not scene.has_unseen
     :possibly_bare => true
-    :bare => false
+    // With no field, a bird that has bands there would get the same notation.
+    :bare => not has_field(scene, field)
+      and scene.layouts.any(layout => places.any(place => not layout[place].is_empty()))
     :banded(stack) => not has_field(scene, field)
       or stack.may_have_more
       or stack.bands.any(band => band_needs_words(scene, band, places))
@@ -162,9 +164,29 @@ fn leg_notes(scene: Scene, leg: Leg, side: Side) -> List<Text> {
       + view_notes(scene, halves.lower, "L{side.letter}", "lower {side.name}", [side.lower])
   }
 
-  whole = as_one_view(leg)
-    else return [wording.of_leg(side.name, leg) + unstated(scene, leg.bands(), both)]
-  view_notes(scene, whole, side.letter, "{side.name} leg", both)
+  if as_one_view(leg) is some(whole) and not has_twin_at_other_heights(scene, leg, side) {
+    return view_notes(scene, whole, side.letter, "{side.name} leg", both)
+  }
+
+  [wording.of_leg(side.name, leg) + unstated(scene, leg.bands(), both)]
+}
+
+// Whether the heights were given, and the study has legs with just these bands at several heights.
+fn has_twin_at_other_heights(scene: Scene, leg: Leg, side: Side) -> Bool {
+  if leg is :heights_unknown(_) { return false }
+
+  stack = Stack { bands: Bands.of(leg.bands()) else return false }
+  possible = placings(:heights_unknown(stack)).filter(
+    halves => scene.layouts.any(
+      layout => is_all_of(halves.upper.bands(), layout[side.upper])
+        and is_all_of(halves.lower.bands(), layout[side.lower])
+    )
+  )
+  possible.size > 1
+}
+
+fn is_all_of(bands: [Band], slots: [SlotPlan]) -> Bool {
+  can_match(bands, slots, false) and (bands.is_empty() or not slots.is_empty())
 }
 
 // Returns none if the leg's halves were seen unequally well.
