@@ -1,7 +1,6 @@
 # Notes
 
 ## Open questions
-- **Should a table be refused whenever its notation could be read two ways?** Only the clashes under "Other rules" are. With the codes `R`, `W` and `RW` and no `between`, or with the same brackets for `unsure` and `lettering`, the library writes what the table says. So with `G`, `Y` and `GY`, a gray band and green over yellow are both `GY`, with no words. The alternative is to refuse such a table, or to add words.
 - **How long may a description be?** SPEC.md gives no limit, so the library has none, and the forum has to set one. Without it, a hostile post can use up the server's memory, which breaks rule 5. README.md has the figures.
 - **Should these be refused?** Each is read one way, and a member who meant the other can have their bird's study ruled out. A refusal would also turn away those who meant the first.
   - `RW?:M` has a third band of unknown color on the left, though "left: RW?" doubts the two.
@@ -14,6 +13,7 @@
 3. **Ruled out by evidence.** If what I said is true of a study's bird, that study is listed, however little I saw.
 4. **Doubt survives.** Doubt that a study's notation can't express is added in words.
 5. **No crash.** Nothing that a member types, and no mistake in a table, brings the forum's server down.
+6. **One text, one bird.** Two of a study's birds that differ in their bands, each fully described, never get the same text.
 
 ## Other rules
 - "No bands seen", and "nothing" or "no bands" after "saw" or "could only see" in the same sentence, mean unseen. A sentence ends at `.` or `!`, or before a line that has a colon. "Maybe none" is matched and written as unseen, with words.
@@ -37,6 +37,10 @@
 - A side or a height that wasn't given is filled in only if the study's scheme leaves one choice, and the words then say so. Otherwise those fields get the `unknown` sign, and the bands go in words.
 - A band is written only with codes that the study uses in that position. A color that wasn't made out is never filled in.
 - Bands whose doubts or lettering would spell the `bare` or the `unseen` sign get the `unknown` sign, with words.
+- If a notation could be split into the study's fields, codes and signs in two ways, every field is also given in words. That takes no account of how many bands the layouts have, so the words may be to spare.
+- A field for a whole leg gets words for the heights that were given, if a layout has the same bands at other heights.
+- A bare position that has no field gets words, if a layout has bands there.
+- A band gets words if another kind of band has its code, and they differ only in something that isn't written, such as the color of the lettering. A metal band with no lettering gets none.
 - A table is refused if its `unseen` or `unknown` sign is blank or the same as `bare`, or if one of those three spells a list of its codes, as `bare RW` does with the codes `R` and `W`.
 - A table is refused if `unsure` or `either` adds nothing to show the doubt, or turns one of its codes into other codes, as `unsure *f` does with `G` and `Gf`.
 - A table is refused if `bare` is blank and its template has only spaces, or nothing, between two fields.

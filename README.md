@@ -78,6 +78,8 @@ The tables are one text, with a row on each line. A line that begins with `#` is
 | `unknown ?` | What stands in for anything that can't be written, and is then given in words. `?` by default |
 | `unseen NS`, `lettering (*)`, `unsure *?`, `either (*/*)` | How to write each of those, if the notation can. Otherwise it goes in words |
 
+A table may give two birds the same notation, as the codes `G`, `Y` and `GY` do, or fields that touch. The words then tell them apart, as in `GY:M (lower left: gray; lower right: metal)`.
+
 ## What's proved and what's tested
 The proofs start from the record and the studies as they were read. Whether those match what was typed is only tested.
 
@@ -95,10 +97,9 @@ Only tested:
 - That descriptions and tables are read correctly. That includes the order of the bands in the record, that a leg nobody mentioned is unseen, and that a table with misleading signs is refused.
 - That the words themselves are right. Generated records are put into words and read back.
 - That a study which can't fit is left out, and that an inferred side or height is the only one that the scheme allows.
-- That a band gets the closest code, and gets the `unknown` sign or words only when it needs them.
+- That two of a study's birds never get the same text, and that no bird of a sample study gets words when it's described in full. [src/twins.tests](src/twins.tests) draws tables with confusable codes and signs, and compares all their birds.
+- That a band gets the closest code, and gets the `unknown` sign or words only when it needs them, or when NOTES.md allows words to spare.
 - That the words say when a shade, "ring or flag" or lettering that matters to the study wasn't given.
 - The C side: the structs, threads, leaks and megabyte descriptions ([test/hosts.sh](test/hosts.sh)).
 
 To test the finished text, [src/scenes.tests](src/scenes.tests) generates studies with up to three layouts and any mix of signs, and [src/model.tests](src/model.tests) says exactly what each should get.
-
-Neither proved nor tested: that a reader can always split a finished notation back into its fields and bands. That depends on the study's own codes and signs, and only the clashes that NOTES.md lists are refused.

@@ -135,3 +135,29 @@ test "a sample study's bird that was seen in full still has no words" {
   expect written("Plovers", "UL: metal, LL: red/yellow, UR: green flag A12, LR: black")
     == "X,RY:Gf(A12),L"
 }
+
+test "a bird that was partly seen, or is in doubt, also gets words if its notation is another's" {
+  expect match_in(gray_rows + "; unseen U", "LL: gray").text
+    == "GY:U (lower left: gray; lower right: not seen)"
+
+  rows = `band M metal; band R red; layout LL: M [R]; write {LL}; bare -; unsure (*); lettering (*)`
+  expect match_in(rows, "LL: metal 'R'").text == `M(R) (lower left: metal with lettering "R")`
+  expect match_in(rows, "LL: metal over red?").text == "M(R) (lower left: metal over red (unsure))"
+}
+
+test "a notation that splits in one way needs no words, whatever the study's other codes" {
+  expect match_in(gray_rows, "LL: yellow over green; LR: metal").text == "YG:M"
+}
+
+test "what a notation leaves out is given in words if it tells two birds apart" {
+  rows = "band R red; band W white lettered in black; band W white lettered in red; "
+    + "layout UL: [R] LL: [R] [W]; bare -; lettering (*)"
+  whole = rows + `; write {L}`
+  expect match_in(whole, "UL: red; LL: none").text == "R (left leg: upper red, lower no bands)"
+  expect match_in(whole, "UL: red; LL: red").text == "RR"
+
+  lower = rows + `; write {LL}`
+  expect match_in(lower, "UL: none; LL: red").text == "R (upper left: no bands)"
+  expect match_in(lower, "LL: white with red letters A1").text
+    == `W(A1) (lower left: white with red lettering "A1")`
+}

@@ -33,7 +33,7 @@ fn could_be(seen: [Color], color: Color) -> Bool {
   seen.is_empty() or seen.any(choice => choice.overlaps(color))
 }
 
-fn Engraving.could_show(self, lettering: Lettering) -> Bool {
+pub fn Engraving.could_show(self, lettering: Lettering) -> Bool {
   match self {
     :either => true
     :plain => lettering is :unstated | :plain

@@ -4,8 +4,9 @@ import ./doubt
 import ./marks { Mark }
 import ./notation { is_seen_bare }
 import ./scheme { LegLayout }
-import ./sighting { Band, Halves, Leg, Legs, Sighting, View }
+import ./sighting { Band, Bands, Halves, Leg, Legs, Sighting, Stack, View }
 import ./signs
+import ./splitting
 import ./study { Extent, LegSide, Position, Study }
 import ./truth { Bird }
 import ./wording
@@ -32,7 +33,8 @@ pub fn rewrite(seen: Sighting, target: Study) -> Rewriting? {
   fitting = scheme.fitting_sides(seen, target.layouts)
   legs = try fitting.first()
   if fitting.size > 1 {
-    return finish(target, none, [wording.of_sighting(seen), "left and right not given"])
+    words: List<Text> = [wording.of_sighting(seen), "left and right not given"]
+    return finish(target, fill_template(target, none), words)
   }
 
   layouts = target.layouts.filter(layout => layout.fits(legs))
@@ -41,14 +43,17 @@ pub fn rewrite(seen: Sighting, target: Study) -> Rewriting? {
     right: with_heights(legs.right, target, :right, layouts.map(layout => layout.right)),
   }
 
-  var notes = leg_notes(placed.left, target, :left) + leg_notes(placed.right, target, :right)
+  filled = fill_template(target, placed)
+  is_ambiguous = splitting.is_ambiguous(filled, target)
+  var notes = leg_notes(placed.left, target, :left, is_ambiguous)
+    + leg_notes(placed.right, target, :right, is_ambiguous)
   notes += hidden_band_notes(placed, target, :left) + hidden_band_notes(placed, target, :right)
   if seen is :sides_unknown(_) {
     notes.push("left and right inferred from the study's scheme")
   }
 
   if placed != legs { notes.push("heights inferred from the study's scheme") }
-  finish(target, placed, notes)
+  finish(target, filled, notes)
 }
 
 // Gives the bands heights, if the notation needs them and the layouts leave no choice.
@@ -66,21 +71,29 @@ fn with_heights(leg: Leg, target: Study, side: LegSide, layouts: [LegLayout]) ->
 }
 
 // `legs` is none if it isn't known which is the left.
-fn finish(target: Study, legs: Legs?, take notes: List<Text>) -> Rewriting {
-  proved require if legs is some(sided) {
-    is_accounted_for(sided.left, :left, notes, target)
-      and is_accounted_for(sided.right, :right, notes, target)
+fn fill_template(target: Study, legs: Legs?) -> Text {
+  claim every notes: List<Text> {
+    is_covered = if legs is some(sided) {
+      is_accounted_for(sided.left, :left, notes, target)
+        and is_accounted_for(sided.right, :right, notes, target)
+    } else {
+      true
+    }
+
+    if is_covered { notation.fills_template(result, notes, legs, target) }
   }
 
-  claim result.notes == old notes and doubt.has_notes(result.text, result.notation, result.notes)
-  claim notation.fills_template(result.notation, result.notes, legs, target)
-
-  filled = target.template
+  target.template
     .map(piece => match piece {
       :literal(text) => text
       :field(position) => write_field(legs, target, position)
     })
     .join("")
+}
+
+fn finish(target: Study, take filled: Text, take notes: List<Text>) -> Rewriting {
+  claim result.notation == old filled and result.notes == old notes
+  claim doubt.has_notes(result.text, result.notation, result.notes)
 
   text = if notes.is_empty() { filled } else { filled + " (" + notes.join("; ") + ")" }
   Rewriting { study_name: target.name, text, notation: filled, notes }
@@ -142,25 +155,42 @@ spec fn can_write(view: View, position: Position, target: Study) -> Bool {
     and target.signs.can_express(view, target.palette(position))
 }
 
-fn leg_notes(leg: Leg, target: Study, side: LegSide) -> List<Text> {
+// If the notation is ambiguous, each field gets words.
+fn leg_notes(leg: Leg, target: Study, side: LegSide, is_ambiguous: Bool) -> List<Text> {
   claim is_accounted_for(leg, side, result, target)
   claim doubt.covers_gaps(result, leg, side, target)
 
   whole = Position { side, extent: :whole }
   match leg {
-    :heights_unknown(stack) if target.writes(whole) => view_notes(:banded(stack), target, whole)
+    :heights_unknown(stack) if target.writes(whole) =>
+      view_notes(:banded(stack), target, whole, is_ambiguous)
     :heights_unknown(_) => [wording.of_leg(side.name, leg) + ", heights not given"]
     :halves(halves) if not target.writes(whole) => {
-      upper_notes = view_notes(halves.upper, target, Position { side, extent: :upper })
-      upper_notes + view_notes(halves.lower, target, Position { side, extent: :lower })
+      upper_notes =
+        view_notes(halves.upper, target, Position { side, extent: :upper }, is_ambiguous)
+      upper_notes
+        + view_notes(halves.lower, target, Position { side, extent: :lower }, is_ambiguous)
     }
-    :halves(halves) if halves.is_fully_seen() or halves == Halves {} =>
-      view_notes(halves.joined(), target, whole)
-    // One field can't say that only part of the leg was seen.
+    :halves(halves)
+      if halves == Halves {}
+        or (halves.is_fully_seen() and not could_be_at_other_heights(leg.bands(), target, side)) =>
+          view_notes(halves.joined(), target, whole, is_ambiguous)
+    // One field can't say that only part of the leg was seen, or where the joint was.
     :halves(_) => [
       wording.of_leg(side.name, leg) + list_unstated(leg.bands(), target.palette(whole)),
     ]
   }
+}
+
+// Whether the study has legs with just these bands, and with the joint in different places.
+fn could_be_at_other_heights(bands: [Band], target: Study, side: LegSide) -> Bool {
+  stack = Stack { bands: Bands.of(bands) else return false }
+  joints = target.layouts.flat_map(layout => match side {
+    :left => layout.left.joints_of_whole_leg(stack)
+    :right => layout.right.joints_of_whole_leg(stack)
+  })
+
+  joints.any(joint => joint != joints[0])
 }
 
 // A field for a whole leg reads as all that's on it, but "left: red" may be of just one half.
@@ -186,7 +216,7 @@ fn hidden_band_notes(legs: Legs, target: Study, side: LegSide) -> List<Text> {
 }
 
 // Returns a note with the whole view, or no notes if the notation has said it all.
-fn view_notes(view: View, target: Study, position: Position) -> List<Text> {
+fn view_notes(view: View, target: Study, position: Position, is_ambiguous: Bool) -> List<Text> {
   claim result.any(note => doubt.is_note_on_view(note, view, position))
     or if target.template.has(:field(position)) {
       can_write(view, position, target)
@@ -196,9 +226,10 @@ fn view_notes(view: View, target: Study, position: Position) -> List<Text> {
 
   palette = target.palette(position)
   is_covered = if target.writes(position) {
-    target.signs.can_express(view, palette)
+    target.signs.can_express(view, palette) and not is_ambiguous
   } else {
-    view is :unseen | :bare
+    // A bird with bands there would get the same notation as one that's bare.
+    view is :unseen or (view is :bare and palette.is_empty())
   }
 
   if is_covered { return [] }

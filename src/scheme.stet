@@ -112,6 +112,18 @@ pub fn LegLayout.may_hide_bands(self, stack: Stack) -> Bool {
     or (joints.has(stack.bands.size) and not @lower.is_empty())
 }
 
+// Returns each number of the stack's bands that could be above the joint, if the leg has no others.
+pub fn LegLayout.joints_of_whole_leg(self, stack: Stack) -> List<Size> {
+  @fitting_joints(stack).filter(
+    joint => could_be_all_of(joint, @upper) and could_be_all_of(stack.bands.size - joint, @lower)
+  )
+}
+
+// A guess fits a half that the study leaves bare, by not being there, but isn't put on one.
+fn could_be_all_of(band_count: Int, slots: [Slot]) -> Bool {
+  if band_count == 0 { view_fits(:bare, slots) } else { not slots.is_empty() }
+}
+
 // Item n says whether the first n bands can be matched with the slots, in order. A guess can take
 // any slot or none, and a slot can stay empty if it's optional or the view was partial.
 fn fitting_prefixes(bands: [Band], slots: [Slot], is_partial: Bool) -> List<Bool> {

@@ -112,6 +112,17 @@ fn Signs.can_express_band(self, band: Band, palette: [Mark]) -> Bool {
     and band.colors.all(color => written.any(mark => mark.color == color))
     and band.inks.all(ink => written.all(mark => mark.ink == ink))
     and unstated_details(band, palette).is_empty()
+    and not written.any(mark => @hides_which_mark(mark.code, band, palette))
+}
+
+// Whether the code is also that of a mark which the band can't be, going by something that isn't
+// written. That's the lettering's color, and in some notations the lettering itself.
+fn Signs.hides_which_mark(self, code: Str, band: Band, palette: [Mark]) -> Bool {
+  palette.any(
+    mark => mark.code == code
+      and not mark.resembles(band)
+      and (@lettering is none or mark.engraving.could_show(band.lettering))
+  )
 }
 
 // Returns what matters to the study about this band, and that the member didn't say.

@@ -3,8 +3,10 @@
 import random
 import ./marks { Mark }
 import ./rewriting { Rewriting }
-import ./scheme { Slot }
+import ./samples { Sample }
+import ./scheme { Layout, LegLayout, Slot }
 import ./sighting { Band, Bands, Halves, Legs, Stack, View }
+import ./splitting
 import ./study { Study }
 import ./tables
 
@@ -153,5 +155,16 @@ test "no bird of a sample study needs words" {
   for target in tables.read(sample_tables) {
     expect birds_of(target).all(bird => written(bird, target).notes.is_empty())
     expect check_twins(target) == 0
+  }
+}
+
+test "no sighting has a sample study's notation split in two ways" (sample: Sample) {
+  for target in tables.read(sample_tables) {
+    // With room for any bands, each of the study's signs gets used.
+    slots = List.filled(6, Slot { marks: target.marks, is_optional: true })
+    leg = LegLayout { upper: slots, lower: slots }
+    roomy = Study { ..target, layouts: [Layout { left: leg, right: leg }] }
+    found = rewriting.rewrite(sample.sighting(), roomy) else continue
+    expect not splitting.is_ambiguous(found.notation, roomy)
   }
 }

@@ -1,0 +1,143 @@
+// Finds out whether a notation can be split into fields and bands in two ways, as "GY" can with the
+// codes G, Y and GY. It follows every way at once, as a list of the offsets that they have reached.
+// It has to allow all that `Signs.write` can write, and ignores the layouts' numbers of bands.
+
+import ./marks { Mark }
+import ./signs { Alternatives, Frame, Signs }
+import ./study { Study }
+
+// Two ways have met. Stopping there, before the end of the text, keeps the work linear.
+type TwoWays {}
+
+// What a way has just read. The Bool says whether it's inside the `unsure` sign.
+type Stage = field | band | choice(Bool) | lettering(Bool)
+
+// Follows the ways through one field.
+type Splitter {
+  text: [u8],
+  signs: read Signs,
+  palette: [Mark],
+  reached: Set<(Stage, Size)> = Set(),
+}
+
+// It may also be true if only the start of the text splits in two ways.
+pub fn is_ambiguous(text: [u8], target: Study) -> Bool {
+  var offsets: List<Size> = [0]
+  for piece in target.template {
+    match piece {
+      :literal(literal) => offsets = after(text, offsets, literal)
+      :field(position) => {
+        palette = target.palette(position)
+        var splitter = Splitter { text, signs: target.signs, palette }
+        offsets = splitter.after_field(offsets) catch _ { return true }
+      }
+    }
+  }
+
+  false
+}
+
+fn Splitter.reach(edit self, stage: Stage, offsets: [Size]) {
+  for at in offsets {
+    if @reached.has((stage, at)) { fail TwoWays {} }
+    @reached.add((stage, at))
+  }
+}
+
+fn Splitter.after_field(edit self, starts: [Size]) -> List<Size> {
+  var ends = after(@text, starts, @signs.bare)
+
+  // The `unknown` sign for a whole field is found below, as one band.
+  if @signs.unseen is some(sign) and sign != @signs.unknown { ends += after(@text, starts, sign) }
+
+  // Each band has at least one byte.
+  var band_starts = copy starts
+  for _ in 0..@text.size {
+    if band_starts.is_empty() { break }
+    var band_ends = @after_band(band_starts, is_unsure: false)
+    if @signs.unsure is some(frame) {
+      inside = @after_band(after(@text, band_starts, frame.before), is_unsure: true)
+      band_ends += after(@text, inside, frame.after)
+    }
+
+    @reach(:band, band_ends)
+    band_starts = after(@text, band_ends, @signs.between_bands)
+    ends += band_ends
+  }
+
+  @reach(:field, ends)
+  ends
+}
+
+fn Splitter.after_band(edit self, starts: [Size], is_unsure: Bool) -> List<Size> {
+  var ends = @after_code(starts) + after(@text, starts, @signs.unknown)
+  if @signs.either is some(either) { ends += @after_choice(starts, either, is_unsure) }
+  if @signs.lettering is some(frame) { ends += @after_lettering(ends, frame, is_unsure) }
+  ends
+}
+
+fn Splitter.after_code(self, starts: [Size]) -> List<Size> {
+  var ends = List<Size>()
+  for start in starts {
+    // Several marks may share a code.
+    var found = List<Size>()
+    for mark in @palette {
+      if end_of(@text, start, mark.code) is some(end) { found.push_unique(end) }
+    }
+
+    ends += found
+  }
+
+  ends
+}
+
+fn Splitter.after_choice(
+  edit self,
+  starts: [Size],
+  either: Alternatives,
+  is_unsure: Bool,
+) -> List<Size> {
+  var ends = List<Size>(), code_ends = @after_code(after(@text, starts, either.frame.before))
+  for _ in 0..@text.size {
+    if code_ends.is_empty() { break }
+    code_ends = @after_code(after(@text, code_ends, either.between))
+    @reach(:choice(is_unsure), code_ends)
+    ends += after(@text, code_ends, either.frame.after)
+  }
+
+  ends
+}
+
+const reading_bytes = ascii_set_where(c => c is 'A'..='Z' | '0'..='9' | '?' | '*')
+
+fn Splitter.after_lettering(
+  edit self,
+  starts: [Size],
+  frame: Frame,
+  is_unsure: Bool,
+) -> List<Size> {
+  var ends = List<Size>()
+  for start in after(@text, starts, frame.before) {
+    var inside = List<Size>()
+    for at in start..@text.size {
+      if not reading_bytes.has(@text[at]) { break }
+      inside.push(at + 1)
+    }
+
+    if end_of(@text, start, @signs.unknown) is some(end) { inside.push_unique(end) }
+    @reach(:lettering(is_unsure), inside)
+    ends += after(@text, inside, frame.after)
+  }
+
+  ends
+}
+
+fn after(text: [u8], starts: [Size], sign: [u8]) -> List<Size> {
+  starts.filter_map(start => end_of(text, start, sign))
+}
+
+// Returns none unless the text has the sign at `start`.
+fn end_of(text: [u8], start: Size, sign: [u8]) -> Size? {
+  rest = try text.slice(start, text.size)?.strip_prefix(sign)
+  text.size - rest.size
+}
