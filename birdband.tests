@@ -161,3 +161,17 @@ test "what a notation leaves out is given in words if it tells two birds apart" 
   expect match_in(lower, "LL: white with red letters A1").text
     == `W(A1) (lower left: white with red lettering "A1")`
 }
+
+test "a description may have 1,000 bytes, and no more" {
+  studies = Studies.read(sample_tables)
+  text = "left: red over blue; right: metal"
+  expect studies.report(text + " ".repeat(967)) == studies.report(text)
+
+  too_long = text + " ".repeat(968)
+  expect studies.report(too_long) fails Unreadable { start: 1000, end: 1001, .. }
+  expect read_sighting(too_long) fails Unreadable { start: 1000, end: 1001, .. }
+}
+
+test "a long post is refused for its length, whatever is in it" {
+  expect read_sighting("x".repeat(1_000_000)) fails Unreadable { start: 1000, end: 1_000_000, .. }
+}
