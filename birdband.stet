@@ -39,6 +39,9 @@ export fn Studies.read(text: [u8]) -> Studies fails BadTable {
 export fn Studies.report(self, text: [u8]) -> Report fails Unreadable {
   claim terminates
 
+  // **No long post is read,** and no other is refused for its length.
+  claim (fails Unreadable { reason: :too_long, .. }) == (text.size > 1000)
+
   // Any description that can be read gets a report, of just the record that was read.
   claim if read_sighting(text) returns record { succeeds and result.sighting == record }
 
@@ -74,6 +77,9 @@ export fn Studies.report(self, text: [u8]) -> Report fails Unreadable {
 // Reads a member's description, without comparing it with any study.
 export fn read_sighting(text: [u8]) -> Sighting fails Unreadable {
   claim terminates
+
+  // **No long post is read,** and no other is refused for its length.
+  claim (fails Unreadable { reason: :too_long, .. }) == (text.size > 1000)
 
   description.read(text)
 }

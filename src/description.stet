@@ -28,6 +28,8 @@ data Clause {
 }
 
 pub fn read(text: [u8]) -> Sighting fails Unreadable {
+  claim if text.size > 1000 { compact.read never called and tokens.split never called }
+
   seen = compact.read(text) else return read_clauses(text)
   (head, _) = text.cut(':')
   if head.trim() != "R" { return seen }

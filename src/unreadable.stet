@@ -13,6 +13,7 @@ pub table Reason  | advice: Str {
   described_twice | "this leg was already described; give it once, or each half of it once"
   unclear_choice  | "give one list, with \"either\" before a choice of colors, or \"maybe\" before a list that's in doubt"
   left_blank      | "write \"not seen\" after this place, or \"none\" if it had no bands"
+  too_long        | "describe just the bands, in at most 1,000 bytes"
 }
 
 // `start..end` are the bytes of the description that are at fault.
