@@ -1,7 +1,6 @@
 # Notes
 
 ## Open questions
-- **How long may a description be?** SPEC.md gives no limit, so the library has none, and the forum has to set one. Without it, a hostile post can use up the server's memory, which breaks rule 5. README.md has the figures.
 - **Should these be refused?** Each is read one way, and a member who meant the other can have their bird's study ruled out. A refusal would also turn away those who meant the first.
   - `RW?:M` has a third band of unknown color on the left, though "left: RW?" doubts the two.
   - "Red/blue or green/yellow" is three bands, and not a choice between two pairs.
@@ -14,6 +13,7 @@
 4. **Doubt survives.** Doubt that a study's notation can't express is added in words.
 5. **No crash.** Nothing that a member types, and no mistake in a table, brings the forum's server down.
 6. **One text, one bird.** Two of a study's birds that differ in their bands, each fully described, never get the same text.
+7. **No long post is read.** No description over 1,000 bytes is read, and none is refused for its length at 1,000 or fewer.
 
 ## Other rules
 - "No bands seen", and "nothing" or "no bands" after "saw" or "could only see" in the same sentence, mean unseen. A sentence ends at `.` or `!`, or before a line that has a colon. "Maybe none" is matched and written as unseen, with words.

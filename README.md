@@ -27,7 +27,9 @@ Start from [hosts/c/lookup.c](hosts/c/lookup.c). out/birdband.h documents each s
 
 Show a match's `text`, which has both the notation and the words. Text has no zero byte after it, and isn't escaped for HTML.
 
-Time and memory grow with a description's length times the number of studies, and the library sets no limit, so cap the length at about 1 KB. Reading 1,000 studies and reporting an ordinary sighting took 25 ms. A hostile description took 1 s and 45 MB at 1 KB, and 50 s and 2.5 GB at 60 KB.
+A description may have at most 1,000 bytes. A longer one is refused unread, with the reason `too_long`, and the bytes at fault are those after the first 1,000. Tables have no limit.
+
+Time and memory grow with a description's length times the number of studies. Reading 1,000 studies and reporting an ordinary sighting took 20 ms. Against those, the worst description that was tried took about 2 s and 200 MB.
 
 ## What a member can write
 | | Examples |
@@ -91,6 +93,7 @@ Proved of `Studies.report`:
 - **Doubt survives.** Either a field shows each of the record's doubts, or a note has that position in words. That covers an unseen position, "maybe none", a partial view, a guess, a choice of colors, a color that wasn't made out, and lettering, whether whole, half read or unread, with its color. Bands in a position that has no field get a note too, as does an inferred side or height. So does a field for a whole leg, if the study's bird could have more bands on a half that wasn't described. `text` has the notation and every note. [src/doubt.stet](src/doubt.stet) has the details.
 
 Proved of every call:
+- **No long post is read.** A description is refused for its length exactly when it has more than 1,000 bytes, and then neither the reader of words nor that of the compact form sees it.
 - No description and no table makes the library panic, and every call ends. That doesn't limit how long it takes, and running out of memory still aborts the process, which is why `stet release` says that a call "may stop: uses the heap". `in_words` and the two advice functions check the struct that they're given at run time, so pass only one that the library made.
 
 Only tested:
@@ -100,6 +103,6 @@ Only tested:
 - That two of a study's birds never get the same text, and that no bird of a sample study gets words when it's described in full. [src/twins.tests](src/twins.tests) draws tables with confusable codes and signs, and compares all their birds.
 - That a band gets the closest code, and gets the `unknown` sign or words only when it needs them, or when NOTES.md allows words to spare.
 - That the words say when a shade, "ring or flag" or lettering that matters to the study wasn't given.
-- The C side: the structs, threads, leaks and megabyte descriptions ([test/hosts.sh](test/hosts.sh)).
+- The C side: the structs, threads, leaks and the longest descriptions ([test/hosts.sh](test/hosts.sh)).
 
 To test the finished text, [src/scenes.tests](src/scenes.tests) generates studies with up to three layouts and any mix of signs, and [src/model.tests](src/model.tests) says exactly what each should get.

@@ -60,6 +60,7 @@ fn accept_final_hedge(edit input: Reader) -> Bool {
 // Returns them from top to bottom. It's unclear how far a word such as "maybe" reaches, so it's
 // taken to cover every band after it, or at the end, every band before it.
 fn read_bands(edit input: Reader, commas_join: Bool) -> Bands {
+  claim never fails Unreadable { reason: :too_long, .. }
   claim if succeeds { input.rest.size < old input.rest.size }
 
   var bands = List<Band>(), is_hedged = false, goes_down = false, goes_up = false

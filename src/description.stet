@@ -27,8 +27,16 @@ data Clause {
   first: Token,
 }
 
+// Time and memory grow with a description's bytes times the number of studies.
+const max_size = 1000
+
 pub fn read(text: [u8]) -> Sighting fails Unreadable {
+  claim (fails Unreadable { reason: :too_long, .. }) == (text.size > 1000)
   claim if text.size > 1000 { compact.read never called and tokens.split never called }
+
+  if text.size > max_size {
+    fail Unreadable { reason: :too_long, start: max_size, end: text.size }
+  }
 
   seen = compact.read(text) else return read_clauses(text)
   (head, _) = text.cut(':')

@@ -103,7 +103,12 @@ static bool is_read(const char *description) {
   return false;
 }
 
-// At a megabyte, work that's quadratic in the description would outlast the script's time limit.
+static bool is_too_long(birdband_Unreadable problem, size_t size) {
+  return problem.reason == birdband_Reason_too_long && problem.start == 1000 &&
+         (size_t)problem.end == size;
+}
+
+// Each is read or refused on its merits at 1,000 bytes, and refused for its length at a megabyte.
 static void test_huge_descriptions(void) {
   static char text[1 << 20];
   const struct { const char *piece; bool is_read; } cases[] = {
@@ -112,9 +117,19 @@ static void test_huge_descriptions(void) {
       {"R or W/", false}, {"R/either R or W/", true}};
   for (size_t i = 0; i < COUNT(cases); i++) {
     char *end = stpcpy(text, "left: ");
+    while (end + strlen(cases[i].piece) <= text + 996) end = stpcpy(end, cases[i].piece);
+    memset(end, ' ', text + 996 - end);
+    strcpy(text + 996, " red");
+    assert(is_read(text) == cases[i].is_read);
+
     while (end < text + sizeof text - 32) end = stpcpy(end, cases[i].piece);
     strcpy(end, " red");
-    assert(is_read(text) == cases[i].is_read);
+    birdband_ReportOrUnreadable report = birdband_Studies_report(&studies, bytes_of(text));
+    assert(report.kind == birdband_ReportOrUnreadable_failed);
+    assert(is_too_long(report.failed, strlen(text)));
+    birdband_SightingOrUnreadable sighting = birdband_read_sighting(bytes_of(text));
+    assert(sighting.kind == birdband_SightingOrUnreadable_failed);
+    assert(is_too_long(sighting.failed, strlen(text)));
   }
 }
 
