@@ -175,3 +175,10 @@ test "a description may have 1,000 bytes, and no more" {
 test "a long post is refused for its length, whatever is in it" {
   expect read_sighting("x".repeat(1_000_000)) fails Unreadable { start: 1000, end: 1_000_000, .. }
 }
+
+test "a sighting that's all in doubt still fits a study" {
+  text = "I think red over blue on the left, nothing on the right"
+  expect in_words(read_sighting(text))
+    == "left leg: red (unsure) over blue (unsure); right leg: possibly no bands"
+  expect written("Sparrows", text).starts_with("r?/b? - ? (")
+}

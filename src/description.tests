@@ -429,3 +429,16 @@ test "a band with no leg of its own is only placed where one leg can be meant" {
   )
   expect read(start + joint + extra) == read("{start}; {open} {second}: green flag")
 }
+
+test "\"I think\" goes no further than its sentence, or inside one, than its list" {
+  expect reworded("I think red over blue on the left. Nothing on the right.")
+    == "left leg: red (unsure) over blue (unsure); right leg: no bands"
+
+  text = each(
+    "left: I think red over blue; right: metal",
+    "maybe red over blue on the left, metal on the right",
+  )
+  expect reworded(text) == "left leg: red (unsure) over blue (unsure); right leg: metal"
+  expect reworded("UL: metal; I think red on the lower left, nothing on the right")
+    == "left leg: upper metal, lower red (unsure); right leg: no bands"
+}
