@@ -1,4 +1,5 @@
 import ./samples { Sample, ViewChoice }
+import ./sighting { Band, Stack }
 import ./wording
 
 fn reworded(text: Str) -> Text { wording.of_sighting(read(text)) }
@@ -441,4 +442,50 @@ test "\"I think\" goes no further than its sentence, or inside one, than its lis
   expect reworded(text) == "left leg: red (unsure) over blue (unsure); right leg: metal"
   expect reworded("UL: metal; I think red on the lower left, nothing on the right")
     == "left leg: upper metal, lower red (unsure); right leg: no bands"
+}
+
+fn in_doubt(view: View) -> View {
+  match view {
+    :unseen => :unseen
+    :bare | :possibly_bare => :possibly_bare
+    :banded(stack) =>
+      :banded(Stack { ..stack, bands: stack.bands.map(band => Band { ..band, is_guess: true }) })
+  }
+}
+
+// A position, which may begin a new sentence, which may begin with "I think".
+data Statement { view: ViewChoice, is_place_last: Bool, begins_sentence: Bool, is_doubted: Bool }
+
+// **Doubt survives.**
+test "\"I think\" doubts all of the sentence that it begins" (statements: [Statement; 4]) {
+  opener = each("I think ", "i  think ", " I THINK ")
+  joint = each(", ", "; ", " and ")
+  stop = each(". ", "!\n", ".\r\n\r\n")
+
+  var text = "", is_doubted = false, views = List<View>()
+  for at, statement in statements {
+    if at == 0 or statement.begins_sentence {
+      is_doubted = statement.is_doubted
+      text += (if at > 0 { stop } else { "" }) + if is_doubted { opener } else { "" }
+    } else {
+      text += joint
+    }
+
+    view = statement.view.view()
+    words = wording.of_view(view)
+    place = ["upper left", "lower left", "upper right", "lower right"][at]
+    text += if statement.is_place_last { "{words} on the {place}" } else { "{place}: {words}" }
+    views.push(if is_doubted { in_doubt(view) } else { view })
+  }
+
+  expect read(text) == :sided(Legs {
+    left: :halves(Halves { upper: views[0], lower: views[1] }),
+    right: :halves(Halves { upper: views[2], lower: views[3] }),
+  })
+}
+
+// **Doubt survives.**
+test "an \"I think\" with nothing to doubt in its own sentence is never skipped" {
+  tail = each("", ".", " it was.", ", right: none", "; metal on the right", "\nright: none")
+  expect read("left: red. I think{tail}") fails Unreadable { .. }
 }
