@@ -9,10 +9,14 @@ import ./vocabulary { Meaning }
 pub fn read_view(edit input: Reader, commas_join: Bool) -> View {
   claim if succeeds { input.rest.size < old input.rest.size }
 
-  if read_bandless(edit input) is some(view) { return view }
+  is_doubted = input.rest.first()?.is_doubted == true
+  if read_bandless(edit input) is some(view) {
+    return if is_doubted and view is :bare { :possibly_bare } else { view }
+  }
 
   is_partial = input.accept(:partial_before)
-  bands = read_bands(edit input, commas_join)
+  var bands = read_bands(edit input, commas_join)
+  if is_doubted { bands = as_guesses(bands) }
   :banded(Stack { bands, may_have_more: accept_partial_after(edit input) or is_partial })
 }
 

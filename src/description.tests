@@ -489,3 +489,10 @@ test "an \"I think\" with nothing to doubt in its own sentence is never skipped"
   tail = each("", ".", " it was.", ", right: none", "; metal on the right", "\nright: none")
   expect read("left: red. I think{tail}") fails Unreadable { .. }
 }
+
+test "a line with a label of its own ends the reach of \"I think\", and a wrapped one doesn't" {
+  expect reworded("I think left: red\nright: -") == "left leg: red (unsure); right leg: no bands"
+  expect reworded("left: red\nI think right: -") == "left leg: red; right leg: possibly no bands"
+  expect reworded("I think ? on the left,\nnothing on the right")
+    == "left leg: unknown color (unsure); right leg: possibly no bands"
+}

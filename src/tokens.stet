@@ -4,18 +4,27 @@
 import ./unreadable { Reason, Unreadable }
 import ./vocabulary { Meaning }
 
-pub data Token { meaning: Meaning, start: Size, end: Size }
+pub data Token {
+  meaning: Meaning,
+  start: Size,
+  end: Size,
+  // Its sentence begins with "I think".
+  is_doubted: Bool = false,
+}
 
 pub fn Token.refusal(self, reason: Reason) -> Unreadable {
   Unreadable { reason, start: @start, end: @end }
 }
+
+// What's been read of the current sentence.
+data Sentence { has_begun: Bool = false, is_doubted: Bool = false, is_after_saw: Bool = false }
 
 // Leaves out spaces and filler words.
 pub fn split(text: [u8]) -> List<Token> fails Unreadable {
   // In a description that's all capitals, they don't set lettering apart from unknown words.
   is_all_capitals = not has_lower_case(text)
 
-  var found = List<Token>(), at: Size = 0, is_after_saw = false
+  var found = List<Token>(), at: Size = 0, sentence = Sentence {}, is_after_opener = false
   while at < text.size {
     var token = if starts_word(text[at..]) {
       read_word(text, at, found, is_all_capitals)
@@ -24,12 +33,17 @@ pub fn split(text: [u8]) -> List<Token> fails Unreadable {
     }
 
     at = token.end
+    spelling = text[token.start..token.end].lower_ascii()
+
+    is_opener = not sentence.has_begun and token.meaning is :hedge and spelling.ends_with("think")
+    if is_opener { sentence.is_doubted = true }
+    if starts_word(spelling) or token.meaning is not :filler | :stop { sentence.has_begun = true }
+    token.is_doubted = sentence.is_doubted
 
     // "I saw red on the left, and nothing on the right" doesn't say that the right leg was in view.
-    spelling = text[token.start..token.end].lower_ascii()
-    if spelling.contains("saw") or spelling.ends_with("only see") { is_after_saw = true }
-    if ends_sentence(spelling, text[at..]) { is_after_saw = false }
-    if is_after_saw and token.meaning is :bare and spelling.starts_with("no") {
+    if spelling.contains("saw") or spelling.ends_with("only see") { sentence.is_after_saw = true }
+    if ends_sentence(spelling, text[at..]) { sentence = Sentence {} }
+    if sentence.is_after_saw and token.meaning is :bare and spelling.starts_with("no") {
       token.meaning = :unseen
     }
 
@@ -39,7 +53,13 @@ pub fn split(text: [u8]) -> List<Token> fails Unreadable {
       token.meaning = :filler
     }
 
-    if token.meaning is not :filler { found.push(token) }
+    if token.meaning is :filler { continue }
+
+    // An opening "I think" has passed its doubt on, so it makes way for a place. It stays before a
+    // break, where it may be about the sentence before, and before a "?", which it makes a band.
+    if is_after_opener and token.meaning is not :comma | :stop | :question_mark { _ = found.pop() }
+    is_after_opener = is_opener
+    found.push(token)
   }
 
   resolve_by_context(edit found)
