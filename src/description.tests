@@ -138,6 +138,21 @@ test "the compact form is left:right, with the upper half first" {
   expect reworded("R: M") == "left leg: not seen; right leg: metal"
 }
 
+test "a question mark after initials is refused in the compact form" {
+  text = each("RW?:M", "R?W:M", "M,RW:Gf?,-", "GY:R?", "M:Gf(A1)?")
+  expect refusal(text) == "unclear_doubt at '?'"
+}
+
+test "any other question mark is read" {
+  expect reworded("?W:M") == "left leg: unknown color over white; right leg: metal"
+  expect reworded("RW:?") == "left leg: red over white; right leg: not seen"
+  expect reworded("M,RW:Gf(A12?),R")
+    == "left leg: upper metal, lower red over white; "
+      + `right leg: upper green flag with lettering "A12?", lower red`
+  expect reworded("left: RW?") == "left leg: red (unsure) over white (unsure); right leg: not seen"
+  expect reworded("R: W?") == "left leg: not seen; right leg: white (unsure)"
+}
+
 test "a remark in brackets isn't lettering in the compact form" {
   text = each("RW(faded):M", "RW(unsure):M", "RW(R):M(L)", "M(upper):RW")
   expect read(text) fails Unreadable { .. }
