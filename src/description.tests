@@ -377,6 +377,31 @@ test "the compact form finds lettering only where a description in words does" (
   expect record_of("RW({inside}):M") == if has_lettering { in_words } else { none }
 }
 
+type CompactPart = Int where 0 <= it < 5
+type CompactParts = List<CompactPart> where 1 <= it.size <= 4
+
+// **Ruled out by evidence,** and **Doubt survives.**
+test "the compact form never has a band where the words have a doubt" (parts: CompactParts) {
+  pieces = parts.map(part => ["W", "Gf", "Gf(A?1)", "M(12?)", "?"][part])
+  (before, after) = each(("", ":M"), ("M: ", ""), ("-,", ":?"), ("?W:", " ,-"))
+  list = pieces.join("")
+
+  // In words, a question mark after a band doubts it.
+  first_band = pieces.find_where(piece => piece != "?") else return
+  in_words = read("left: " + pieces.join("/"))
+  doubt_at = pieces[first_band..].find("?")
+
+  seen = read(before + list + after) catch e {
+    at = before.size + pieces[..first_band + (doubt_at else panic("it has no doubt"))].join("").size
+    expect e.start == at and e.end == at + 1
+    return
+  }
+
+  expect doubt_at is none
+  :sided(legs) = in_words else panic("it names a leg")
+  expect wording.of_sighting(seen).contains(wording.of_stack(Stack { bands: legs.left.bands() }))
+}
+
 test "no capitals that could be a band's lettering are ever skipped" {
   (before, after) = each(
     ("left: white ", ""),
