@@ -2,7 +2,6 @@
 
 ## Open questions
 - **Should these be refused?** Each is read one way, and a member who meant the other can have their bird's study ruled out. A refusal would also turn away those who meant the first.
-  - `RW?:M` has a third band of unknown color on the left, though "left: RW?" doubts the two.
   - "Red/blue or green/yellow" is three bands, and not a choice between two pairs.
 
 ## Rules that must always hold
@@ -21,7 +20,7 @@
 - Bands that are listed for a height are all that's there, unless the member says "at least", "maybe more" or the like. "Red, maybe more above the knee" is refused, since the height may not be the red band's.
 - A band that the member is unsure of may be any band, or none. `?` doubts the band or the initials before it. "Maybe" doubts the rest of its list, or at the end, all of it.
 - "I think" doubts all of a sentence only as its very first words, and may then come before a place. After "but", a semicolon, or a line break that doesn't end the sentence, it's like "maybe". It's refused just before a comma or a stop, where it may be about the sentence before.
-- In the compact form, a `?` beside initials is a band whose color wasn't made out, so `GY:R?` has two bands on the right.
+- In the compact form, a `?` that begins a list is a band whose color wasn't made out. One straight after a band is refused, even if the band ends with lettering, as in `Gf(A1)?`.
 - A word or a place in brackets, as in `W(faded)` or `W(L)`, is never lettering. Lettering in quotes always is.
 - Capitals after a band that could be lettering or a small word, as in `Gf AN`, are refused.
 - Lettering whose only `?` is at its end, as in "A12?", fits any pattern, since all of it may be in doubt. Lettering is ASCII, and is recorded in capitals.

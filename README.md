@@ -54,7 +54,7 @@ These rules could surprise a member:
 - `left: red over blue` doesn't say that the rest of that leg was bare, so it fits a study that also puts a flag above the joint.
 - A lost or faded band rules its study out. A study that expects losses can mark those bands as optional.
 - Two-color bands, neck collars and notations that read from the foot up aren't supported. `red/white` is always two bands.
-- In the compact form each capital is a band, so `GY:BK` has four.
+- In the compact form each capital is a band, so `GY:BK` has four. `RW?:M` is refused, since its `?` could be a doubt or a third band.
 - Once a height is named, a last "above" or "below" means the joint. So `left tarsus: red, white above` has white on the tibia.
 
 ## A study's table

@@ -11,6 +11,19 @@ pub fn read(text: [u8]) -> Sighting? {
   :sided(Legs { left: try read_leg(left), right: try read_leg(try right) })
 }
 
+// In "RW?:M", the question mark may doubt the bands before it, or be one more band. Returns the
+// offset of the first such mark in a text that's in this form.
+pub fn find_unclear_doubt(text: [u8]) -> Size? {
+  var is_in_lettering = false, is_after_band = false
+  for at, byte in text {
+    if byte == '?' and is_after_band { return at }
+    if byte is '(' | ')' { is_in_lettering = byte == '(' }
+    is_after_band = not is_in_lettering and (letters.has(byte) or byte == ')')
+  }
+
+  none
+}
+
 fn read_leg(text: [u8]) -> Leg? {
   (upper, rest) = text.cut(',')
   lower = rest else return Leg.without_heights(try read_view(text.trim()))

@@ -40,11 +40,17 @@ pub fn read(text: [u8]) -> Sighting fails Unreadable {
 
   seen = compact.read(text) else return read_clauses(text)
   (head, _) = text.cut(':')
-  if head.trim() != "R" { return seen }
+  if head.trim() == "R" {
+    // "R: M" is metal on the right, but "R:M" could also have red on the left.
+    if text.trim().starts_with("R: ") { return read_clauses(text) }
+    fail Unreadable { reason: :ambiguous, start: 0, end: head.size }
+  }
 
-  // "R: M" is metal on the right, but "R:M" could also have red on the left.
-  if text.trim().starts_with("R: ") { return read_clauses(text) }
-  fail Unreadable { reason: :ambiguous, start: 0, end: head.size }
+  if compact.find_unclear_doubt(text) is some(at) {
+    fail Unreadable { reason: :unclear_doubt, start: at, end: at + 1 }
+  }
+
+  seen
 }
 
 fn read_clauses(text: [u8]) -> Sighting {

@@ -129,7 +129,7 @@ test reworded {
 }
 
 test "the compact form is left:right, with the upper half first" {
-  expect reworded("GY:R?") == "left leg: green over yellow; right leg: red over unknown color"
+  expect reworded("GY:?R") == "left leg: green over yellow; right leg: unknown color over red"
   expect reworded(each("-:?", " - : ?? ")) == "left leg: no bands; right leg: not seen"
   expect reworded("?,R:Gf(a1)M,-")
     == "left leg: upper not seen, lower red; "
@@ -141,6 +141,12 @@ test "the compact form is left:right, with the upper half first" {
 test "a question mark after initials is refused in the compact form" {
   text = each("RW?:M", "R?W:M", "M,RW:Gf?,-", "GY:R?", "M:Gf(A1)?")
   expect refusal(text) == "unclear_doubt at '?'"
+}
+
+test "each way of writing it that the advice gives is read" {
+  expect reworded("left: maybe RW").starts_with("left leg: red (unsure) over white (unsure);")
+  expect reworded("left: RW over something")
+    .starts_with("left leg: red over white over unknown color;")
 }
 
 test "any other question mark is read" {

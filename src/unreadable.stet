@@ -14,6 +14,7 @@ pub table Reason  | advice: Str {
   unclear_choice  | "give one list, with \"either\" before a choice of colors, or \"maybe\" before a list that's in doubt"
   left_blank      | "write \"not seen\" after this place, or \"none\" if it had no bands"
   too_long        | "describe just the bands, in at most 1,000 bytes"
+  unclear_doubt   | "name the legs, and write \"left: maybe RW\" for bands in doubt, or \"left: RW over something\" for one more band"
 }
 
 // `start..end` are the bytes of the description that are at fault.
