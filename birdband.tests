@@ -49,6 +49,7 @@ test "a leg that was half seen isn't bare in a notation that has no heights" {
 
 test "a doubt is written in the notation if it can be, and otherwise in words" {
   expect written("Sparrows", "LL: blue or green over red?; LR: M") == "(b|g)/r? - m"
+  expect written("Sparrows", "left: red/blue or green; right: metal").starts_with("r/(b|g) - m (")
   expect written("Plovers", "LL: blue or green over red")
     == "?,?R:?,? (lower left: blue or green over red, shade not given)"
   expect written("Gulls", "L white A13 or A18, R metal")

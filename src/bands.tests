@@ -93,6 +93,16 @@ test "a choice between two lists isn't read as one list" {
   expect reworded(text) fails Unreadable { reason: :unclear_choice, .. }
 }
 
+test "a choice between two pairs isn't read as three bands" {
+  text = each("red/blue or green/yellow", "red over blue or green over yellow")
+  expect reworded(text) fails Unreadable { reason: :unclear_choice, .. }
+}
+
+test "a choice at either end of a list needs no \"either\"" {
+  expect reworded("red or blue over green or yellow") == "red or blue over green or yellow"
+  expect reworded("red/blue or green") == "red over blue or green"
+}
+
 test "a band in a list may still have a choice of colors" {
   expect reworded("red/blue or green/metal") == "red over either blue or green over metal"
   expect reworded("red over either blue or red over blue")
