@@ -129,6 +129,21 @@ test "a second try at a list never becomes part of the first" (names: BandNames,
   expect reworded(lists.join(each(" or ", " or maybe "))) fails Unreadable { .. }
 }
 
+// **Ruled out by evidence.** However little the lists have in common, they'd make a longer one.
+test "a choice between any two lists is refused, or is one band's with \"either\"" (
+  first: BandNames,
+  second: BandNames,
+) {
+  link = each("/", " over ", " under ", " above ", ", ")
+  alternative = each(" or ", " or maybe ")
+  (start, end) = (first.map(name => band_names[name]), second.map(name => band_names[name]))
+  expect reworded(start.join(link) + alternative + end.join(link)) fails Unreadable { .. }
+
+  choice = "either red{alternative}blue"
+  words = reworded((start + [choice] + end).join("/"))
+  expect words.split_text(" over ").size == start.size + 1 + end.size
+}
+
 // **Ruled out by evidence.** A band that was never there would rule out the bird's own study.
 test "commas among the words for one band never make it two" {
   color = each("green", "dark green")
