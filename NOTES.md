@@ -1,8 +1,7 @@
 # Notes
 
 ## Open questions
-- **Should these be refused?** Each is read one way, and a member who meant the other can have their bird's study ruled out. A refusal would also turn away those who meant the first.
-  - "Red/blue or green/yellow" is three bands, and not a choice between two pairs.
+None.
 
 ## Rules that must always hold
 1. **Unseen isn't bare.** A leg, or half of one, that I didn't see is never written as having no bands. Nor is a place that I left blank.
@@ -28,7 +27,7 @@
 - Where `L` names the left leg, an `R` that could be red or right, as in "L metal, R flag", is refused.
 - A slash means "over", and never "or". "Red and blue" gives no order, and is refused.
 - A comma between bands means "over". It's refused where both parts could be about one band, as in "blue, maybe green" or "a flag, green".
-- "Or" is a choice of one band's color. Between other bands, it's refused if a color is named on both sides of it, as in "red/blue or blue/red", unless that band begins with "either".
+- "Or" is a choice of one band's color. It's refused for a band with others both above and below it, unless that band begins with "either". A choice of shades, as in "light or dark blue", or of the lettering's color, needs no "either".
 - "Blue" and "green" fit either shade. The shade of any other color is dropped.
 - "Ring" rules out a flag, and "band" doesn't. If a band could be either, it's written as the ring, with words.
 - A height with no leg is of the last leg that was named. Bands there are refused if the other leg lacks just that height too, unless they're under a label such as "right:".

@@ -50,6 +50,7 @@ Separate positions with `;` or `,`. [src/vocabulary.stet](src/vocabulary.stet) h
 These rules could surprise a member:
 - Beside `Left leg - red`, a line such as `Right leg -` is refused, since it may have been left blank. Write `none` or `not seen`.
 - "I think" at the start of a sentence doubts all of it: each band is unsure, and "no bands" is "possibly no bands".
+- `red/blue or green/yellow` is refused, since it could be one pair or the other. A choice of colors between two other bands has to begin with "either".
 - A word outside the vocabulary is refused, since a skipped "not" would change the sighting. So pass the description of the bands, and not a whole post.
 - `left: red over blue` doesn't say that the rest of that leg was bare, so it fits a study that also puts a flag above the joint.
 - A lost or faded band rules its study out. A study that expects losses can mark those bands as optional.

@@ -98,7 +98,7 @@ fn read_bands(edit input: Reader, commas_join: Bool) -> Bands {
   }
 
   for choice in choices {
-    if choice.may_join_lists(bands) { fail choice.refusal }
+    if choice.may_join_lists(bands.size) { fail choice.refusal }
   }
 
   if bands.size > 1 { _ = input.accept(:plural_noun) }
@@ -107,32 +107,24 @@ fn read_bands(edit input: Reader, commas_join: Bool) -> Bands {
   Bands.of(bands) else fail input.refusal(:expected_bands)
 }
 
-// The colors on each side of a band's "or", and the band's place in its list.
-data Choice { first: List<Color>, second: List<Color>, at: Size, refusal: Unreadable }
+// A band's "or", and the band's place in its list.
+data Choice { repeats_color: Bool, at: Size, refusal: Unreadable }
 
 fn peek_choice(input: Reader, at: Size) -> Choice? {
-  claim if succeeds and result is some(choice) { choice.at == at }
-
   var ahead = copy input
   _ = ahead.accept(:plain)
   if ahead.peek() is not :shade(_) | :colors(_) { return none }
 
   first = read_color(edit ahead)
   if not ahead.accept(:alternative) { return none }
-  Choice { first, second: read_colors(edit ahead), at, refusal: input.refusal(:unclear_choice) }
+  repeats_color = read_colors(edit ahead) == first
+  Choice { repeats_color, at, refusal: input.refusal(:unclear_choice) }
 }
 
-// Whether the "or" may end one try at the list and begin another, as in "red/blue or blue/red".
-// The sign of that is a color that's named on both sides of it.
-fn Choice.may_join_lists(self, bands: [Band]) -> Bool {
-  require @at < bands.size
-
-  if @at == 0 or @at == bands.size - 1 { return bands.size > 1 and @first == @second }
-  if @first.is_empty() or @second.is_empty() { return true }
-
-  before = Set.of(bands[..@at].flat_map(band => band.colors) + @first)
-  after = @second + bands[@at + 1..].flat_map(band => band.colors)
-  after.any(later => before.any(color => color.overlaps(later)))
+// Whether the "or" may end one try at the list and begin another, as in "red/blue or green/yellow"
+// and "red or red/blue".
+fn Choice.may_join_lists(self, band_count: Size) -> Bool {
+  0 < @at < band_count - 1 or (band_count > 1 and @repeats_color)
 }
 
 fn as_guesses(bands: [Band]) -> List<Band> { bands.map(band => Band { ..band, is_guess: true }) }

@@ -94,7 +94,11 @@ test "a choice between two lists isn't read as one list" {
 }
 
 test "a choice between two pairs isn't read as three bands" {
-  text = each("red/blue or green/yellow", "red over blue or green over yellow")
+  text = each(
+    "red/blue or green/yellow",
+    "red/blue or green/metal",
+    "red over blue or green over yellow",
+  )
   expect reworded(text) fails Unreadable { reason: :unclear_choice, .. }
 }
 
@@ -104,7 +108,7 @@ test "a choice at either end of a list needs no \"either\"" {
 }
 
 test "a band in a list may still have a choice of colors" {
-  expect reworded("red/blue or green/metal") == "red over either blue or green over metal"
+  expect reworded("red/either blue or green/metal") == "red over either blue or green over metal"
   expect reworded("red over either blue or red over blue")
     == "red over either blue or red over blue"
   expect reworded("red over red or orange") == "red over red or orange"
