@@ -18,7 +18,7 @@ None.
 - Where a dash leads from any place to what's there, a place with only a dash after it is refused. A heading's dash counts as leading, and `:-` counts as a dash. "Right: -" and "right - -" still mean no bands.
 - Bands that are listed for a height are all that's there, unless the member says "at least", "maybe more" or the like. "Red, maybe more above the knee" is refused, since the height may not be the red band's.
 - A band that the member is unsure of may be any band, or none. `?` doubts the band or the initials before it. "Maybe" doubts the rest of its list, or at the end, all of it.
-- "I think" doubts all of a sentence only as its very first words, and may then come before a place. After "but", a semicolon, or a line break that doesn't end the sentence, it's like "maybe". It's refused just before a comma or a stop, where it may be about the sentence before.
+- "I think" doubts all of a sentence only as its very first words, and may then come before a place. After "but", a semicolon, or a line break that doesn't end the sentence, it's like "maybe". At the start, it's refused just before a comma or a stop, where it may be about the sentence before.
 - In the compact form, a `?` that begins a list is a band whose color wasn't made out. One straight after a band is refused, even if the band ends with lettering, as in `Gf(A1)?`.
 - A word or a place in brackets, as in `W(faded)` or `W(L)`, is never lettering. Lettering in quotes always is.
 - Capitals after a band that could be lettering or a small word, as in `Gf AN`, are refused.
@@ -35,7 +35,7 @@ None.
 - A side or a height that wasn't given is filled in only if the study's scheme leaves one choice, and the words then say so. Otherwise those fields get the `unknown` sign, and the bands go in words.
 - A band is written only with codes that the study uses in that position. A color that wasn't made out is never filled in.
 - Bands whose doubts or lettering would spell the `bare` or the `unseen` sign get the `unknown` sign, with words.
-- If a notation could be split into the study's fields, codes and signs in two ways, every field is also given in words. That takes no account of how many bands the layouts have, so the words may be to spare.
+- If a notation could be split into the study's fields, codes and signs in two ways, every field is also given in words. That takes no account of how many bands the layouts have, and it's enough that the notation's start does. So the words may be to spare.
 - A field for a whole leg gets words for the heights that were given, if a layout has the same bands at other heights.
 - A bare position that has no field gets words, if a layout has bands there.
 - A band gets words if another kind of band has its code, and they differ only in something that isn't written, such as the color of the lettering. A metal band with no lettering gets none.

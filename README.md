@@ -99,10 +99,10 @@ Proved of every call:
 - No description and no table makes the library panic, and every call ends. That doesn't limit how long it takes, and running out of memory still aborts the process, which is why `stet release` says that a call "may stop: uses the heap". `in_words` and the two advice functions check the struct that they're given at run time, so pass only one that the library made.
 
 Only tested:
-- That descriptions and tables are read correctly. That includes the order of the bands in the record, that a leg nobody mentioned is unseen, and that a table with misleading signs is refused.
+- That descriptions and tables are read correctly. That includes the order of the bands in the record, that a leg nobody mentioned is unseen, that a place left blank is refused, how far "I think" reaches, and that a table with misleading signs is refused.
 - That the words themselves are right. Generated records are put into words and read back.
 - That a study which can't fit is left out, and that an inferred side or height is the only one that the scheme allows.
-- That two of a study's birds never get the same text, and that no bird of a sample study gets words when it's described in full. [src/twins.tests](src/twins.tests) draws tables with confusable codes and signs, and compares all their birds.
+- That two of a study's birds never get the same text when each is described in full, and that no bird of a sample study then gets words. [src/twins.tests](src/twins.tests) draws tables with confusable codes and signs, and compares all their birds.
 - That a band gets the closest code, and gets the `unknown` sign or words only when it needs them, or when NOTES.md allows words to spare.
 - That the words say when a shade, "ring or flag" or lettering that matters to the study wasn't given.
 - The C side: the structs, threads, leaks and the longest descriptions ([test/hosts.sh](test/hosts.sh)).
