@@ -126,3 +126,10 @@ pub data UnsidedLegs { one: Leg, other: Leg }
 
 // In `sides_unknown`, the member didn't say which leg was the left.
 pub type Sighting = sided(Legs) | sides_unknown(UnsidedLegs)
+
+pub fn Sighting.band_count(self) -> Int {
+  match self {
+    :sided(legs) => legs.left.bands().size + legs.right.bands().size
+    :sides_unknown(legs) => legs.one.bands().size + legs.other.bands().size
+  }
+}
