@@ -10,7 +10,7 @@ must terminate
 import ./src/description
 import ./src/doubt
 import ./src/notation
-import ./src/rewriting { Rewriting }
+import ./src/rewriting { NearMiss, Rewriting }
 import ./src/sighting { Sighting }
 import ./src/study { Study }
 import ./src/tables { BadTable }
@@ -26,6 +26,8 @@ pub data Report {
   sighting: Sighting,
   // One for each study whose scheme could fit, in the order of the tables.
   matches: List<Rewriting>,
+  // One for each other study that would fit but for one slip, in the same order.
+  near_misses: List<NearMiss>,
 }
 
 // Reads the tables of any number of studies. The text may be freed afterward.
@@ -66,12 +68,16 @@ export fn Studies.report(self, text: [u8]) -> Report fails Unreadable {
   }
 
   seen = read_sighting(text)
-  var matches = List<Rewriting>()
+  var matches = List<Rewriting>(), near_misses = List<NearMiss>()
   for target in @all {
-    if rewriting.rewrite(seen, target) is some(found) { matches.push(found) }
+    if rewriting.rewrite(seen, target) is some(found) {
+      matches.push(found)
+    } else if rewriting.near_miss(seen, target) is some(near) {
+      near_misses.push(near)
+    }
   }
 
-  Report { sighting: seen, matches }
+  Report { sighting: seen, matches, near_misses }
 }
 
 // Reads a member's description, without comparing it with any study.

@@ -183,3 +183,73 @@ test "a sighting that's all in doubt still fits a study" {
     == "left leg: red (unsure) over blue (unsure); right leg: possibly no bands"
   expect written("Sparrows", text).starts_with("r?/b? - ? (")
 }
+
+// The name and the text of each near miss among the sample studies.
+fn near_misses(text: Str) -> List<Text> {
+  Studies.read(sample_tables)
+    .report(text).near_misses
+    .map(near => "{near.written.study_name}: {near.written.text}")
+}
+
+// The same, for a description that has no match.
+fn only_near_misses(text: Str) -> List<Text> {
+  expect names_for(text) == ""
+  near_misses(text)
+}
+
+test "a near miss gives the legs as the member did" {
+  expect only_near_misses("lower left: green over metal; lower right: red over white") == [
+    "Valley Sparrows: g/? - r/w (lower left: green over metal; "
+      + "near miss: left and right may be swapped)",
+  ]
+}
+
+test "near misses are listed beside matches" {
+  text = "upper left: red over white; lower right: metal"
+  expect names_for(text) == "Godwits"
+  expect written("Godwits", text)
+    == "R: #//M, L: RW//# (lower left: not seen; upper right: not seen)"
+  expect near_misses(text) == [
+    "Valley Sparrows: ? - m (upper left: red over white; lower left: not seen; "
+      + "near miss: left leg may have upper and lower swapped)",
+  ]
+}
+
+// `rows` are the layouts and the template of one study, with "; " between them.
+fn near_miss_in(rows: Str, text: Str) -> Text {
+  tables = "study S; band R red; band W white; band M metal; bare -; unseen U; {rows}"
+  Studies.read(tables.replace("; ", "\n")).report(text).near_misses[0].written.text
+}
+
+test "a near miss has no side or height inferred" {
+  rows = `layout LL: R LR: M; write {LL}:{LR}`
+  expect near_miss_in(rows, "left: metal")
+    == "?:U (left leg: metal, heights not given; near miss: left and right may be swapped)"
+  expect near_miss_in(rows, "one leg: upper metal")
+    == "?:? (one leg: upper metal, lower not seen; other leg: not seen; left and right not given; "
+      + "near miss: one leg may have upper and lower swapped)"
+}
+
+test "a near miss's whole leg may hide bands, if any layout bands both halves of either leg" {
+  rows = `write {L}:{R}; layout LL: R LR: M`
+  expect near_miss_in(rows, "left: metal")
+    == "?:U (left leg: metal; near miss: left and right may be swapped)"
+
+  more_rows = rows + each("; layout UL: W LL: W", "; layout UR: W LR: [W]")
+  expect near_miss_in(more_rows, "left: metal")
+    == "?:U (left leg: metal; left leg: may have bands that weren't seen; "
+      + "near miss: left and right may be swapped)"
+  expect near_miss_in(more_rows, "left: at least metal")
+    == "?:U (left leg: at least metal; near miss: left and right may be swapped)"
+}
+
+test "a field for a whole leg doesn't pass off swapped heights as the study's own" {
+  expect near_miss_in(`layout LL: R; write {L}`, "UL: red; LL: none")
+    == "R (left leg: upper red, lower no bands; "
+      + "near miss: left leg may have upper and lower swapped)"
+}
+
+test "a near miss gets words if its notation splits in two ways" {
+  expect near_miss_in(`layout LL: R R LR: R; write {LL}{LR}`, "LL: red; LR: red/red")
+    == "RRR (lower left: red; lower right: red over red; near miss: left and right may be swapped)"
+}

@@ -3,9 +3,10 @@
 import ./doubt
 import ./marks { Mark }
 import ./notation { is_seen_bare }
-import ./scheme { LegLayout }
+import ./scheme { Layout, LegLayout }
 import ./sighting { Band, Bands, Halves, Leg, Legs, Sighting, Stack, View }
 import ./signs
+import ./slips { Slip }
 import ./splitting
 import ./study { Extent, LegSide, Position, Study }
 import ./truth { Bird }
@@ -21,6 +22,13 @@ pub data Rewriting {
   notes: List<Text>,
 }
 
+// A study that's ruled out, but would fit if any one of these slips was put right.
+pub data NearMiss {
+  // What the member said, and never the corrected bird. Its last note gives the slips.
+  written: Rewriting,
+  slips: List<Slip>,
+}
+
 // Returns none if the study is ruled out.
 pub fn rewrite(seen: Sighting, target: Study) -> Rewriting? {
   claim if truth.could_be_of(seen, target.layouts) { result is not none }
@@ -33,8 +41,7 @@ pub fn rewrite(seen: Sighting, target: Study) -> Rewriting? {
   fitting = scheme.fitting_sides(seen, target.layouts)
   legs = try fitting.first()
   if fitting.size > 1 {
-    words: List<Text> = [wording.of_sighting(seen), "left and right not given"]
-    return finish(target, fill_template(target, none), words)
+    return finish(target, fill_template(target, none), unsided_notes(seen))
   }
 
   layouts = target.layouts.filter(layout => layout.fits(legs))
@@ -44,9 +51,7 @@ pub fn rewrite(seen: Sighting, target: Study) -> Rewriting? {
   }
 
   filled = fill_template(target, placed)
-  is_ambiguous = splitting.is_ambiguous(filled, target)
-  var notes = leg_notes(placed.left, target, :left, is_ambiguous)
-    + leg_notes(placed.right, target, :right, is_ambiguous)
+  var notes = sided_notes(placed, target, filled)
   notes += hidden_band_notes(placed, target, :left) + hidden_band_notes(placed, target, :right)
   if seen is :sides_unknown(_) {
     notes.push("left and right inferred from the study's scheme")
@@ -54,6 +59,46 @@ pub fn rewrite(seen: Sighting, target: Study) -> Rewriting? {
 
   if placed != legs { notes.push("heights inferred from the study's scheme") }
   finish(target, filled, notes)
+}
+
+// The study has to be ruled out. Returns none unless one slip could be all that does it.
+pub fn near_miss(seen: Sighting, target: Study) -> NearMiss? {
+  found = slips.find(seen, target)
+  if found.is_empty() { return none }
+
+  last_note = "near miss: " + found.map(slip => slip.words).join(", or ")
+  NearMiss { written: write_as_given(seen, target, last_note), slips: found }
+}
+
+// Infers no side or height, since the scheme doesn't fit.
+fn write_as_given(seen: Sighting, target: Study, last_note: Str) -> Rewriting {
+  :sided(legs) =
+    seen else return finish(target, fill_template(target, none), unsided_notes(seen) + [last_note])
+
+  filled = fill_template(target, legs)
+  var notes = sided_notes(legs, target, filled)
+  if target.layouts.any(
+    layout => layout.left.bands_both_halves() or layout.right.bands_both_halves()
+  ) {
+    for side in LegSide.all {
+      if stack_written_as_whole(legs, target, side) is not none {
+        notes.push(hidden_band_note(side))
+      }
+    }
+  }
+
+  notes.push(last_note)
+  finish(target, filled, notes)
+}
+
+fn unsided_notes(seen: Sighting) -> List<Text> {
+  [wording.of_sighting(seen), "left and right not given"]
+}
+
+fn sided_notes(legs: Legs, target: Study, filled: Str) -> List<Text> {
+  is_ambiguous = splitting.is_ambiguous(filled, target)
+  leg_notes(legs.left, target, :left, is_ambiguous)
+    + leg_notes(legs.right, target, :right, is_ambiguous)
 }
 
 // Gives the bands heights, if the notation needs them and the layouts leave no choice.
@@ -173,7 +218,7 @@ fn leg_notes(leg: Leg, target: Study, side: LegSide, is_ambiguous: Bool) -> List
     }
     :halves(halves)
       if halves == Halves {}
-        or (halves.is_fully_seen() and not could_be_at_other_heights(leg.bands(), target, side)) =>
+        or (halves.is_fully_seen() and not could_be_at_other_heights(leg, target, side)) =>
           view_notes(halves.joined(), target, whole, is_ambiguous)
     // One field can't say that only part of the leg was seen, or where the joint was.
     :halves(_) => [
@@ -182,15 +227,19 @@ fn leg_notes(leg: Leg, target: Study, side: LegSide, is_ambiguous: Bool) -> List
   }
 }
 
-// Whether the study has legs with just these bands, and with the joint in different places.
-fn could_be_at_other_heights(bands: [Band], target: Study, side: LegSide) -> Bool {
-  stack = Stack { bands: Bands.of(bands) else return false }
-  joints = target.layouts.flat_map(layout => match side {
-    :left => layout.left.joints_of_whole_leg(stack)
-    :right => layout.right.joints_of_whole_leg(stack)
-  })
+// Whether the study has legs with just these bands, and with the joint in a different place.
+fn could_be_at_other_heights(leg: Leg, target: Study, side: LegSide) -> Bool {
+  stack = Stack { bands: Bands.of(leg.bands()) else return false }
+  joints = target.layouts.flat_map(layout => layout_on(layout, side).joints_of_whole_leg(stack))
+  first = joints.first() else return false
 
-  joints.any(joint => joint != joints[0])
+  // A near miss's own heights may be none of the study's.
+  joints.any(joint => joint != first)
+    or not target.layouts.any(layout => layout_on(layout, side).fits(leg))
+}
+
+fn layout_on(layout: Layout, side: LegSide) -> read LegLayout {
+  if side is :left { layout.left } else { layout.right }
 }
 
 // A field for a whole leg reads as all that's on it, but "left: red" may be of just one half.
@@ -203,17 +252,24 @@ fn hidden_band_notes(legs: Legs, target: Study, side: LegSide) -> List<Text> {
     }
   }
 
-  :heights_unknown(stack) = leg_on(legs, side) else return []
-  if stack.may_have_more or not target.writes(Position { side, extent: :whole }) { return [] }
-
+  stack = stack_written_as_whole(legs, target, side) else return []
   may_hide_bands = target.layouts.any(
     layout => layout.fits(legs) and match side {
       :left => layout.left.may_hide_bands(stack)
       :right => layout.right.may_hide_bands(stack)
     }
   )
-  if may_hide_bands { ["{side.name} leg: may have bands that weren't seen"] } else { [] }
+  if may_hide_bands { [hidden_band_note(side)] } else { [] }
 }
+
+// Returns the leg's bands, if they have no heights and would read as all that's on it.
+fn stack_written_as_whole(legs: Legs, target: Study, side: LegSide) -> read Stack? {
+  :heights_unknown(stack) = leg_on(legs, side) else return none
+  if stack.may_have_more or not target.writes(Position { side, extent: :whole }) { return none }
+  stack
+}
+
+fn hidden_band_note(side: LegSide) -> Text { "{side.name} leg: may have bands that weren't seen" }
 
 // Returns a note with the whole view, or no notes if the notation has said it all.
 fn view_notes(view: View, target: Study, position: Position, is_ambiguous: Bool) -> List<Text> {

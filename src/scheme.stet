@@ -11,6 +11,8 @@ pub data Slot { marks: List<Mark>, is_optional: Bool = false }
 // Each list runs from top to bottom.
 pub data LegLayout { upper: List<Slot> = [], lower: List<Slot> = [] }
 
+pub fn LegLayout.bands_both_halves(self) -> Bool { not @upper.is_empty() and not @lower.is_empty() }
+
 pub data Layout { left: LegLayout = LegLayout {}, right: LegLayout = LegLayout {} }
 
 // Returns each way of naming the legs that fits a layout. If there's none, the study is ruled out.
