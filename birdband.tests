@@ -253,3 +253,16 @@ test "a near miss gets words if its notation splits in two ways" {
   expect near_miss_in(`layout LL: R R LR: R; write {LL}{LR}`, "LL: red; LR: red/red")
     == "RRR (lower left: red; lower right: red over red; near miss: left and right may be swapped)"
 }
+
+test "a bird that has lost one band is a near miss, and one that has lost two isn't" {
+  expect only_near_misses("UL: metal, LL: red, UR: green flag A12, LR: black")
+    == ["Lakeshore Plovers: X,R:Gf(A12),L (near miss: lower left may be missing a band)"]
+  expect only_near_misses("UL: metal, LL: red/yellow, UR: green flag A12, LR: none")
+    == ["Lakeshore Plovers: X,RY:Gf(A12),- (near miss: lower right may be missing a band)"]
+  expect only_near_misses("UL: metal, LL: red, UR: green flag A12, LR: none").is_empty()
+}
+
+test "a near miss keeps the member's order" {
+  expect only_near_misses("lower left: red over white; lower right: metal over green")
+    == ["Valley Sparrows: r/w - m/g (near miss: lower right bands 1 and 2 may be swapped)"]
+}

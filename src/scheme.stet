@@ -44,7 +44,7 @@ pub fn LegLayout.fits(self, leg: Leg) -> Bool {
   }
 }
 
-fn view_fits(view: View, slots: [Slot]) -> Bool {
+pub fn view_fits(view: View, slots: [Slot]) -> Bool {
   claim every real: List<RealBand> {
     if truth.view_is_true(view, real) and truth.fills(real, slots) { result }
   } by {
@@ -139,6 +139,20 @@ fn fitting_prefixes(bands: [Band], slots: [Slot], is_partial: Bool) -> List<Bool
   }
 
   fits
+}
+
+// Row n is `fitting_prefixes` for the first n slots.
+pub fn fitting_prefixes_by_slot(
+  bands: [Band],
+  slots: [Slot],
+  is_partial: Bool,
+) -> List<List<Bool>> {
+  var rows: List<List<Bool>> = [fitting_prefixes(bands, [], is_partial)]
+  for last in 0..slots.size {
+    rows.push(with_last_slot(rows[last], bands, slots[..last + 1], is_partial))
+  }
+
+  rows
 }
 
 // Given which prefixes of the bands fit all but the last slot, returns those that fit with it too.

@@ -1,11 +1,12 @@
 // Finds the slips that could be all that rules a study out.
 
-import ./scheme { Layout, LegLayout }
-import ./sighting { Halves, Leg, Legs, Sighting }
+import ./lineup { Lineup }
+import ./scheme { Layout, LegLayout, Slot }
+import ./sighting { Band, Halves, Leg, Legs, Sighting, View }
 import ./study { Extent, Study }
 
 // Slips are listed in this order.
-pub type SlipKind = heights | sides
+pub type SlipKind = missing | order | heights | sides
 
 // `one` and `other` are the legs of a record whose sides are unknown.
 pub type LegName = left | right | one | other
@@ -28,6 +29,8 @@ pub data Slip {
   words: Text,
   // It's the whole leg for `heights`, and none for `sides`.
   place: Place? = none,
+  // It counts from 1 at the top of the place's list. For `order`, it's the higher of the two bands.
+  band_number: Int? = none,
 }
 
 // Returns each slip whose correction would make a ruled-out study fit. They go by kind, then by
@@ -55,8 +58,26 @@ fn of_sides(legs: Legs, layouts: [Layout]) -> List<Slip> {
 }
 
 fn on_leg(name: LegName, leg: Leg, opposite: Leg, target: Study) -> List<Slip> {
-  :halves(halves) = leg else return []
-  of_heights(name, halves, layouts_beside(name, opposite, target.layouts))
+  layouts = layouts_beside(name, opposite, target.layouts)
+  match leg {
+    :heights_unknown(stack) => {
+      // Either half may have been out of sight.
+      choices =
+        layouts.flat_map(layout => [layout.upper, layout.lower, layout.upper + layout.lower])
+      in_view(Place { leg: name, extent: :whole }, :banded(stack), choices)
+    }
+    :halves(halves) => {
+      uppers = layouts
+        .filter(layout => scheme.view_fits(halves.lower, layout.lower))
+        .map(layout => layout.upper)
+      lowers = layouts
+        .filter(layout => scheme.view_fits(halves.upper, layout.upper))
+        .map(layout => layout.lower)
+      in_view(Place { leg: name, extent: :upper }, halves.upper, uppers)
+        + in_view(Place { leg: name, extent: :lower }, halves.lower, lowers)
+        + of_heights(name, halves, layouts)
+    }
+  }
 }
 
 // The ways in which the named leg may be banded, if the opposite one is as the member said.
@@ -76,4 +97,35 @@ fn of_heights(name: LegName, halves: Halves, layouts: [LegLayout]) -> List<Slip>
 
   place = Place { leg: name, extent: :whole }
   [Slip { kind: :heights, words: "{place.label()} may have upper and lower swapped", place }]
+}
+
+// `choices` has each list of slots that the place may have, if the rest of the record is right.
+fn in_view(place: Place, view: View, choices: [List<Slot>]) -> List<Slip> {
+  if view is :unseen | :possibly_bare { return [] }
+
+  bands = view.bands()
+  lineups = lineup.with_each(bands, choices, view is :banded(stack) and stack.may_have_more)
+  of_missing(place, bands, lineups) + of_order(place, bands, lineups)
+}
+
+fn of_missing(place: Place, bands: [Band], lineups: [Lineup]) -> List<Slip> {
+  for at in 0..bands.size + 1 {
+    if lineups.any(lined => not lined.marks_between(at, at).is_empty()) {
+      return [Slip { kind: :missing, words: "{place.label()} may be missing a band", place }]
+    }
+  }
+
+  []
+}
+
+fn of_order(place: Place, bands: [Band], lineups: [Lineup]) -> List<Slip> {
+  var found = List<Slip>()
+  for band_number in 1..bands.size {
+    if lineups.any(lined => lined.fits_swapped(band_number - 1)) {
+      words = "{place.label()} bands {band_number} and {band_number + 1} may be swapped"
+      found.push(Slip { kind: :order, words, place, band_number })
+    }
+  }
+
+  found
 }

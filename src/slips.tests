@@ -40,3 +40,28 @@ test "swapped halves are placed on their leg, and swapped legs nowhere" {
   expect slips_in("LL: M UR: M", "UL: metal").map(slip => (slip.kind, slip.place))
     == [(:heights, Place { leg: :left, extent: :whole }), (:sides, none)]
 }
+
+test "a band may be missing anywhere in a list, which is said once" {
+  expect words_for("LL: R M W", each("LL: MW", "LL: RW", "LL: RM"))
+    == "lower left may be missing a band"
+  expect words_for("LL: c c; LL: c M", "LL: red") == "lower left may be missing a band"
+  expect words_for("UL: M LL: R W", "left: MW") == "left leg may be missing a band"
+  expect words_for("LL: R W", "one leg: lower red") == "one leg lower may be missing a band"
+  expect words_for("LL: R M W", "LL: red") == ""
+}
+
+test "a band may be missing from a bare half" {
+  expect words_for("LL: R UR: M; LL: R LR: M", "left: red; right: none")
+    == "upper right may be missing a band; lower right may be missing a band"
+  expect words_for("LL: R UR: M LR: M", "left: red; right: none") == ""
+}
+
+test "only neighbors in one list may be swapped" {
+  expect words_for("LL: R M W", "LL: RWM") == "lower left bands 2 and 3 may be swapped"
+  expect words_for("LL: R [M] W", "LL: WR") == "lower left bands 1 and 2 may be swapped"
+  expect words_for("LL: R M", "LL: metal over pink?")
+    == "lower left may be missing a band; lower left bands 1 and 2 may be swapped"
+  expect words_for("LL: R M W", "LL: WMR") == ""
+  expect words_for("UL: R M LL: W", "left: RWM") == "left leg bands 2 and 3 may be swapped"
+  expect words_for("UL: R M LL: W", "UL: RW; LL: M") == ""
+}
