@@ -266,3 +266,55 @@ test "a near miss keeps the member's order" {
   expect only_near_misses("lower left: red over white; lower right: metal over green")
     == ["Valley Sparrows: r/w - m/g (near miss: lower right bands 1 and 2 may be swapped)"]
 }
+
+test "a faded band's near misses are in the order of the tables, and keep the member's doubts" {
+  text = "lower left: blue or green over pink"
+  expect only_near_misses(text)[1]
+    == "Valley Sparrows: (b|g)/? - ? (lower left: blue or green over pink; lower right: not seen; "
+      + "near miss: lower left band 2 may be red or yellow or green or blue or white)"
+
+  found = Studies.read(sample_tables).report(text).near_misses
+  expect found.map(near => (near.written.study_name, near.written.notation))
+    == [("Lakeshore Plovers", "?,??:?,?"), ("Valley Sparrows", "(b|g)/? - ?")]
+  expect found[0].slips[0].words
+    == "lower left band 2 may be red or yellow or dark green or dark blue or light blue or black"
+  for near in found {
+    expect near.slips.map(
+      slip => (slip.kind, slip.place?.leg, slip.place?.extent, slip.band_number)
+    ) == [(:color, :left, :lower, 2)]
+  }
+}
+
+test "a near miss names every slip that works" {
+  expect only_near_misses("left: white 2AB4; right: metal") == [
+    `Harbor Gulls: L ?[2AB4]; R M (left leg: white with lettering "2AB4"; `
+      + "near miss: left leg band 1 may be yellow, or left leg band 1 may have other lettering)",
+  ]
+}
+
+test "a slip's place has only the side and the height that the member gave" {
+  expect only_near_misses("left: white over pink; right: green over metal") == [
+    "Valley Sparrows: ? - ? (left leg: white over pink, heights not given; "
+      + "right leg: green over metal, heights not given; "
+      + "near miss: left leg band 2 may be red or yellow or green or blue or white)",
+  ]
+  expect only_near_misses("white over pink on one leg, green over metal on the other") == [
+    "Valley Sparrows: ? - ? (one leg: white over pink; other leg: green over metal; "
+      + "left and right not given; "
+      + "near miss: one leg band 2 may be red or yellow or green or blue or white)",
+  ]
+}
+
+test "a lone color, or no band at all, has no near misses" {
+  expect only_near_misses(each("left: purple", "left: none; right: not seen")).is_empty()
+  expect only_near_misses("lower left: purple A12") == [
+    `Harbor Gulls: L ?[A12]; R NS (left leg: upper not seen, lower purple with lettering "A12"; `
+      + "near miss: lower left band 1 may be metal or white)",
+  ]
+}
+
+test "a near miss's two legs get no sides even if they're alike" {
+  expect near_miss_in(`layout LL: R LR: M; write {L}:{R}`, "red on one leg, red on the other")
+    == "?:? (one leg: red; other leg: red; left and right not given; "
+      + "near miss: one leg band 1 may be metal, or other leg band 1 may be metal)"
+}

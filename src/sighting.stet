@@ -42,6 +42,11 @@ pub type Readings = List<Text> where it.size > 0
 // `plain` was seen to have no lettering, and `unread` was seen to have some.
 pub type Lettering = unstated | plain | unread | reads(Readings)
 
+// Whether at least one character was read.
+pub fn Lettering.is_partly_read(self) -> Bool {
+  self is :reads(readings) and readings.any(reading => reading.bytes.any(c => c is not '?' | '*'))
+}
+
 pub data Band {
   // The band is one of these colors. If there are none, its color wasn't made out.
   colors: List<Color> = [],
@@ -127,9 +132,9 @@ pub data UnsidedLegs { one: Leg, other: Leg }
 // In `sides_unknown`, the member didn't say which leg was the left.
 pub type Sighting = sided(Legs) | sides_unknown(UnsidedLegs)
 
-pub fn Sighting.band_count(self) -> Int {
+pub fn Sighting.bands(self) -> List<Band> {
   match self {
-    :sided(legs) => legs.left.bands().size + legs.right.bands().size
-    :sides_unknown(legs) => legs.one.bands().size + legs.other.bands().size
+    :sided(legs) => legs.left.bands() + legs.right.bands()
+    :sides_unknown(legs) => legs.one.bands() + legs.other.bands()
   }
 }

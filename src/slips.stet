@@ -1,12 +1,14 @@
 // Finds the slips that could be all that rules a study out.
 
 import ./lineup { Lineup }
+import ./marks { Mark }
 import ./scheme { Layout, LegLayout, Slot }
-import ./sighting { Band, Halves, Leg, Legs, Sighting, View }
+import ./sighting { Band, Color, Halves, Leg, Legs, Sighting, View }
 import ./study { Extent, Study }
+import ./wording
 
 // Slips are listed in this order.
-pub type SlipKind = missing | order | heights | sides
+pub type SlipKind = missing | color | lettering | order | heights | sides
 
 // `one` and `other` are the legs of a record whose sides are unknown.
 pub type LegName = left | right | one | other
@@ -31,12 +33,15 @@ pub data Slip {
   place: Place? = none,
   // It counts from 1 at the top of the place's list. For `order`, it's the higher of the two bands.
   band_number: Int? = none,
+  // For `color`, those that the band may be, in the table's order.
+  colors: List<Color> = [],
 }
 
 // Returns each slip whose correction would make a ruled-out study fit. They go by kind, then by
 // leg, and then from the top down.
 pub fn find(seen: Sighting, target: Study) -> List<Slip> {
-  if seen.band_count() == 0 { return [] }
+  bands = seen.bands()
+  if bands.is_empty() { return [] }
 
   found = match seen {
     :sided(legs) => on_leg(:left, legs.left, legs.right, target)
@@ -46,7 +51,9 @@ pub fn find(seen: Sighting, target: Study) -> List<Slip> {
       on_leg(:one, legs.one, legs.other, target) + on_leg(:other, legs.other, legs.one, target)
   }
 
-  found.sorted_by(slip => Int(slip.kind))
+  // With its color in doubt too, a lone band would say next to nothing.
+  tries_colors = bands.size > 1 or bands[0].lettering.is_partly_read()
+  found.filter(slip => slip.kind is not :color or tries_colors).sorted_by(slip => Int(slip.kind))
 }
 
 fn of_sides(legs: Legs, layouts: [Layout]) -> List<Slip> {
@@ -64,7 +71,7 @@ fn on_leg(name: LegName, leg: Leg, opposite: Leg, target: Study) -> List<Slip> {
       // Either half may have been out of sight.
       choices =
         layouts.flat_map(layout => [layout.upper, layout.lower, layout.upper + layout.lower])
-      in_view(Place { leg: name, extent: :whole }, :banded(stack), choices)
+      in_view(Place { leg: name, extent: :whole }, :banded(stack), choices, target.marks)
     }
     :halves(halves) => {
       uppers = layouts
@@ -73,8 +80,8 @@ fn on_leg(name: LegName, leg: Leg, opposite: Leg, target: Study) -> List<Slip> {
       lowers = layouts
         .filter(layout => scheme.view_fits(halves.upper, layout.upper))
         .map(layout => layout.lower)
-      in_view(Place { leg: name, extent: :upper }, halves.upper, uppers)
-        + in_view(Place { leg: name, extent: :lower }, halves.lower, lowers)
+      in_view(Place { leg: name, extent: :upper }, halves.upper, uppers, target.marks)
+        + in_view(Place { leg: name, extent: :lower }, halves.lower, lowers, target.marks)
         + of_heights(name, halves, layouts)
     }
   }
@@ -100,12 +107,20 @@ fn of_heights(name: LegName, halves: Halves, layouts: [LegLayout]) -> List<Slip>
 }
 
 // `choices` has each list of slots that the place may have, if the rest of the record is right.
-fn in_view(place: Place, view: View, choices: [List<Slot>]) -> List<Slip> {
+fn in_view(place: Place, view: View, choices: [List<Slot>], study_marks: [Mark]) -> List<Slip> {
   if view is :unseen | :possibly_bare { return [] }
 
   bands = view.bands()
   lineups = lineup.with_each(bands, choices, view is :banded(stack) and stack.may_have_more)
-  of_missing(place, bands, lineups) + of_order(place, bands, lineups)
+  var found = of_missing(place, bands, lineups) + of_order(place, bands, lineups)
+  for at, band in bands {
+    fitting = lineups.flat_map(lined => lined.marks_between(at, at + 1))
+    if fitting.is_empty() { continue }
+    found += of_color(place, at + 1, band, fitting, study_marks)
+    found += of_lettering(place, at + 1, band, fitting)
+  }
+
+  found
 }
 
 fn of_missing(place: Place, bands: [Band], lineups: [Lineup]) -> List<Slip> {
@@ -116,6 +131,35 @@ fn of_missing(place: Place, bands: [Band], lineups: [Lineup]) -> List<Slip> {
   }
 
   []
+}
+
+// `fitting` has the marks that would fit where the band is.
+fn of_color(
+  place: Place,
+  band_number: Int,
+  band: Band,
+  fitting: [Mark],
+  study_marks: [Mark],
+) -> List<Slip> {
+  colorless = Band { ..band, colors: [] }
+  possible = fitting.filter(mark => mark.resembles(colorless))
+  if possible.is_empty() { return [] }
+
+  var colors = List<Color>()
+  for mark in study_marks {
+    if possible.has(mark) { colors.push_unique(mark.color) }
+  }
+
+  words = "{place.label()} band {band_number} may be {wording.of_colors(colors)}"
+  [Slip { kind: :color, words, place, band_number, colors }]
+}
+
+fn of_lettering(place: Place, band_number: Int, band: Band, fitting: [Mark]) -> List<Slip> {
+  unread = Band { ..band, lettering: :unread, inks: [] }
+  if not fitting.any(mark => mark.resembles(unread)) { return [] }
+
+  words = "{place.label()} band {band_number} may have other lettering"
+  [Slip { kind: :lettering, words, place, band_number }]
 }
 
 fn of_order(place: Place, bands: [Band], lineups: [Lineup]) -> List<Slip> {

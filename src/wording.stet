@@ -2,7 +2,7 @@
 
 import ./sighting { Band, Color, Leg, Sighting, Stack, View }
 
-fn of_colors(colors: [Color]) -> Text { colors.map(color => color.label).join(" or ") }
+pub fn of_colors(colors: [Color]) -> Text { colors.map(color => color.label).join(" or ") }
 
 pub fn of_band(band: Band) -> Text {
   var words = List<Text>()
