@@ -31,7 +31,7 @@ pub data Slip {
   words: Text,
   // It's the whole leg for `heights`, and none for `sides`.
   place: Place? = none,
-  // It counts from 1 at the top of the place's list. For `order`, it's the higher of the two bands.
+  // It counts from 1 at the top of the place's list. For `order`, it's the first of the two bands.
   band_number: Int? = none,
   // For `color`, those that the band may be, in the table's order.
   colors: List<Color> = [],

@@ -22,6 +22,27 @@ expect 0 examples/studies.txt 'lower left: blue or green over red, right leg not
 left leg: upper not seen, lower blue or green over red; right leg: not seen
   Lakeshore Plovers: ?,?R:?,? (lower left: blue or green over red, shade not given)
   Valley Sparrows: (b|g)/r - ? (lower right: not seen)
+Near misses:
+  Estuary Godwits: R: #//#, L: #//BR (upper left: not seen; lower left: blue or green over red; upper right: not seen; lower right: not seen; near miss: left leg may have upper and lower swapped)
+END
+
+expect 0 examples/studies.txt 'UL: metal, LL: red, UR: green flag A12, LR: black' <<'END'
+left leg: upper metal, lower red; right leg: upper green flag with lettering "A12", lower black
+  No study fits.
+Near misses:
+  Lakeshore Plovers: X,R:Gf(A12),L (near miss: lower left may be missing a band)
+END
+
+expect 0 examples/studies.txt 'upper left: red over white; lower right: metal' <<'END'
+left leg: upper red over white, lower not seen; right leg: upper not seen, lower metal
+  Estuary Godwits: R: #//M, L: RW//# (lower left: not seen; upper right: not seen)
+Near misses:
+  Valley Sparrows: ? - m (upper left: red over white; lower left: not seen; near miss: left leg may have upper and lower swapped)
+END
+
+expect 0 examples/studies.txt 'left: purple' <<'END'
+left leg: purple; right leg: not seen
+  No study fits.
 END
 
 expect 1 examples/studies.txt 'left: not red' <<'END'

@@ -21,6 +21,10 @@ static birdband_Bytes read_file(const char *path) {
   return (birdband_Bytes){data, (size_t)size};
 }
 
+static void print_study(const birdband_Rewriting *written) {
+  printf("  %.*s: %.*s\n", TEXT(written->study_name), TEXT(written->text));
+}
+
 static int look_up(const birdband_Studies *studies, const char *description) {
   birdband_Bytes bytes = {(const uint8_t *)description, strlen(description)};
   birdband_ReportOrUnreadable report = birdband_Studies_report(studies, bytes);
@@ -37,10 +41,12 @@ static int look_up(const birdband_Studies *studies, const char *description) {
   birdband_drop_Text(&words);
 
   if (report.ok.matches.size == 0) puts("  No study fits.");
-  for (size_t i = 0; i < report.ok.matches.size; i++) {
-    const birdband_Rewriting *match = &report.ok.matches.data[i];
-    printf("  %.*s: %.*s\n", TEXT(match->study_name), TEXT(match->text));
-  }
+  for (size_t i = 0; i < report.ok.matches.size; i++) print_study(&report.ok.matches.data[i]);
+
+  birdband_NearMissList near_misses = report.ok.near_misses;
+  if (near_misses.size > 0) puts("Near misses:");
+  for (size_t i = 0; i < near_misses.size; i++) print_study(&near_misses.data[i].written);
+
   birdband_drop_Report(&report.ok);
   return 0;
 }

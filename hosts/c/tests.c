@@ -57,6 +57,30 @@ static void test_the_record(void) {
   birdband_drop_Report(&report);
 }
 
+static void test_near_misses(void) {
+  birdband_Report report = report_on("LL red over pink");
+  assert(report.matches.size == 0 && report.near_misses.size == 1);
+  birdband_NearMiss near = report.near_misses.data[0];
+  assert(equals(near.written.study_name, "Terns") && equals(near.written.notation, "U,R?:U,U"));
+  assert(near.written.notes.size == 2 && near.slips.size == 1);
+  assert(equals(near.written.notes.data[1], "near miss: lower left band 2 may be red or blue"));
+
+  birdband_Slip slip = near.slips.data[0];
+  assert(slip.kind == birdband_SlipKind_color);
+  assert(equals(slip.words, "lower left band 2 may be red or blue"));
+  assert(slip.place.is_some && slip.place.value.leg == birdband_LegName_left);
+  assert(slip.place.value.extent == birdband_Extent_lower);
+  assert(slip.band_number.is_some && slip.band_number.value == 2);
+  assert(slip.colors.size == 2 && slip.colors.data[1] == birdband_Color_blue);
+  birdband_drop_Report(&report);
+
+  report = report_on("LR red over blue");
+  assert(report.near_misses.size == 1 && report.near_misses.data[0].slips.size == 1);
+  slip = report.near_misses.data[0].slips.data[0];
+  assert(slip.kind == birdband_SlipKind_sides && !slip.place.is_some && !slip.band_number.is_some);
+  birdband_drop_Report(&report);
+}
+
 static void test_refusals(void) {
   birdband_ReportOrUnreadable report = birdband_Studies_report(&studies, bytes_of("left: \xff"));
   assert(report.kind == birdband_ReportOrUnreadable_failed);
@@ -75,7 +99,10 @@ static void *post_repeatedly(void *argument) {
   const char **description_and_text = argument;
   for (int i = 0; i < 2000; i++) {
     birdband_Report report = report_on(description_and_text[0]);
-    assert(report.matches.size == 1 && equals(report.matches.data[0].text, description_and_text[1]));
+    bool is_near = strstr(description_and_text[1], "near miss") != NULL;
+    assert(report.matches.size == !is_near && report.near_misses.size == is_near);
+    birdband_Rewriting written = is_near ? report.near_misses.data[0].written : report.matches.data[0];
+    assert(equals(written.text, description_and_text[1]));
     birdband_drop_Report(&report);
   }
   return NULL;
@@ -83,7 +110,8 @@ static void *post_repeatedly(void *argument) {
 
 static void test_threads_share_the_studies(void) {
   const char *posts[][2] = {{"LL red/blue", "U,RB:U,U"}, {"LL blue/red", "U,BR:U,U"},
-                            {"?:-,M", "U,U:-,M"}, {"UL Gf(E7)", "Gf(E7),U:U,U"}};
+                            {"?:-,M", "U,U:-,M"}, {"UL Gf(E7)", "Gf(E7),U:U,U"},
+                            {"LL red", "U,R:U,U (near miss: lower left may be missing a band)"}};
   pthread_t threads[COUNT(posts)];
   for (size_t i = 0; i < COUNT(posts); i++) {
     if (pthread_create(&threads[i], NULL, post_repeatedly, posts[i]) != 0) abort();
@@ -153,6 +181,7 @@ int main(void) {
   studies = read.ok;
 
   test_the_record();
+  test_near_misses();
   test_refusals();
   test_threads_share_the_studies();
   test_huge_descriptions();
