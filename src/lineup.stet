@@ -41,13 +41,26 @@ fn Lineup.fits_below(self, band_start: Size, slot_start: Size) -> Bool {
   @from_bottom[@slots.size - slot_start][@bands.size - band_start]
 }
 
-// Returns the marks of each slot that could take one band in place of `bands[start..end]`.
-pub fn Lineup.marks_between(self, start: Size, end: Size) -> List<Mark> {
-  require start <= end <= @bands.size
+// Whether the list fits with one more band somewhere in it.
+pub fn Lineup.fits_one_more(self) -> Bool {
+  for at, slot in @slots {
+    for gap in 0..@bands.size + 1 {
+      if @fits_above(gap, at) and @fits_below(gap, at + 1) and slot.could_hold(Band {}) {
+        return true
+      }
+    }
+  }
+
+  false
+}
+
+// Returns the marks of each slot that the other bands could leave for this one.
+pub fn Lineup.marks_for(self, index: Size) -> List<Mark> {
+  require index < @bands.size
 
   var found = List<Mark>()
   for at, slot in @slots {
-    if @fits_above(start, at) and @fits_below(end, at + 1) { found += slot.marks }
+    if @fits_above(index, at) and @fits_below(index + 1, at + 1) { found += slot.marks }
   }
 
   found

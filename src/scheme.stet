@@ -163,10 +163,11 @@ fn with_last_slot(before: [Bool], bands: [Band], slots: [Slot], is_partial: Bool
 
   slot = slots[slots.size - 1]
   may_stay_empty = is_partial or slot.is_optional
-  var fits: List<Bool> = [before[0] and may_stay_empty]
+  var fits = List.filled(bands.size + 1, before[0] and may_stay_empty)
   for at, band in bands {
-    takes_slot = before[at] and slot.could_hold(band)
-    fits.push(takes_slot or (before[at + 1] and may_stay_empty) or (fits[at] and band.is_guess))
+    fits[at + 1] = (fits[at] and band.is_guess)
+      or (before[at + 1] and may_stay_empty)
+      or (before[at] and slot.could_hold(band))
   }
 
   fits

@@ -111,10 +111,19 @@ fn in_view(place: Place, view: View, choices: [List<Slot>], study_marks: [Mark])
   if view is :unseen | :possibly_bare { return [] }
 
   bands = view.bands()
-  lineups = lineup.with_each(bands, choices, view is :banded(stack) and stack.may_have_more)
-  var found = of_missing(place, bands, lineups) + of_order(place, bands, lineups)
+  is_partial = view is :banded(stack) and stack.may_have_more
+
+  // No slip takes a band away.
+  sure_count = bands.count(band => not band.is_guess)
+  roomy = choices.filter(slots => slots.size >= sure_count)
+  lineups = lineup.with_each(bands, roomy, is_partial)
+
+  var found = of_missing(place, lineups) + of_order(place, bands, lineups)
   for at, band in bands {
-    fitting = lineups.flat_map(lined => lined.marks_between(at, at + 1))
+    // A guess can have any look already.
+    if band.is_guess { continue }
+
+    fitting = lineups.flat_map(lined => lined.marks_for(at))
     if fitting.is_empty() { continue }
     found += of_color(place, at + 1, band, fitting, study_marks)
     found += of_lettering(place, at + 1, band, fitting)
@@ -123,14 +132,10 @@ fn in_view(place: Place, view: View, choices: [List<Slot>], study_marks: [Mark])
   found
 }
 
-fn of_missing(place: Place, bands: [Band], lineups: [Lineup]) -> List<Slip> {
-  for at in 0..bands.size + 1 {
-    if lineups.any(lined => not lined.marks_between(at, at).is_empty()) {
-      return [Slip { kind: :missing, words: "{place.label()} may be missing a band", place }]
-    }
-  }
+fn of_missing(place: Place, lineups: [Lineup]) -> List<Slip> {
+  if not lineups.any(lined => lined.fits_one_more()) { return [] }
 
-  []
+  [Slip { kind: :missing, words: "{place.label()} may be missing a band", place }]
 }
 
 // `fitting` has the marks that would fit where the band is.
@@ -165,6 +170,7 @@ fn of_lettering(place: Place, band_number: Int, band: Band, fitting: [Mark]) -> 
 fn of_order(place: Place, bands: [Band], lineups: [Lineup]) -> List<Slip> {
   var found = List<Slip>()
   for band_number in 1..bands.size {
+    if bands[band_number - 1].is_guess and bands[band_number].is_guess { continue }
     if lineups.any(lined => lined.fits_swapped(band_number - 1)) {
       words = "{place.label()} bands {band_number} and {band_number + 1} may be swapped"
       found.push(Slip { kind: :order, words, place, band_number })
