@@ -5,9 +5,11 @@ import ./scenes { LayoutPlan, Look, Scene, SlotPlan }
 import ./sighting { Band, Bands, Halves, Leg, Legs, Sighting, Stack, View }
 import ./wording
 
+const all_looks = scenes.looks + scenes.wrong_looks
+
 fn look_of(band: Band) -> Look {
   sure = Band { ..band, is_guess: false }
-  scenes.looks.first_where(look => look.band == sure) else panic("a scene uses only the looks")
+  all_looks.first_where(look => look.band == sure) else panic("a scene uses only the looks")
 }
 
 fn can_match(bands: [Band], slots: [SlotPlan], is_partial: Bool) -> Bool {
@@ -16,7 +18,7 @@ fn can_match(bands: [Band], slots: [SlotPlan], is_partial: Bool) -> Bool {
 
   band = bands.first() else return false
   if band.is_guess and can_match(bands[1..], slots, is_partial) { return true }
-  (band.is_guess or slot.code == "any" or look_of(band).fits.has(slot.code))
+  (band.is_guess or look_of(band).fits.any(code => slot.code == "any" or slot.code == code))
     and can_match(bands[1..], slots[1..], is_partial)
 }
 
@@ -171,9 +173,9 @@ fn leg_notes(scene: Scene, leg: Leg, side: Side) -> List<Text> {
   [wording.of_leg(side.name, leg) + unstated(scene, leg.bands(), both)]
 }
 
-// Whether the heights were given, and the study has legs with just these bands at several heights.
+// Whether the heights were given, and the study has legs with just these bands at other heights.
 fn has_twin_at_other_heights(scene: Scene, leg: Leg, side: Side) -> Bool {
-  if leg is :heights_unknown(_) { return false }
+  :halves(given) = leg else return false
 
   stack = Stack { bands: Bands.of(leg.bands()) else return false }
   possible = placings(:heights_unknown(stack)).filter(
@@ -182,7 +184,8 @@ fn has_twin_at_other_heights(scene: Scene, leg: Leg, side: Side) -> Bool {
         and is_all_of(halves.lower.bands(), layout[side.lower])
     )
   )
-  possible.size > 1
+  fits_as_given = scene.layouts.any(layout => halves_fit(given, layout, side))
+  possible.size > if fits_as_given { 1 } else { 0 }
 }
 
 fn is_all_of(bands: [Band], slots: [SlotPlan]) -> Bool {
@@ -232,11 +235,7 @@ pub fn expected(scene: Scene) -> (Text, List<Text>)? {
 
   namings.retain(legs => scene.layouts.any(layout => legs_fit(legs, layout)))
   legs = try namings.first()
-  if namings.size > 1 {
-    var unknown = copy scene.template
-    for name in ["L", "R", "UL", "LL", "UR", "LR"] { unknown = unknown.replace("\{{name}}", "#") }
-    return (unknown, [wording.of_sighting(scene.seen), "left and right not given"])
-  }
+  if namings.size > 1 { return without_sides(scene) }
 
   layouts = scene.layouts.filter(layout => legs_fit(legs, layout))
   left = with_heights(scene, legs.left, :left, layouts)
@@ -253,4 +252,31 @@ pub fn expected(scene: Scene) -> (Text, List<Text>)? {
   }
 
   (with_leg(scene, with_leg(scene, scene.template, left, :left), right, :right), notes)
+}
+
+fn without_sides(scene: Scene) -> (Text, List<Text>) {
+  var unknown = copy scene.template
+  for name in ["L", "R", "UL", "LL", "UR", "LR"] { unknown = unknown.replace("\{{name}}", "#") }
+  (unknown, [wording.of_sighting(scene.seen), "left and right not given"])
+}
+
+// Returns a near miss's notation, and all its notes but the last.
+pub fn expected_as_given(scene: Scene) -> (Text, List<Text>) {
+  :sided(legs) = scene.seen else return without_sides(scene)
+  var notes = leg_notes(scene, legs.left, :left) + leg_notes(scene, legs.right, :right)
+  has_full_leg = scene.layouts.any(
+    layout => Side.all.any(
+      side => not layout[side.upper].is_empty() and not layout[side.lower].is_empty()
+    )
+  )
+  for side in Side.all {
+    leg = if side is :left { legs.left } else { legs.right }
+    if has_full_leg
+        and has_field(scene, side.letter)
+        and leg is :heights_unknown(Stack { may_have_more: false, .. }) {
+      notes.push("{side.name} leg: may have bands that weren't seen")
+    }
+  }
+
+  (with_leg(scene, with_leg(scene, scene.template, legs.left, :left), legs.right, :right), notes)
 }

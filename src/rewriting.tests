@@ -4,6 +4,7 @@ import random
 import ./model
 import ./samples { Sample, sample_bands }
 import ./scenes
+import ./slip_model
 import ./tables
 
 // A study that has no way to write any doubt.
@@ -143,4 +144,37 @@ test "the drawn scenes reach each way of placing the legs, and rule some studies
       outcome => outcome is some((_, notes)) and notes.any(note => note.contains(words))
     ) >= 10
   }
+}
+
+test "a ruled-out study gets the slips and the text that the models do" (seed: Int) {
+  var rng = random.new(seed)
+  for _ in 0..20 {
+    scene = scenes.draw_mistaken(edit rng)
+    if model.expected(scene) is not none { continue }
+
+    target = tables.read(scene.table())[0]
+    expected = slip_model.expected(scene.seen, target)
+    found = near_miss(scene.seen, target)
+    expect (found is none) == expected.is_empty()
+
+    near = found else continue
+    (filled, notes) = model.expected_as_given(scene)
+    expect near.slips == expected
+    expect near.written.notation == filled
+    expect near.written.notes
+      == notes + ["near miss: " + expected.map(slip => slip.words).join(", or ")]
+  }
+}
+
+test "the mistaken scenes reach each kind of slip, on each leg" {
+  var rng = random.new(1), found = List<Slip>()
+  for _ in 0..1000 {
+    scene = scenes.draw_mistaken(edit rng)
+    if model.expected(scene) is none {
+      found += slip_model.expected(scene.seen, tables.read(scene.table())[0])
+    }
+  }
+
+  for kind in slips.SlipKind.all { expect found.count(slip => slip.kind == kind) >= 10 }
+  for leg in slips.LegName.all { expect found.count(slip => slip.place?.leg == leg) >= 10 }
 }

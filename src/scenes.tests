@@ -80,6 +80,17 @@ pub const looks: List<Look> = [
   Look { band: Band {}, fits: codes, needs_words: true },
 ]
 
+// These are like none of the study's bands.
+pub const wrong_looks: List<Look> = [
+  Look { band: Band { colors: [:pink] }, fits: [] },
+  Look { band: Band { colors: [:dark_blue, :yellow], shape: :ring }, fits: [] },
+  Look { band: Band { ..metal_12, colors: [:red] }, fits: [], lettering: "12" },
+  Look { band: Band { ..flag_a1, colors: [:pink] }, fits: [], lettering: "A1" },
+  Look { band: Band { ..flag_a1, inks: [:black] }, fits: [], lettering: "A1" },
+  Look { band: Band { ..flag, lettering: :reads(["11"]) }, fits: [], lettering: "11" },
+  Look { band: Band { ..flag, lettering: :plain }, fits: [] },
+]
+
 pub data SlotPlan { code: Text, is_optional: Bool }
 
 // The slots of UL, LL, UR and LR.
@@ -209,4 +220,48 @@ fn draw_view(edit rng: random.Rng, slots: [SlotPlan]) -> View {
   }
 
   :banded(Stack { bands: Bands.of(bands) else return :bare, may_have_more })
+}
+
+// A scene in which the member made a mistake, or now and then two.
+pub fn draw_mistaken(edit rng: random.Rng) -> Scene {
+  scene = draw(edit rng)
+  var legs: List<Leg> = match scene.seen {
+    :sided(given) => [given.left, given.right]
+    :sides_unknown(given) => [given.one, given.other]
+  }
+
+  if one_in(edit rng, 6) { legs.reverse() } else { mistake_leg(edit rng, edit legs[0]) }
+  if one_in(edit rng, 3) { mistake_leg(edit rng, edit legs[1]) }
+  Scene { ..scene, seen: with_legs(scene.seen, legs[0], legs[1]) }
+}
+
+pub fn with_legs(seen: Sighting, first: Leg, second: Leg) -> Sighting {
+  if seen is :sided(_) { return :sided(Legs { left: first, right: second }) }
+  :sides_unknown(UnsidedLegs { one: first, other: second })
+}
+
+fn mistake_leg(edit rng: random.Rng, edit leg: Leg) {
+  leg = match leg {
+    :heights_unknown(stack) => Leg.without_heights(mistaken(edit rng, :banded(stack)))
+    :halves(halves) => :halves(match rng.below(5) {
+      0 => Halves { upper: halves.lower, lower: halves.upper }
+      1 | 2 => Halves { ..halves, upper: mistaken(edit rng, halves.upper) }
+      else => Halves { ..halves, lower: mistaken(edit rng, halves.lower) }
+    })
+  }
+}
+
+fn mistaken(edit rng: random.Rng, view: View) -> View {
+  :banded(stack) = view else return view
+  var bands: List<Band> = copy stack.bands
+  at = rng.below(bands.size)
+  if at > 0 and one_in(edit rng, 2) {
+    bands.swap(at - 1, at)
+  } else if one_in(edit rng, 3) {
+    _ = bands.remove(at)
+  } else {
+    bands[at] = pick(edit rng, wrong_looks).band
+  }
+
+  :banded(Stack { ..stack, bands: Bands.of(bands) else return :bare })
 }
