@@ -1,4 +1,5 @@
-// For proofs only: why true bands always line up with the slots that the real ones fill.
+// For proofs only: what it means for bands to line up with slots, and why true bands always line up
+// with the slots that the real ones fill.
 
 import ./scheme { Slot }
 import ./sighting { Band }
@@ -23,6 +24,17 @@ pub spec fn aligns(bands: [Band], slots: [Slot], is_partial: Bool) -> Bool {
 pub spec fn is_table_for(fits: [Bool], bands: [Band], slots: [Slot], is_partial: Bool) -> Bool {
   fits.size == bands.size + 1
     and every count in 0..fits.size { fits[count] == aligns(bands[..count], slots, is_partial) }
+}
+
+// Row n of `rows` is the table for the first n slots.
+pub spec fn are_tables_for(
+  rows: [List<Bool>],
+  bands: [Band],
+  slots: [Slot],
+  is_partial: Bool,
+) -> Bool {
+  rows.size == slots.size + 1
+    and every count in 0..rows.size { is_table_for(rows[count], bands, slots[..count], is_partial) }
 }
 
 pub proof fn true_bands_align(bands: [Band], real: [RealBand], slots: [Slot], is_partial: Bool) {
@@ -83,7 +95,16 @@ pub proof fn aligns_upside_down(bands: [Band], slots: [Slot], is_partial: Bool) 
   }
 }
 
-proof fn alignments_join(
+pub proof fn aligns_either_way_up(bands: [Band], slots: [Slot], is_partial: Bool) {
+  claim aligns(bands, slots, is_partial) == aligns(bands.reversed(), slots.reversed(), is_partial)
+
+  aligns_upside_down(bands, slots, is_partial)
+  aligns_upside_down(bands.reversed(), slots.reversed(), is_partial)
+  prove bands.reversed().reversed() == bands
+  prove slots.reversed().reversed() == slots
+}
+
+pub proof fn alignments_join(
   top_bands: [Band],
   top_slots: [Slot],
   bands: [Band],
@@ -107,6 +128,115 @@ proof fn alignments_join(
       top_bands,
       top_slots,
       bands[..bands.size - 1],
+      slots[..slots.size - 1],
+      is_partial,
+    )
+  }
+}
+
+// The two lists of bands line up on either side of one slot.
+pub spec fn aligns_around(
+  above: [Band],
+  below: [Band],
+  slots: [Slot],
+  at: Int,
+  is_partial: Bool,
+) -> Bool {
+  0 <= at < slots.size
+    and aligns(above, slots[..at], is_partial)
+    and aligns(below, slots[at + 1..], is_partial)
+}
+
+// A band takes a slot that the others leave for it, unless it's a guess that wasn't there.
+pub proof fn band_takes_a_slot(
+  above: [Band],
+  band: Band,
+  below: [Band],
+  slots: [Slot],
+  is_partial: Bool,
+) {
+  claim aligns(above + [band] + below, slots, is_partial)
+    == ((band.is_guess and aligns(above + below, slots, is_partial)) or any at in 0..slots.size {
+      aligns_around(above, below, slots, at, is_partial) and slots[at].could_hold(band)
+    })
+
+  if aligns(above + [band] + below, slots, is_partial) {
+    aligned_band_has_slot(above, band, below, slots, is_partial)
+  }
+
+  if band.is_guess { guess_may_be_imagined(above, band, below, slots, is_partial) }
+  prove every at in 0..slots.size {
+    if aligns_around(above, below, slots, at, is_partial) and slots[at].could_hold(band) {
+      aligns(above + [band] + below, slots, is_partial)
+    }
+  } by {
+    alignments_join(above + [band], slots[..at + 1], below, slots[at + 1..], is_partial)
+    prove slots[..at + 1] + slots[at + 1..] == slots
+  }
+}
+
+proof fn aligned_band_has_slot(
+  above: [Band],
+  band: Band,
+  below: [Band],
+  slots: [Slot],
+  is_partial: Bool,
+) {
+  require aligns(above + [band] + below, slots, is_partial)
+  decreases below.size + slots.size
+  claim (band.is_guess and aligns(above + below, slots, is_partial)) or any at in 0..slots.size {
+    aligns_around(above, below, slots, at, is_partial) and slots[at].could_hold(band)
+  }
+
+  higher_slots = slots[..max(slots.size - 1, 0)]
+  if slots.last() is some(empty)
+      and (is_partial or empty.is_optional)
+      and aligns(above + [band] + below, higher_slots, is_partial) {
+    aligned_band_has_slot(above, band, below, higher_slots, is_partial)
+    prove every at in 0..higher_slots.size {
+      if aligns_around(above, below, higher_slots, at, is_partial) {
+        aligns_around(above, below, slots, at, is_partial)
+      }
+    }
+  } else if below.last() is some(last) {
+    higher = below[..below.size - 1]
+    is_imagined = last.is_guess and aligns(above + [band] + higher, slots, is_partial)
+    rest = if is_imagined { slots } else { higher_slots }
+    aligned_band_has_slot(above, band, higher, rest, is_partial)
+    prove every at in 0..rest.size {
+      if aligns_around(above, higher, rest, at, is_partial) {
+        aligns_around(above, below, slots, at, is_partial)
+      }
+    }
+  } else if not (band.is_guess and aligns(above, slots, is_partial)) {
+    prove aligns_around(above, below, slots, slots.size - 1, is_partial)
+  }
+}
+
+pub proof fn guess_may_be_imagined(
+  above: [Band],
+  guess: Band,
+  below: [Band],
+  slots: [Slot],
+  is_partial: Bool,
+) {
+  claim if guess.is_guess and aligns(above + below, slots, is_partial) {
+    aligns(above + [guess] + below, slots, is_partial)
+  }
+
+  if below.size > 0 {
+    guess_may_be_imagined(above, guess, below[..below.size - 1], slots, is_partial)
+  }
+
+  if slots.size > 0 {
+    guess_may_be_imagined(above, guess, below, slots[..slots.size - 1], is_partial)
+  }
+
+  if below.size > 0 and slots.size > 0 {
+    guess_may_be_imagined(
+      above,
+      guess,
+      below[..below.size - 1],
       slots[..slots.size - 1],
       is_partial,
     )

@@ -147,6 +147,8 @@ pub fn fitting_prefixes_by_slot(
   slots: [Slot],
   is_partial: Bool,
 ) -> List<List<Bool>> {
+  claim alignment.are_tables_for(result, bands, slots, is_partial)
+
   var rows: List<List<Bool>> = [fitting_prefixes(bands, [], is_partial)]
   for last in 0..slots.size {
     rows.push(with_last_slot(rows[last], bands, slots[..last + 1], is_partial))

@@ -168,6 +168,8 @@ fn of_lettering(place: Place, band_number: Int, band: Band, fitting: [Mark]) -> 
 }
 
 fn of_order(place: Place, bands: [Band], lineups: [Lineup]) -> List<Slip> {
+  proved require every lined in lineups { lined.bands == bands }
+
   var found = List<Slip>()
   for band_number in 1..bands.size {
     if bands[band_number - 1].is_guess and bands[band_number].is_guess { continue }
