@@ -65,7 +65,7 @@ pub proof fn only_optional_slots_are_empty(slots: [Slot]) {
 }
 
 // The lower half of a leg is matched from the foot up.
-pub proof fn aligns_upside_down(bands: [Band], slots: [Slot], is_partial: Bool) {
+proof fn aligns_upside_down(bands: [Band], slots: [Slot], is_partial: Bool) {
   claim if aligns(bands, slots, is_partial) {
     aligns(bands.reversed(), slots.reversed(), is_partial)
   }
@@ -240,5 +240,47 @@ pub proof fn guess_may_be_imagined(
       slots[..slots.size - 1],
       is_partial,
     )
+  }
+}
+
+pub proof fn no_bands_align(slots: [Slot]) {
+  claim aligns([], slots, false) == slots.all(slot => slot.is_optional)
+
+  if slots.size > 0 { no_bands_align(slots[..slots.size - 1]) }
+}
+
+// The first `joint` bands line up with the upper slots, and the rest with the lower ones.
+pub spec fn aligns_at_joint(
+  bands: [Band],
+  joint: Int,
+  upper: [Slot],
+  lower: [Slot],
+  is_partial: Bool,
+) -> Bool {
+  0 <= joint <= bands.size
+    and aligns(bands[..joint], upper, is_partial)
+    and aligns(bands[joint..], lower, is_partial)
+}
+
+pub proof fn whole_leg_has_joint(bands: [Band], upper: [Slot], lower: [Slot], is_partial: Bool) {
+  require aligns(bands, upper + lower, is_partial)
+  decreases bands.size + lower.size
+  claim any joint in 0..bands.size + 1 { aligns_at_joint(bands, joint, upper, lower, is_partial) }
+
+  if lower.last() is some(slot) {
+    higher_slots = lower[..lower.size - 1]
+    is_empty = (is_partial or slot.is_optional) and aligns(bands, upper + higher_slots, is_partial)
+    rest = if is_empty { bands } else { bands[..bands.size - 1] }
+    is_imagined =
+      not is_empty and bands[bands.size - 1].is_guess and aligns(rest, upper + lower, is_partial)
+    rest_slots = if is_imagined { lower } else { higher_slots }
+    whole_leg_has_joint(rest, upper, rest_slots, is_partial)
+    prove every joint in 0..rest.size + 1 {
+      if aligns_at_joint(rest, joint, upper, rest_slots, is_partial) {
+        aligns_at_joint(bands, joint, upper, lower, is_partial)
+      }
+    }
+  } else {
+    prove aligns_at_joint(bands, bands.size, upper, lower, is_partial)
   }
 }

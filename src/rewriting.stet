@@ -1,6 +1,7 @@
 // Writes a sighting the way that one study expects it.
 
 import ./doubt
+import ./fit
 import ./marks { Mark }
 import ./notation { is_seen_bare }
 import ./scheme { Layout, LegLayout }
@@ -32,6 +33,7 @@ pub data NearMiss {
 // Returns none if the study is ruled out.
 pub fn rewrite(seen: Sighting, target: Study) -> Rewriting? {
   claim if truth.could_be_of(seen, target.layouts) { result is not none }
+  claim (result is not none) == fit.record_fits(seen, target.layouts)
   claim if result is some(written) { written.study_name == target.name }
   claim if result is some(written) {
     notation.shows_sighting(written.notation, written.notes, seen, target)

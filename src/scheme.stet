@@ -1,6 +1,7 @@
 // Where a study puts its bands, and whether a sighting could be of one of its birds.
 
 import ./alignment { aligns }
+import ./fit
 import ./marks { Mark }
 import ./sighting { Band, Halves, Leg, Legs, Sighting, Stack, View }
 import ./truth { RealBand, RealLeg }
@@ -18,6 +19,7 @@ pub data Layout { left: LegLayout = LegLayout {}, right: LegLayout = LegLayout {
 // Returns each way of naming the legs that fits a layout. If there's none, the study is ruled out.
 pub fn fitting_sides(seen: Sighting, layouts: [Layout]) -> List<Legs> {
   claim if truth.could_be_of(seen, layouts) { not result.is_empty() }
+  claim result.is_empty() == not fit.record_fits(seen, layouts)
 
   candidates: List<Legs> = match seen {
     :sided(legs) => [legs]
@@ -38,13 +40,42 @@ pub fn LegLayout.fits(self, leg: Leg) -> Bool {
     if truth.leg_is_true(leg, real) and truth.leg_follows(real, self) { result }
   }
 
+  claim result == fit.leg_fits(leg, self) by {
+    if leg is :heights_unknown(stack) {
+      if aligns(stack.bands, @upper + @lower, stack.may_have_more) {
+        alignment.whole_leg_has_joint(stack.bands, @upper, @lower, stack.may_have_more)
+      }
+
+      prove every joint in 0..stack.bands.size + 1 {
+        if aligns(stack.bands[..joint], @upper, stack.may_have_more)
+            and aligns(stack.bands[joint..], @lower, stack.may_have_more) {
+          aligns(stack.bands, @upper + @lower, stack.may_have_more)
+        }
+      } by {
+        alignment.alignments_join(
+          stack.bands[..joint],
+          @upper,
+          stack.bands[joint..],
+          @lower,
+          stack.may_have_more,
+        )
+        prove stack.bands[..joint] + stack.bands[joint..] == stack.bands
+      }
+    }
+  }
+
   match leg {
     :halves(halves) => view_fits(halves.upper, @upper) and view_fits(halves.lower, @lower)
-    :heights_unknown(stack) => not @fitting_joints(stack).is_empty()
+    :heights_unknown(stack) => {
+      joints = @fitting_joints(stack)
+      prove if joints.first() is some(joint) { joints.has(joint) }
+      not joints.is_empty()
+    }
   }
 }
 
 pub fn view_fits(view: View, slots: [Slot]) -> Bool {
+  claim result == fit.view_fits(view, slots) by { alignment.no_bands_align(slots) }
   claim every real: List<RealBand> {
     if truth.view_is_true(view, real) and truth.fills(real, slots) { result }
   } by {
@@ -65,6 +96,13 @@ pub fn view_fits(view: View, slots: [Slot]) -> Bool {
 // them may have been out of sight, so it always fits.
 fn LegLayout.fitting_joints(self, stack: Stack) -> List<Size> {
   claim every joint in result { joint <= stack.bands.size }
+  claim every joint in 0..stack.bands.size + 1 {
+    result.has(joint)
+      == ((joint == 0 or aligns(stack.bands[..joint], @upper, stack.may_have_more))
+        and (joint == stack.bands.size
+          or aligns(stack.bands[joint..], @lower, stack.may_have_more)))
+  }
+
   claim every real: RealLeg {
     every joint in 0..stack.bands.size + 1 {
       if truth.split_is_true(stack, joint, real) and truth.leg_follows(real, self) {
@@ -81,6 +119,14 @@ fn LegLayout.fitting_joints(self, stack: Stack) -> List<Size> {
   for joint in 0..count + 1 {
     upper_fits = joint == 0 or from_top[joint]
     lower_fits = joint == count or from_bottom[count - joint]
+
+    // `from_bottom` counts the bands that are below the joint.
+    prove from_bottom[count - joint]
+        == aligns(stack.bands[joint..], @lower, stack.may_have_more) by {
+      alignment.aligns_either_way_up(stack.bands[joint..], @lower, stack.may_have_more)
+      prove stack.bands.reversed()[..count - joint] == stack.bands[joint..].reversed()
+    }
+
     prove every real: RealLeg {
       if truth.split_is_true(stack, joint, real) and truth.leg_follows(real, self) {
         upper_fits and lower_fits
@@ -89,10 +135,6 @@ fn LegLayout.fitting_joints(self, stack: Stack) -> List<Size> {
       // Each half's bands line up with its own slots.
       alignment.true_bands_align(stack.bands[..joint], real.upper, @upper, stack.may_have_more)
       alignment.true_bands_align(stack.bands[joint..], real.lower, @lower, stack.may_have_more)
-      alignment.aligns_upside_down(stack.bands[joint..], @lower, stack.may_have_more)
-
-      // `from_bottom` counts the bands that are below the joint.
-      prove stack.bands.reversed()[..count - joint] == stack.bands[joint..].reversed()
     }
 
     if upper_fits and lower_fits { joints.push(joint) }
