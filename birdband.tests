@@ -318,3 +318,11 @@ test "a near miss's two legs get no sides even if they're alike" {
     == "?:? (one leg: red; other leg: red; left and right not given; "
       + "near miss: one leg band 1 may be metal, or other leg band 1 may be metal)"
 }
+
+test "a height that's inferred on one leg doesn't silence a doubt about the other" {
+  // The first layout fits only if the red band wasn't there, so it has no say in that band's
+  // height.
+  rows = `band R red; band W white; write {L}:{LR}; bare -; layout UL: W LL: R LR: R R; layout UL: W LR: R`
+  expect match_in(rows, "left: white; right: red?").notes
+    .has("left leg: may have bands that weren't seen")
+}

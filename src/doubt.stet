@@ -36,9 +36,9 @@ pub spec fn admits_inferences(notes: [Text], legs: Legs, seen: Sighting) -> Bool
 
 // A field for a whole leg reads as all that's on it. If one of the study's birds could have been
 // described this way and have more bands, the words say so.
-pub spec fn admits_hidden_bands(notes: [Text], legs: Legs, target: Study) -> Bool {
+pub spec fn admits_hidden_bands(notes: [Text], legs: Legs, seen: Sighting, target: Study) -> Bool {
   every bird: Bird {
-    if truth.is_true_of(:sided(legs), bird)
+    if truth.is_true_of(seen, bird)
         and target.layouts.any(layout => truth.is_banded_by(bird, layout)) {
       hides_nothing(notes, legs.left, bird.left, :left, target)
         and hides_nothing(notes, legs.right, bird.right, :right, target)

@@ -17,7 +17,7 @@ pub spec fn shows_sighting(text: [u8], notes: [Text], seen: Sighting, target: St
       is_placing_of(legs, seen)
         and fills_template(text, notes, legs, target)
         and doubt.admits_inferences(notes, legs, seen)
-        and doubt.admits_hidden_bands(notes, legs, target)
+        and doubt.admits_hidden_bands(notes, legs, seen, target)
         and doubt.covers_gaps(notes, legs.left, :left, target)
         and doubt.covers_gaps(notes, legs.right, :right, target)
     }

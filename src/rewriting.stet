@@ -54,12 +54,14 @@ pub fn rewrite(seen: Sighting, target: Study) -> Rewriting? {
 
   filled = fill_template(target, placed)
   var notes = sided_notes(placed, target, filled)
-  notes += hidden_band_notes(placed, target, :left) + hidden_band_notes(placed, target, :right)
+  notes += hidden_band_notes(legs, target, :left) + hidden_band_notes(legs, target, :right)
   if seen is :sides_unknown(_) {
     notes.push("left and right inferred from the study's scheme")
   }
 
   if placed != legs { notes.push("heights inferred from the study's scheme") }
+  prove doubt.admits_hidden_bands(notes, placed, seen, target)
+  prove notation.fills_template(filled, notes, placed, target)
   finish(target, filled, notes)
 }
 
@@ -98,6 +100,11 @@ fn unsided_notes(seen: Sighting) -> List<Text> {
 }
 
 fn sided_notes(legs: Legs, target: Study, filled: Str) -> List<Text> {
+  claim is_accounted_for(legs.left, :left, result, target)
+    and doubt.covers_gaps(result, legs.left, :left, target)
+  claim is_accounted_for(legs.right, :right, result, target)
+    and doubt.covers_gaps(result, legs.right, :right, target)
+
   is_ambiguous = splitting.is_ambiguous(filled, target)
   leg_notes(legs.left, target, :left, is_ambiguous)
     + leg_notes(legs.right, target, :right, is_ambiguous)

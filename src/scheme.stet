@@ -4,7 +4,7 @@ import ./alignment { aligns }
 import ./fit
 import ./marks { Mark }
 import ./sighting { Band, Halves, Leg, Legs, Sighting, Stack, View }
-import ./truth { RealBand, RealLeg }
+import ./truth { Bird, RealBand, RealLeg }
 
 // A place for one band, which is any of `marks`.
 pub data Slot { marks: List<Mark>, is_optional: Bool = false }
@@ -20,6 +20,11 @@ pub data Layout { left: LegLayout = LegLayout {}, right: LegLayout = LegLayout {
 pub fn fitting_sides(seen: Sighting, layouts: [Layout]) -> List<Legs> {
   claim if truth.could_be_of(seen, layouts) { not result.is_empty() }
   claim result.is_empty() == not fit.record_fits(seen, layouts)
+  claim every bird: Bird {
+    if truth.is_true_of(seen, bird) and layouts.any(layout => truth.is_banded_by(bird, layout)) {
+      result.any(legs => truth.is_true_of(:sided(legs), bird))
+    }
+  }
 
   candidates: List<Legs> = match seen {
     :sided(legs) => [legs]
