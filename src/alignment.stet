@@ -284,3 +284,21 @@ pub proof fn whole_leg_has_joint(bands: [Band], upper: [Slot], lower: [Slot], is
     prove aligns_at_joint(bands, bands.size, upper, lower, is_partial)
   }
 }
+
+pub spec fn sure_count(bands: [Band]) -> Int { bands.count(band => not band.is_guess) }
+
+pub proof fn sure_bands_need_slots(bands: [Band], slots: [Slot], is_partial: Bool) {
+  claim if aligns(bands, slots, is_partial) { sure_count(bands) <= slots.size }
+
+  if bands.size > 0 {
+    sure_bands_need_slots(bands[..bands.size - 1], slots, is_partial)
+  }
+
+  if slots.size > 0 {
+    sure_bands_need_slots(bands, slots[..slots.size - 1], is_partial)
+  }
+
+  if bands.size > 0 and slots.size > 0 {
+    sure_bands_need_slots(bands[..bands.size - 1], slots[..slots.size - 1], is_partial)
+  }
+}

@@ -58,18 +58,41 @@ fn Lineup.fits_below(self, band_start: Size, slot_start: Size) -> Bool {
 
 // Whether the list fits with one more band somewhere in it.
 pub fn Lineup.fits_one_more(self) -> Bool {
-  claim result == any at in 0..@slots.size {
-    any gap in 0..@bands.size + 1 {
-      alignment.aligns_around(@bands[..gap], @bands[gap..], @slots, at, @is_partial)
-        and @slots[at].could_hold(Band {})
+  claim result == correction.lacks_one_band(@bands, @slots, @is_partial)
+
+  prove every gap in 0..@bands.size + 1 {
+    every added: Band {
+      added.is_guess
+        or aligns(correction.inserted(@bands, gap, added), @slots, @is_partial)
+          == any at in 0..@slots.size {
+            alignment.aligns_around(@bands[..gap], @bands[gap..], @slots, at, @is_partial)
+              and @slots[at].could_hold(added)
+          }
     }
+  } by {
+    alignment.band_takes_a_slot(@bands[..gap], added, @bands[gap..], @slots, @is_partial)
   }
 
   for at, slot in @slots {
     for gap in 0..@bands.size + 1 {
       if @fits_above(gap, at) and @fits_below(gap, at + 1) and slot.could_hold(Band {}) {
+        prove alignment.aligns_around(@bands[..gap], @bands[gap..], @slots, at, @is_partial)
+        prove aligns(correction.inserted(@bands, gap, Band {}), @slots, @is_partial)
         return true
       }
+    }
+  }
+
+  prove every slot in @slots {
+    every added: Band {
+      added.is_guess or not slot.could_hold(added) or slot.could_hold(Band {})
+    }
+  }
+
+  prove every at in 0..@slots.size {
+    every gap in 0..@bands.size + 1 {
+      not (alignment.aligns_around(@bands[..gap], @bands[gap..], @slots, at, @is_partial)
+        and @slots[at].could_hold(Band {}))
     }
   }
 

@@ -67,6 +67,8 @@ pub fn rewrite(seen: Sighting, target: Study) -> Rewriting? {
 
 // The study has to be ruled out. Returns none unless one slip could be all that does it.
 pub fn near_miss(seen: Sighting, target: Study) -> NearMiss? {
+  proved require not fit.record_fits(seen, target.layouts)
+
   found = slips.find(seen, target)
   if found.is_empty() { return none }
 
