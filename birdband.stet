@@ -7,6 +7,7 @@ must not panic
 // Only a release checks this line, so each export with a loop also has a claim for `stet prove`.
 must terminate
 
+import ./src/correction
 import ./src/description
 import ./src/doubt
 import ./src/notation
@@ -21,6 +22,7 @@ import ./src/wording
 // The studies' tables. They never change once they're read, so any number of threads may share
 // them.
 pub type Studies { all: List<Study> }
+  claim tables.have_own_names(@all)
 
 pub data Report {
   sighting: Sighting,
@@ -63,6 +65,37 @@ export fn Studies.report(self, text: [u8]) -> Report fails Unreadable {
         found.study_name == target.name
           and notation.shows_sighting(found.notation, found.notes, result.sighting, target)
           and doubt.has_notes(found.text, found.notation, found.notes)
+      }
+    }
+  }
+
+  // **One slip away.**
+  claim if succeeds {
+    every target in @all {
+      if correction.is_one_slip_away(result.sighting, target.layouts) {
+        result.near_misses.any(near => near.written.study_name == target.name)
+      }
+    }
+  }
+
+  // No study is both a match and a near miss.
+  claim if succeeds {
+    every near in result.near_misses {
+      every found in result.matches { found.study_name != near.written.study_name }
+    }
+  }
+
+  // **A near miss says what I saw,** and **A near miss is honest.**
+  claim if succeeds {
+    every near in result.near_misses {
+      any target in @all {
+        near.written.study_name == target.name
+          and notation.shows_as_given(
+            near.written.notation, near.written.notes, result.sighting, target,
+          )
+          and correction.are_just_the_slips(near.slips, result.sighting, target.layouts)
+          and doubt.admits_slips(near.written.notes, near.slips)
+          and doubt.has_notes(near.written.text, near.written.notation, near.written.notes)
       }
     }
   }

@@ -38,6 +38,11 @@ pub spec fn are_just_the_slips(found: [Slip], seen: Sighting, layouts: [Layout])
   }
 }
 
+pub spec fn is_one_slip_away(seen: Sighting, layouts: [Layout]) -> Bool {
+  not fit.record_fits(seen, layouts)
+    and any change: Change { works(change, seen, layouts) and is_tried(change, seen) }
+}
+
 // Nothing is tried on a record with no bands, nor another color on its only band, unless a
 // character of its lettering was read.
 pub spec fn is_tried(change: Change, seen: Sighting) -> Bool {

@@ -6,6 +6,7 @@ import ./marks { Mark }
 import ./notation
 import ./sighting { Band, Leg, Legs, Sighting, View }
 import ./signs { Signs }
+import ./slips { Slip }
 import ./study { Extent, LegSide, Position, Study }
 import ./truth { Bird, RealLeg }
 import ./wording
@@ -59,6 +60,26 @@ pub spec fn hides_nothing(
     or not target.template.has(:field(Position { side, extent: :whole }))
     or truth.lists_whole_leg(stack, real)
     or notes.has("{side.name} leg: may have bands that weren't seen")
+}
+
+// No bird fits a near miss, so its words go by whether any of the study's legs has two banded
+// halves.
+pub spec fn admits_other_half(notes: [Text], leg: Leg, side: LegSide, target: Study) -> Bool {
+  :heights_unknown(stack) = leg else return true
+  stack.may_have_more
+    or not target.template.has(:field(Position { side, extent: :whole }))
+    or notes.has("{side.name} leg: may have bands that weren't seen")
+    or every layout in target.layouts {
+      (layout.left.upper.is_empty() or layout.left.lower.is_empty())
+        and (layout.right.upper.is_empty() or layout.right.lower.is_empty())
+    }
+}
+
+// The last note says that it's a near miss, and gives every slip.
+pub spec fn admits_slips(notes: [Text], found: [Slip]) -> Bool {
+  not found.is_empty()
+    and notes.last() is some(note)
+    and note.bytes == "near miss: ".bytes + found.map(slip => slip.words).join(", or ")
 }
 
 // A field says all that the member did of its position, or else the notes do.

@@ -23,6 +23,16 @@ pub spec fn shows_sighting(text: [u8], notes: [Text], seen: Sighting, target: St
     }
 }
 
+// The same for a near miss, which has no side or height that the member didn't give.
+pub spec fn shows_as_given(text: [u8], notes: [Text], seen: Sighting, target: Study) -> Bool {
+  :sided(legs) = seen
+    else return fills_template(text, notes, none, target) and doubt.gives_whole_record(notes, seen)
+  fills_template(text, notes, legs, target) and every side: LegSide {
+    doubt.covers_gaps(notes, leg_at(legs, side), side, target)
+      and doubt.admits_other_half(notes, leg_at(legs, side), side, target)
+  }
+}
+
 // The legs are the sighting's, with no change but for sides and heights that it didn't give.
 pub spec fn is_placing_of(legs: Legs, seen: Sighting) -> Bool {
   match seen {

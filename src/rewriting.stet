@@ -1,5 +1,6 @@
 // Writes a sighting the way that one study expects it.
 
+import ./correction
 import ./doubt
 import ./fit
 import ./marks { Mark }
@@ -65,9 +66,17 @@ pub fn rewrite(seen: Sighting, target: Study) -> Rewriting? {
   finish(target, filled, notes)
 }
 
-// The study has to be ruled out. Returns none unless one slip could be all that does it.
+// Returns none unless one slip could be all that rules the study out.
 pub fn near_miss(seen: Sighting, target: Study) -> NearMiss? {
   proved require not fit.record_fits(seen, target.layouts)
+  claim if correction.is_one_slip_away(seen, target.layouts) { result is not none }
+  claim if result is some(near) {
+    near.written.study_name == target.name
+      and correction.are_just_the_slips(near.slips, seen, target.layouts)
+      and notation.shows_as_given(near.written.notation, near.written.notes, seen, target)
+      and doubt.admits_slips(near.written.notes, near.slips)
+      and doubt.has_notes(near.written.text, near.written.notation, near.written.notes)
+  }
 
   found = slips.find(seen, target)
   if found.is_empty() { return none }
@@ -78,6 +87,8 @@ pub fn near_miss(seen: Sighting, target: Study) -> NearMiss? {
 
 // Infers no side or height, since the scheme doesn't fit.
 fn write_as_given(seen: Sighting, target: Study, last_note: Str) -> Rewriting {
+  claim notation.shows_as_given(result.notation, result.notes, seen, target)
+
   :sided(legs) =
     seen else return finish(target, fill_template(target, none), unsided_notes(seen) + [last_note])
 

@@ -13,10 +13,20 @@ data Row { line: Int, key: Str, value: Str }
 
 fn Row.refusal(self, mistake: Mistake) -> BadTable { BadTable { mistake, line: @line } }
 
+pub spec fn have_own_names(studies: [Study]) -> Bool {
+  every at, later in studies {
+    every earlier in studies[..at] { earlier.name != later.name }
+  }
+}
+
 pub fn read(bytes: [u8]) -> List<Study> fails BadTable {
+  claim if succeeds { have_own_names(result) }
+
   rows = split_rows(bytes)
   var studies = List<Study>(), names = Set<Text>(), rest = rows[..]
   while rest.first() is some(heading) {
+    invariant have_own_names(studies) and every earlier in studies { names.has(earlier.name) }
+
     if heading.key != "study" or heading.value.is_empty() { fail heading.refusal(:no_study) }
     if names.has(heading.value) { fail heading.refusal(:repeated) }
     names.add(heading.value)
