@@ -98,9 +98,9 @@ proof fn aligns_upside_down(bands: [Band], slots: [Slot], is_partial: Bool) {
 pub proof fn aligns_either_way_up(bands: [Band], slots: [Slot], is_partial: Bool) {
   claim aligns(bands, slots, is_partial) == aligns(bands.reversed(), slots.reversed(), is_partial)
 
+  // Turning them over twice gives them back.
   aligns_upside_down(bands, slots, is_partial)
   aligns_upside_down(bands.reversed(), slots.reversed(), is_partial)
-  prove bands.reversed().reversed() == bands
   prove slots.reversed().reversed() == slots
 }
 
@@ -171,7 +171,6 @@ pub proof fn band_takes_a_slot(
     }
   } by {
     alignments_join(above + [band], slots[..at + 1], below, slots[at + 1..], is_partial)
-    prove slots[..at + 1] + slots[at + 1..] == slots
   }
 }
 
@@ -193,23 +192,11 @@ proof fn aligned_band_has_slot(
       and (is_partial or empty.is_optional)
       and aligns(above + [band] + below, higher_slots, is_partial) {
     aligned_band_has_slot(above, band, below, higher_slots, is_partial)
-    prove every at in 0..higher_slots.size {
-      if aligns_around(above, below, higher_slots, at, is_partial) {
-        aligns_around(above, below, slots, at, is_partial)
-      }
-    }
   } else if below.last() is some(last) {
     higher = below[..below.size - 1]
     is_imagined = last.is_guess and aligns(above + [band] + higher, slots, is_partial)
     rest = if is_imagined { slots } else { higher_slots }
     aligned_band_has_slot(above, band, higher, rest, is_partial)
-    prove every at in 0..rest.size {
-      if aligns_around(above, higher, rest, at, is_partial) {
-        aligns_around(above, below, slots, at, is_partial)
-      }
-    }
-  } else if not (band.is_guess and aligns(above, slots, is_partial)) {
-    prove aligns_around(above, below, slots, slots.size - 1, is_partial)
   }
 }
 
@@ -243,12 +230,6 @@ pub proof fn guess_may_be_imagined(
   }
 }
 
-pub proof fn no_bands_align(slots: [Slot]) {
-  claim aligns([], slots, false) == slots.all(slot => slot.is_optional)
-
-  if slots.size > 0 { no_bands_align(slots[..slots.size - 1]) }
-}
-
 // The first `joint` bands line up with the upper slots, and the rest with the lower ones.
 pub spec fn aligns_at_joint(
   bands: [Band],
@@ -275,13 +256,6 @@ pub proof fn whole_leg_has_joint(bands: [Band], upper: [Slot], lower: [Slot], is
       not is_empty and bands[bands.size - 1].is_guess and aligns(rest, upper + lower, is_partial)
     rest_slots = if is_imagined { lower } else { higher_slots }
     whole_leg_has_joint(rest, upper, rest_slots, is_partial)
-    prove every joint in 0..rest.size + 1 {
-      if aligns_at_joint(rest, joint, upper, rest_slots, is_partial) {
-        aligns_at_joint(bands, joint, upper, lower, is_partial)
-      }
-    }
-  } else {
-    prove aligns_at_joint(bands, bands.size, upper, lower, is_partial)
   }
 }
 

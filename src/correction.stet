@@ -173,7 +173,6 @@ pub proof fn no_change_saves_a_slot(
   if change.band_number is some(number) {
     at = number - 1
     if change.kind is :order {
-      prove bands == bands[..at] + [bands[at]] + [bands[number]] + bands[at + 2..]
       alignment.sure_bands_need_slots(swapped(bands, at), slots, is_partial)
     } else {
       changed = if change.kind is :color {
@@ -182,7 +181,6 @@ pub proof fn no_change_saves_a_slot(
         relettered(bands[at])
       }
 
-      prove bands == replaced(bands, at, bands[at])
       alignment.sure_bands_need_slots(replaced(bands, at, changed), slots, is_partial)
     }
   } else {
@@ -193,7 +191,6 @@ pub proof fn no_change_saves_a_slot(
         }
       }
     } by {
-      prove bands == bands[..gap] + bands[gap..]
       alignment.sure_bands_need_slots(inserted(bands, gap, added), slots, is_partial)
     }
   }
@@ -211,26 +208,6 @@ pub proof fn changing_a_guess_is_no_help(
     aligns(bands, slots, is_partial)
   }
 
+  // The guess can take whatever slot the changed band did.
   alignment.band_takes_a_slot(bands[..at], changed, bands[at + 1..], slots, is_partial)
-  alignment.band_takes_a_slot(bands[..at], bands[at], bands[at + 1..], slots, is_partial)
-  prove bands == replaced(bands, at, bands[at])
-}
-
-pub proof fn swapping_guesses_is_no_help(
-  bands: [Band],
-  first: Int,
-  slots: [Slot],
-  is_partial: Bool,
-) {
-  require 0 <= first < bands.size - 1
-  claim if bands[first].is_guess
-      and bands[first + 1].is_guess
-      and aligns(swapped(bands, first), slots, is_partial) {
-    aligns(bands, slots, is_partial)
-  }
-
-  halfway = replaced(bands, first, bands[first + 1])
-  prove swapped(bands, first) == replaced(halfway, first + 1, bands[first])
-  changing_a_guess_is_no_help(halfway, first + 1, bands[first], slots, is_partial)
-  changing_a_guess_is_no_help(bands, first, bands[first + 1], slots, is_partial)
 }

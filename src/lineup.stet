@@ -49,8 +49,6 @@ fn Lineup.fits_below(self, band_start: Size, slot_start: Size) -> Bool {
   require band_start <= @bands.size, slot_start <= @slots.size
   claim result == aligns(@bands[band_start..], @slots[slot_start..], @is_partial) by {
     alignment.aligns_either_way_up(@bands[band_start..], @slots[slot_start..], @is_partial)
-    prove @bands.reversed()[..@bands.size - band_start] == @bands[band_start..].reversed()
-    prove @slots.reversed()[..@slots.size - slot_start] == @slots[slot_start..].reversed()
   }
 
   @from_bottom[@slots.size - slot_start][@bands.size - band_start]
@@ -76,8 +74,6 @@ pub fn Lineup.fits_one_more(self) -> Bool {
   for at, slot in @slots {
     for gap in 0..@bands.size + 1 {
       if @fits_above(gap, at) and @fits_below(gap, at + 1) and slot.could_hold(Band {}) {
-        prove alignment.aligns_around(@bands[..gap], @bands[gap..], @slots, at, @is_partial)
-        prove aligns(correction.inserted(@bands, gap, Band {}), @slots, @is_partial)
         return true
       }
     }
@@ -139,10 +135,8 @@ pub fn Lineup.fits_swapped(self, first: Size) -> Bool {
 
     // If either took no slot, the list would fit as it is.
     prove @bands == above + [@bands[first]] + ([second] + below)
-    prove @bands == above + [@bands[first]] + [second] + below
     alignment.guess_may_be_imagined(above, @bands[first], [second] + below, @slots, @is_partial)
     alignment.guess_may_be_imagined(above + [@bands[first]], second, below, @slots, @is_partial)
-    alignment.band_takes_a_slot(above, @bands[first], below, @slots, @is_partial)
   }
 
   // Whether the slots so far fit the bands above the two, and then the second.

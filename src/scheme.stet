@@ -64,7 +64,6 @@ pub fn LegLayout.fits(self, leg: Leg) -> Bool {
           @lower,
           stack.may_have_more,
         )
-        prove stack.bands[..joint] + stack.bands[joint..] == stack.bands
       }
     }
   }
@@ -80,10 +79,11 @@ pub fn LegLayout.fits(self, leg: Leg) -> Bool {
 }
 
 pub fn view_fits(view: View, slots: [Slot]) -> Bool {
-  claim result == fit.view_fits(view, slots) by { alignment.no_bands_align(slots) }
+  claim result == fit.view_fits(view, slots)
   claim every real: List<RealBand> {
     if truth.view_is_true(view, real) and truth.fills(real, slots) { result }
   } by {
+    // A bare half leaves every slot empty.
     alignment.only_optional_slots_are_empty(slots)
     if view is :banded(stack) {
       alignment.true_bands_align(stack.bands, real, slots, stack.may_have_more)

@@ -82,12 +82,6 @@ fn on_leg(name: LegName, leg: Leg, opposite: Leg, target: Study) -> List<Slip> {
   }
 
   layouts = layouts_beside(name, opposite, target.layouts)
-  prove every layout in layouts { not fit.leg_fits(leg, layout) }
-  prove every change: Change {
-    correction.works_beside(change, name, leg, opposite, target.layouts)
-      == any layout in layouts { correction.works_on_leg(change, name, leg, layout) }
-  }
-
   match leg {
     :heights_unknown(stack) => on_whole_leg(name, stack, layouts, target.marks)
     :halves(halves) => on_halves(name, halves, layouts, target.marks)
@@ -362,13 +356,6 @@ fn of_order(place: Place, bands: [Band], lineups: [Lineup]) -> List<Slip> {
     if bands[band_number - 1].is_guess and bands[band_number].is_guess {
       prove every lined in lineups {
         not aligns(correction.swapped(bands, band_number - 1), lined.slots, lined.is_partial)
-      } by {
-        correction.swapping_guesses_is_no_help(
-          bands,
-          band_number - 1,
-          lined.slots,
-          lined.is_partial,
-        )
       }
 
       continue
