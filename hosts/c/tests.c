@@ -161,6 +161,20 @@ static void test_huge_descriptions(void) {
   }
 }
 
+static void test_a_slip_among_a_thousand_bytes_of_guesses(void) {
+  char text[1001];
+  memset(text, 'B', sizeof text);
+  memcpy(text, "LL: ", 4);
+  memcpy(text + 504, "?/pink/", 7);
+  strcpy(text + 999, "?");
+
+  birdband_Report report = report_on(text);
+  assert(report.near_misses.size == 1);
+  birdband_SlipList slips = report.near_misses.data[0].slips;
+  assert(slips.size == 1 && equals(slips.data[0].words, "lower left band 501 may be red or blue"));
+  birdband_drop_Report(&report);
+}
+
 static void test_jumbled_descriptions(void) {
   const char *pieces[] = {"left ", "R", "L ", "UL ", "upper ", "other ", "red ", "Gf", "flag ", "or ",
                           "/", "below ", "?", "*", "-", ":", ",", ";", "(", ")", "'", "\xe2\x80\x99",
@@ -185,6 +199,7 @@ int main(void) {
   test_refusals();
   test_threads_share_the_studies();
   test_huge_descriptions();
+  test_a_slip_among_a_thousand_bytes_of_guesses();
   test_jumbled_descriptions();
   birdband_drop_Studies(&studies);
 }
