@@ -1,25 +1,20 @@
 // Finds the slips within one list of bands: a missing band, a wrong color or lettering, and a swap.
 
-import ./alignment
-import ./correction
+import ./alignment { aligns }
+import ./correction { Change, is_listed_if }
 import ./fit
-import ./lineup
-import ./marks
-import ./scheme
-import ./sighting
-import ./slips
+import ./lineup { Lineup }
+import ./marks { Mark }
+import ./scheme { Slot }
+import ./sighting { Band, Color, View }
+import ./slips { Place, Slip }
 import ./wording
 
 // `choices` has each list of slots that the place may have, if the rest of the record is right.
-pub fn in_view(
-  place: slips.Place,
-  view: sighting.View,
-  choices: [List<scheme.Slot>],
-  study_marks: [marks.Mark],
-) -> List<slips.Slip> {
+pub fn in_view(place: Place, view: View, choices: [List<Slot>], study_marks: [Mark]) -> List<Slip> {
   proved require every slots in choices { not fit.view_fits(view, slots) }
-  claim every change: correction.Change {
-    correction.is_listed_if(
+  claim every change: Change {
+    is_listed_if(
       result,
       change,
       change.place == place
@@ -37,7 +32,7 @@ pub fn in_view(
   roomy = choices.filter(slots => slots.size >= sure_count)
   lineups = lineup.with_each(bands, roomy, is_partial)
 
-  prove every change: correction.Change {
+  prove every change: Change {
     every slots in choices {
       if correction.works_in_list(change, bands, slots, is_partial) { roomy.has(slots) }
     }
@@ -51,52 +46,43 @@ pub fn in_view(
 }
 
 // The bands are those of each lineup, and fit none of them.
-spec fn are_misfits(bands: [sighting.Band], lineups: [lineup.Lineup]) -> Bool {
+spec fn are_misfits(bands: [Band], lineups: [Lineup]) -> Bool {
   every lined in lineups {
-    lined.bands == bands and not alignment.aligns(bands, lined.slots, lined.is_partial)
+    lined.bands == bands and not aligns(bands, lined.slots, lined.is_partial)
   }
 }
 
-spec fn works_at(change: correction.Change, place: slips.Place, lineups: [lineup.Lineup]) -> Bool {
+spec fn works_at(change: Change, place: Place, lineups: [Lineup]) -> Bool {
   change.place == place and any lined in lineups {
     correction.works_in_list(change, lined.bands, lined.slots, lined.is_partial)
   }
 }
 
-fn of_missing(place: slips.Place, lineups: [lineup.Lineup]) -> List<slips.Slip> {
-  claim every change: correction.Change {
-    correction.is_listed_if(
-      result,
-      change,
-      change.kind is :missing and works_at(change, place, lineups),
-    )
+fn of_missing(place: Place, lineups: [Lineup]) -> List<Slip> {
+  claim every change: Change {
+    is_listed_if(result, change, change.kind is :missing and works_at(change, place, lineups))
   }
 
   if not lineups.any(lined => lined.fits_one_more()) { return [] }
 
-  [slips.Slip { kind: :missing, words: "{place.label()} may be missing a band", place }]
+  [Slip { kind: :missing, words: "{place.label()} may be missing a band", place }]
 }
 
 // The slips of color and of lettering.
-fn of_looks(
-  place: slips.Place,
-  bands: [sighting.Band],
-  lineups: [lineup.Lineup],
-  study_marks: [marks.Mark],
-) -> List<slips.Slip> {
+fn of_looks(place: Place, bands: [Band], lineups: [Lineup], study_marks: [Mark]) -> List<Slip> {
   proved require are_misfits(bands, lineups)
-  claim every change: correction.Change {
-    correction.is_listed_if(
+  claim every change: Change {
+    is_listed_if(
       result,
       change,
       change.kind is :color | :lettering and works_at(change, place, lineups),
     )
   }
 
-  var found = List<slips.Slip>()
+  var found = List<Slip>()
   for at in 0..bands.size {
-    invariant every change: correction.Change {
-      correction.is_listed_if(
+    invariant every change: Change {
+      is_listed_if(
         found,
         change,
         change.kind is :color | :lettering
@@ -113,15 +99,15 @@ fn of_looks(
 }
 
 fn of_look(
-  place: slips.Place,
-  bands: [sighting.Band],
+  place: Place,
+  bands: [Band],
   at: Size,
-  lineups: [lineup.Lineup],
-  study_marks: [marks.Mark],
-) -> List<slips.Slip> {
+  lineups: [Lineup],
+  study_marks: [Mark],
+) -> List<Slip> {
   proved require at < bands.size and are_misfits(bands, lineups)
-  claim every change: correction.Change {
-    correction.is_listed_if(
+  claim every change: Change {
+    is_listed_if(
       result,
       change,
       change.kind is :color | :lettering
@@ -134,8 +120,8 @@ fn of_look(
   band = bands[at]
   if band.is_guess {
     prove every lined in lineups {
-      every changed: sighting.Band {
-        not alignment.aligns(correction.replaced(bands, at, changed), lined.slots, lined.is_partial)
+      every changed: Band {
+        not aligns(correction.replaced(bands, at, changed), lined.slots, lined.is_partial)
       }
     } by {
       correction.changing_a_guess_is_no_help(bands, at, changed, lined.slots, lined.is_partial)
@@ -145,10 +131,10 @@ fn of_look(
   }
 
   fitting = lineups.flat_map(lined => lined.marks_for(at))
-  prove every changed: sighting.Band {
+  prove every changed: Band {
     changed.is_guess
       or fitting.any(mark => mark.resembles(changed)) == any lined in lineups {
-        alignment.aligns(correction.replaced(bands, at, changed), lined.slots, lined.is_partial)
+        aligns(correction.replaced(bands, at, changed), lined.slots, lined.is_partial)
       }
   }
 
@@ -158,14 +144,14 @@ fn of_look(
 
 // `fitting` has the marks that would fit where the band is.
 fn of_color(
-  place: slips.Place,
+  place: Place,
   band_number: Int,
-  band: sighting.Band,
-  fitting: [marks.Mark],
-  study_marks: [marks.Mark],
-) -> List<slips.Slip> {
-  claim every change: correction.Change {
-    correction.is_listed_if(
+  band: Band,
+  fitting: [Mark],
+  study_marks: [Mark],
+) -> List<Slip> {
+  claim every change: Change {
+    is_listed_if(
       result,
       change,
       change.kind is :color
@@ -175,50 +161,37 @@ fn of_color(
     )
   }
 
-  colorless = sighting.Band { ..band, colors: [] }
+  colorless = Band { ..band, colors: [] }
   possible = fitting.filter(mark => mark.resembles(colorless))
   if possible.is_empty() { return [] }
 
-  var colors = List<sighting.Color>()
+  var colors = List<Color>()
   for mark in study_marks {
     if possible.has(mark) { colors.push_unique(mark.color) }
   }
 
   words = "{place.label()} band {band_number} may be {wording.of_colors(colors)}"
-  [slips.Slip { kind: :color, words, place, band_number, colors }]
+  [Slip { kind: :color, words, place, band_number, colors }]
 }
 
-fn of_lettering(
-  place: slips.Place,
-  band_number: Int,
-  band: sighting.Band,
-  fitting: [marks.Mark],
-) -> List<slips.Slip> {
-  unread = sighting.Band { ..band, lettering: :unread, inks: [] }
+fn of_lettering(place: Place, band_number: Int, band: Band, fitting: [Mark]) -> List<Slip> {
+  unread = Band { ..band, lettering: :unread, inks: [] }
   if not fitting.any(mark => mark.resembles(unread)) { return [] }
 
   words = "{place.label()} band {band_number} may have other lettering"
-  [slips.Slip { kind: :lettering, words, place, band_number }]
+  [Slip { kind: :lettering, words, place, band_number }]
 }
 
-fn of_order(
-  place: slips.Place,
-  bands: [sighting.Band],
-  lineups: [lineup.Lineup],
-) -> List<slips.Slip> {
+fn of_order(place: Place, bands: [Band], lineups: [Lineup]) -> List<Slip> {
   proved require are_misfits(bands, lineups)
-  claim every change: correction.Change {
-    correction.is_listed_if(
-      result,
-      change,
-      change.kind is :order and works_at(change, place, lineups),
-    )
+  claim every change: Change {
+    is_listed_if(result, change, change.kind is :order and works_at(change, place, lineups))
   }
 
-  var found = List<slips.Slip>()
+  var found = List<Slip>()
   for band_number in 1..bands.size {
-    invariant every change: correction.Change {
-      correction.is_listed_if(
+    invariant every change: Change {
+      is_listed_if(
         found,
         change,
         change.kind is :order
@@ -230,11 +203,7 @@ fn of_order(
 
     if bands[band_number - 1].is_guess and bands[band_number].is_guess {
       prove every lined in lineups {
-        not alignment.aligns(
-          correction.swapped(bands, band_number - 1),
-          lined.slots,
-          lined.is_partial,
-        )
+        not aligns(correction.swapped(bands, band_number - 1), lined.slots, lined.is_partial)
       }
 
       continue
@@ -242,7 +211,7 @@ fn of_order(
 
     if lineups.any(lined => lined.fits_swapped(band_number - 1)) {
       words = "{place.label()} bands {band_number} and {band_number + 1} may be swapped"
-      found.push(slips.Slip { kind: :order, words, place, band_number })
+      found.push(Slip { kind: :order, words, place, band_number })
     }
   }
 
