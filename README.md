@@ -1,6 +1,6 @@
 # birdband
 
-A library for C that reads a birdwatcher's description of colored leg bands. It returns a record of the bands, the studies whose schemes could fit, and the sighting in each one's notation.
+A library for C that reads a birdwatcher's description of colored leg bands. It returns a record of the bands, the studies whose schemes could fit, and the sighting in each one's notation. It also lists the studies that nearly fit, and what to check.
 
 Build the library and its small caller:
 
@@ -13,6 +13,8 @@ Then try it on the made-up studies in examples/:
     left leg: upper not seen, lower blue or green over red; right leg: not seen
       Lakeshore Plovers: ?,?R:?,? (lower left: blue or green over red, shade not given)
       Valley Sparrows: (b|g)/r - ? (lower right: not seen)
+    Near misses:
+      Estuary Godwits: R: #//#, L: #//BR (upper left: not seen; lower left: blue or green over red; upper right: not seen; lower right: not seen; near miss: left leg may have upper and lower swapped)
 
 ## Calling it
 Start from [hosts/c/lookup.c](hosts/c/lookup.c). out/birdband.h documents each struct, and [hosts/c/tests.c](hosts/c/tests.c) walks through a record.
@@ -20,16 +22,40 @@ Start from [hosts/c/lookup.c](hosts/c/lookup.c). out/birdband.h documents each s
 | Function | What it gives | Free that with |
 |-|-|-|
 | `birdband_Studies_read(tables)` | The studies, which threads may share, or the line at fault | `birdband_drop_Studies` |
-| `birdband_Studies_report(&studies, description)` | The record and the matches, or the bytes at fault | `birdband_drop_Report` |
+| `birdband_Studies_report(&studies, description)` | The record, the matches and the near misses, or the bytes at fault | `birdband_drop_Report` |
 | `birdband_read_sighting(description)` | Just the record, or the bytes at fault | `birdband_drop_Sighting` |
 | `birdband_in_words(&sighting)` | The record in words, for the member to confirm | `birdband_drop_Text` |
 | `birdband_description_advice`, `birdband_table_advice` | What to say about a refusal | |
 
-Show a match's `text`, which has both the notation and the words. Text has no zero byte after it, and isn't escaped for HTML.
+Show a match's `text`, or a near miss's `written.text`, which has both the notation and the words. Text has no zero byte after it, and isn't escaped for HTML.
 
 A description may have at most 1,000 bytes. A longer one is refused unread, with the reason `too_long`, and the bytes at fault are those after the first 1,000. Tables have no limit.
 
-Time and memory grow with a description's length times the number of studies. Reading 1,000 studies and reporting an ordinary sighting took 20 ms. Against those, the worst description that was tried took about 2 s and 200 MB.
+Time and memory grow with a description's length times the number of studies. Reading 1,000 studies and reporting an ordinary sighting took about 25 ms, of which the report was 4 to 10 ms. Against those, the worst description that was tried took about 2 s and 200 MB, and the worst that made every study a near miss took about 1.2 s. Those are copies of the sample studies. With 12 layouts in each study, the worst took about 4 s.
+
+## Near misses
+Bands fall off and fade, and members mix up left and right. A near miss is a study that's ruled out, but would fit if just one slip was put right in the record:
+
+    $ out/lookup examples/studies.txt 'UL: metal, LL: red, UR: green flag A12, LR: black'
+    left leg: upper metal, lower red; right leg: upper green flag with lettering "A12", lower black
+      No study fits.
+    Near misses:
+      Lakeshore Plovers: X,R:Gf(A12),L (near miss: lower left may be missing a band)
+
+| Kind | The change that's tried | Its words, for example |
+|-|-|-|
+| `missing` | One band is added anywhere in a list, or to a bare half | lower left may be missing a band |
+| `color` | One band has another color, and keeps its shape and lettering | left leg band 2 may be red or yellow |
+| `lettering` | One band instead has unread lettering, in any color | one leg lower band 1 may have other lettering |
+| `order` | Two neighbors in one list change places | lower right bands 1 and 2 may be swapped |
+| `heights` | One leg's two halves change places | left leg may have upper and lower swapped |
+| `sides` | The two legs change places | left and right may be swapped |
+
+Slips are never combined. A record with no bands has no near misses, and a color slip isn't tried on a record's only band, unless some of its lettering was read.
+
+A report's `near_misses` are in the order of the tables, whether or not there are matches. Each has:
+- `slips`: every slip that works, by kind as above, then left or "one" leg first, then from the top down. A slip has its `kind` and `words`, and any `place`, `band_number` and `colors`. Places and numbers are those of the member's record, counting from 1 at the top of a list. For `order` the number is the first of the two, and for `heights` the place is the whole leg.
+- `written`: the study's name, the notation, the notes and the text, as in a match. They give what the member said, and never the corrected bird. No side or height is inferred. A band that's like none that the study uses in that position gets the `unknown` sign, with words. A whole leg's field "may have bands that weren't seen" if its heights weren't given and any layout bands both halves of either leg. The last note gives the slips.
 
 ## What a member can write
 | | Examples |
@@ -53,7 +79,7 @@ These rules could surprise a member:
 - `red/blue or green/yellow` is refused, since it could be one pair or the other. A choice of colors between two other bands has to begin with "either".
 - A word outside the vocabulary is refused, since a skipped "not" would change the sighting. So pass the description of the bands, and not a whole post.
 - `left: red over blue` doesn't say that the rest of that leg was bare, so it fits a study that also puts a flag above the joint.
-- A lost or faded band rules its study out. A study that expects losses can mark those bands as optional.
+- A lost or faded band rules its study out, so it's at best a near miss. A study that expects losses can mark those bands as optional.
 - Two-color bands, neck collars and notations that read from the foot up aren't supported. `red/white` is always two bands.
 - In the compact form each capital is a band, so `GY:BK` has four. `RW?:M` is refused, since its `?` could be a doubt or a third band.
 - Once a height is named, a last "above" or "below" means the joint. So `left tarsus: red, white above` has white on the tibia.
@@ -93,6 +119,10 @@ Proved of `Studies.report`:
 - **Unseen isn't bare.** Each match's notation is its study's template with the fields filled in. A field has the sign for "no bands" exactly when the record has all of that position as bare, except that every field has the `unknown` sign if the sides stay unknown. Inferring heights never makes a position bare.
 - **Order.** A field that shows bands has one part for each, from top to bottom. Any code in that part is one that the study uses there, for a color that the member named, perhaps in another shade. The whole field has the `unknown` sign instead if the sides or heights stay unknown, or if its bands would spell the `bare` or `unseen` sign, which is checked on every call. [src/notation.stet](src/notation.stet) has the details of both rules.
 - **Doubt survives.** Either a field shows each of the record's doubts, or a note has that position in words. That covers an unseen position, "maybe none", a partial view, a guess, a choice of colors, a color that wasn't made out, and lettering, whether whole, half read or unread, with its color. Bands in a position that has no field get a note too, as does an inferred side or height. So does a field for a whole leg, if the study's bird could have more bands on a half that wasn't described. `text` has the notation and every note. [src/doubt.stet](src/doubt.stet) has the details.
+- A study is a match only if the record lines up with one of its layouts, as [src/fit.stet](src/fit.stet) says.
+- **One slip away.** If one slip is all that rules a study out, it's a near miss that lists that slip, but for the two exceptions above. No study is both a match and a near miss. [src/correction.stet](src/correction.stet) says what each slip changes.
+- **A near miss says what I saw.** The rules above for bare positions, order and doubt hold of its text too, with no side or height inferred, and with its own rule for a whole leg's unseen bands.
+- **A near miss is honest.** Its last note is "near miss: " and the words of its slips, of which there's at least one. Going by its kind, place and band number, each slip would make the study a match, and so would each of its `colors`.
 
 Proved of every call:
 - **No long post is read.** A description is refused for its length exactly when it has more than 1,000 bytes, and then neither the reader of words nor that of the compact form sees it.
@@ -101,10 +131,11 @@ Proved of every call:
 Only tested:
 - That descriptions and tables are read correctly. That includes the order of the bands in the record, that a leg nobody mentioned is unseen, that a place left blank is refused, how far "I think" reaches, and that a table with misleading signs is refused.
 - That the words themselves are right. Generated records are put into words and read back.
-- That a study which can't fit is left out, and that an inferred side or height is the only one that the scheme allows.
+- That a band never lines up with a kind of band that it can't be, and that an inferred side or height is the only one that the scheme allows.
 - That two of a study's birds never get the same text when each is described in full, and that no bird of a sample study then gets words. [src/twins.tests](src/twins.tests) draws tables with confusable codes and signs, and compares all their birds.
 - That a band gets the closest code, and gets the `unknown` sign or words only when it needs them, or when NOTES.md allows words to spare.
 - That the words say when a shade, "ring or flag" or lettering that matters to the study wasn't given.
+- That a slip's words agree with its other fields, that its colors are all there, and that near misses and slips are in order, once each.
 - The C side: the structs, threads, leaks and the longest descriptions ([test/hosts.sh](test/hosts.sh)).
 
-To test the finished text, [src/scenes.tests](src/scenes.tests) generates studies with up to three layouts and any mix of signs, and [src/model.tests](src/model.tests) says exactly what each should get.
+To test the finished text, [src/scenes.tests](src/scenes.tests) generates studies with up to three layouts and any mix of signs, and [src/model.tests](src/model.tests) says exactly what each should get. For near misses, [src/slip_model.tests](src/slip_model.tests) tries every change to the record.
