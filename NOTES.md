@@ -14,6 +14,7 @@ None.
 8. **One slip away.** If one slip is all that rules a study out, it's a near miss. The exceptions are a record with no bands, and the color of a record's only band if none of its lettering was read. No study is both a match and a near miss.
 9. **A near miss says what I saw.** Rules 1, 2 and 4 hold of its text too.
 10. **A near miss is honest.** Its text always says that it is one, and each slip that it names would really make the study fit.
+11. **Only bare parts are left out.** Only a part that my table names is ever left out, and never one whose position has a band. By rule 1, nor is one whose position I didn't see.
 
 ## Other rules
 - "No bands seen", and "nothing" or "no bands" after "saw" or "could only see" in the same sentence, mean unseen. A sentence ends at `.` or `!`, or before a line that has a colon. "Maybe none" is matched and written as unseen, with words.
@@ -39,12 +40,14 @@ None.
 - A band is written only with codes that the study uses in that position. A color that wasn't made out is never filled in.
 - Bands whose doubts or lettering would spell the `bare` or the `unseen` sign get the `unknown` sign, with words.
 - If a notation could be split into the study's fields, codes and signs in two ways, every field is also given in words. That takes no account of how many bands the layouts have, and it's enough that the notation's start does. So the words may be to spare.
+- So too if a notation could be read with different `omit` parts left out, and then the fields that were left out get words as well. In a study with an `omit` row, spaces at either end of a notation, or several in place of one, don't tell two readings apart.
+- An `omit` part is left out just where its field would have had the `bare` sign. So it's written for "maybe none", for the other half of a leg whose heights were inferred, and whenever the sides stay unknown.
 - A field for a whole leg gets words for the heights that were given, if a layout has the same bands at other heights. So a near miss whose bands are only at the wrong heights always gets them.
 - A bare position that has no field gets words, if a layout has bands there.
 - A band gets words if another kind of band has its code, and they differ only in something that isn't written, such as the color of the lettering. A metal band with no lettering gets none.
 - A table is refused if its `unseen` or `unknown` sign is blank or the same as `bare`, or if one of those three spells a list of its codes, as `bare RW` does with the codes `R` and `W`.
 - A table is refused if `unsure` or `either` adds nothing to show the doubt, or turns one of its codes into other codes, as `unsure *f` does with `G` and `Gf`.
-- A table is refused if `bare` is blank and its template has only spaces, or nothing, between two fields.
+- A table is refused if `bare` is blank and its template has only spaces, or nothing, between two fields, whatever its `omit` rows.
 - A near miss whose sides weren't given has the `unknown` sign in every field, even if its two legs are alike.
 - Lettering that's all `?` and `*`, as in `purple "???"`, wasn't read, so it doesn't allow a color slip on a record's only band. An unsure band counts as one of a record's bands.
 - A color slip names only the kinds of band that could be at that very spot. A study's "green" isn't named where only its "dark green" goes.
