@@ -326,3 +326,90 @@ test "a height that's inferred on one leg doesn't silence a doubt about the othe
   expect match_in(rows, "left: white; right: red?").notes
     .has("left leg: may have bands that weren't seen")
 }
+
+const tern_scheme = """
+  study Terns
+    band R red
+    band W white
+    band M metal
+    band Gf green flag
+    group color R W
+    layout UL: [Gf]  LL: color color  UR: [M]  LR: [color]
+  """
+
+const tern_template = `write {UL},{LL}:{UR},{LR}`
+const tern_rows: List<Text> = [tern_template, "bare -", `omit {UL},`, `omit {UR},`]
+
+// `rows` begin at line 8.
+fn terns(rows: [Text]) -> Studies { Studies.read(tern_scheme + "\n" + rows.join("\n")) }
+
+fn tern_match(text: Str) -> Text { terns(tern_rows).report(text).matches[0].text }
+
+test tern_match {
+  "UL: none, LL: red/white, UR: none, LR: white"        => "RW:W"
+  "UL: green flag, LL: red/white, UR: metal, LR: white" => "Gf,RW:M,W"
+  "UL: green flag, LL: red/white, UR: none, LR: white"  => "Gf,RW:W"
+  "UL: none, LL: white/red, UR: metal, LR: none"        => "WR:M,-"
+}
+
+test "omit rows may come before the template, and without them nothing is left out" {
+  text = "UL: none, LL: red/white, UR: none, LR: white"
+  expect terns(tern_rows[2..] + tern_rows[..2]).report(text).matches[0].text == "RW:W"
+  expect terns(tern_rows[..2]).report(text).matches[0].text == "-,RW:-,W"
+}
+
+test "a doubt survives beside a part that's left out" {
+  expect tern_match("UL: none, LL: red or white over white, UR: none, LR: red")
+    == "?W:R (lower left: red or white over white)"
+}
+
+test "a part stays unless its position was seen to be bare" {
+  expect tern_match("LL: red/white, UR: maybe none, LR: white")
+    == "?,RW:?,W (upper left: not seen; upper right: possibly no bands)"
+  expect tern_match("left: red/white; right: none")
+    == "?,RW:- (upper left: not seen; heights inferred from the study's scheme)"
+  expect tern_match("UL: red?; LL: red/white; right: none") == "?,RW:- (upper left: red (unsure))"
+}
+
+test "a near miss leaves out the same parts" {
+  report = terns(tern_rows).report("UL: none, LL: red, UR: metal, LR: white")
+  expect report.matches.is_empty()
+  expect report.near_misses[0].written.text == "R:M,W (near miss: lower left may be missing a band)"
+}
+
+test "a whole leg's part is left out only if both halves are bare" {
+  studies = terns([`write L {L}; R {R}`, "bare -", `omit "; R {R}"`])
+  (upper, expected) = each(
+    ("none", "L GfRW"),
+    ("metal", "L GfRW; R M"),
+    ("not seen", "L GfRW; R ? (right leg: upper not seen, lower no bands)"),
+  )
+  expect studies.report("UL: green flag, LL: red/white, UR: {upper}, LR: none").matches[0].text
+    == expected
+}
+
+test "an omit row is refused unless it's a stretch of the template with one field" {
+  part = each(",", `{UL},{LL}`, `{UL};`, `{L}`)
+  expect terns([tern_template, "bare -", "omit {part}", `omit {UR},`]) fails BadTable {
+    mistake: :bad_omit,
+    line: 10,
+  }
+}
+
+test "an omit row is refused if it overlaps an earlier one" {
+  part = each(`,{LL}`, `{UL}`)
+  expect terns(tern_rows + ["omit {part}"]) fails BadTable { mistake: :bad_omit, line: 12 }
+}
+
+const red_anywhere = "band R red; layout UL: [R] LL: [R] UR: [R] LR: [R]; bare -; unseen U; "
+
+test "a notation gets words just when it doesn't show which part was left out" {
+  rows = red_anywhere + `write {UL},{LL},{UR},{LR}; omit {UL},; omit {UR},`
+  expect match_in(rows, "R,R:-,R").text
+    == "R,R,R (upper left: red; lower left: red; upper right: no bands; lower right: red)"
+  expect match_in(rows, "?,R:-,R").text
+    == "U,R,R (upper left: not seen; lower left: red; upper right: no bands; lower right: red)"
+  expect match_in(rows, "R,R:R,R").text == "R,R,R,R"
+  expect match_in(rows, "-,R:-,R").text == "R,R"
+  expect match_in(rows, "-,-:R,R").text == "-,R,R"
+}

@@ -57,7 +57,7 @@ pub spec fn hides_nothing(
 ) -> Bool {
   :heights_unknown(stack) = leg else return true
   stack.may_have_more
-    or not target.template.has(:field(Position { side, extent: :whole }))
+    or not notation.has_field(target, Position { side, extent: :whole })
     or truth.lists_whole_leg(stack, real)
     or notes.has("{side.name} leg: may have bands that weren't seen")
 }
@@ -67,7 +67,7 @@ pub spec fn hides_nothing(
 pub spec fn admits_other_half(notes: [Text], leg: Leg, side: LegSide, target: Study) -> Bool {
   :heights_unknown(stack) = leg else return true
   stack.may_have_more
-    or not target.template.has(:field(Position { side, extent: :whole }))
+    or not notation.has_field(target, Position { side, extent: :whole })
     or notes.has("{side.name} leg: may have bands that weren't seen")
     or every layout in target.layouts {
       (layout.left.upper.is_empty() or layout.left.lower.is_empty())
@@ -106,8 +106,8 @@ pub spec fn covers_gaps(notes: [Text], leg: Leg, side: LegSide, target: Study) -
   every extent: Extent {
     position = Position { side, extent }
     extent is :whole
-      or target.template.has(:field(position))
-      or target.template.has(:field(Position { side, extent: :whole }))
+      or notation.has_field(target, position)
+      or notation.has_field(target, Position { side, extent: :whole })
       or is_view_of(:unseen, leg, extent)
       or is_view_of(:bare, leg, extent)
       or has_words(notes, leg, position)

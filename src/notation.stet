@@ -5,7 +5,7 @@ import ./doubt
 import ./marks { Mark }
 import ./sighting { Band, Leg, Legs, Sighting, Stack, View }
 import ./signs { Frame, Signs }
-import ./study { Extent, LegSide, Position, Study }
+import ./study { Extent, Field, LegSide, Position, Study }
 import ./truth
 
 // The text is the sighting in the study's notation, and the notes have what it leaves out.
@@ -66,11 +66,44 @@ pub spec fn fills_template(text: [u8], notes: [Text], legs: Legs?, target: Study
       and every at, piece in target.template {
         match piece {
           :literal(literal) => parts[at] == literal
-          :field(position) => is_field(parts[at], legs, position, target)
-            and if legs is some(sided) { doubt.is_kept(parts[at], notes, sided, position, target) }
+          :field(field) => fills_part(parts[at], notes, legs, field, target)
         }
       }
   }
+}
+
+// **Only bare parts are left out.** Any other has all of its text.
+pub spec fn fills_part(
+  text: [u8],
+  notes: [Text],
+  legs: Legs?,
+  field: Field,
+  target: Study,
+) -> Bool {
+  position = field.position
+  frame = field.omit_with else return fills_field(text, notes, legs, position, target)
+  if legs is some(sided) and is_seen_bare(leg_at(sided, position.side), position.extent) {
+    return text.is_empty()
+  }
+
+  any inside: Text {
+    fills_field(inside, notes, legs, position, target) and text == framed(inside, frame)
+  }
+}
+
+pub spec fn fills_field(
+  text: [u8],
+  notes: [Text],
+  legs: Legs?,
+  position: Position,
+  target: Study,
+) -> Bool {
+  is_field(text, legs, position, target)
+    and if legs is some(sided) { doubt.is_kept(text, notes, sided, position, target) }
+}
+
+pub spec fn has_field(target: Study, position: Position) -> Bool {
+  any piece in target.template { piece is :field(field) and field.position == position }
 }
 
 pub spec fn is_field(text: [u8], legs: Legs?, position: Position, target: Study) -> Bool {

@@ -10,7 +10,7 @@ import ./sighting { Band, Bands, Halves, Leg, Legs, Sighting, Stack, View }
 import ./signs
 import ./slips { Slip }
 import ./splitting
-import ./study { Extent, LegSide, Position, Study }
+import ./study { Extent, Field, LegSide, Position, Study }
 import ./truth { Bird }
 import ./wording
 
@@ -153,7 +153,7 @@ fn fill_template(target: Study, legs: Legs?) -> Text {
   target.template
     .map(piece => match piece {
       :literal(text) => text
-      :field(position) => write_field(legs, target, position)
+      :field(field) => write_part(legs, target, field)
     })
     .join("")
 }
@@ -164,6 +164,12 @@ fn finish(target: Study, take filled: Text, take notes: List<Text>) -> Rewriting
 
   text = if notes.is_empty() { filled } else { filled + " (" + notes.join("; ") + ")" }
   Rewriting { study_name: target.name, text, notation: filled, notes }
+}
+
+fn write_part(legs: Legs?, target: Study, field: Field) -> Text {
+  text = write_field(legs, target, field.position)
+  frame = field.omit_with else return text
+  if text == target.signs.bare { "" } else { frame.around(text) }
 }
 
 fn write_field(legs: Legs?, target: Study, position: Position) -> Text {
@@ -203,8 +209,8 @@ fn view_of(leg: Leg, extent: Extent) -> View? {
 // Each of the leg's fields has words, or needs none.
 spec fn is_accounted_for(leg: Leg, side: LegSide, notes: [Text], target: Study) -> Bool {
   every piece in target.template {
-    if piece is :field(position) and position.side == side {
-      doubt.has_words(notes, leg, position) or is_expressed(leg, position, target)
+    if piece is :field(field) and field.position.side == side {
+      doubt.has_words(notes, leg, field.position) or is_expressed(leg, field.position, target)
     }
   }
 }
@@ -296,7 +302,7 @@ fn hidden_band_note(side: LegSide) -> Text { "{side.name} leg: may have bands th
 // Returns a note with the whole view, or no notes if the notation has said it all.
 fn view_notes(view: View, target: Study, position: Position, is_ambiguous: Bool) -> List<Text> {
   claim result.any(note => doubt.is_note_on_view(note, view, position))
-    or if target.template.has(:field(position)) {
+    or if notation.has_field(target, position) {
       can_write(view, position, target)
     } else {
       view is :unseen | :bare

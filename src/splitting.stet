@@ -4,7 +4,7 @@
 
 import ./marks { Mark }
 import ./signs { Alternatives, Frame, Signs }
-import ./study { Study }
+import ./study { Field, Study }
 
 // Two ways have met. Stopping there, before the end of the text, keeps the work linear.
 type TwoWays {}
@@ -22,19 +22,26 @@ type Splitter {
 
 // It may also be true if only the start of the text splits in two ways.
 pub fn is_ambiguous(text: [u8], target: Study) -> Bool {
-  var offsets: List<Size> = [0]
+  // The offsets for each choice of parts to leave out. Four fields give at most 16 choices.
+  var choices: List<List<Size>> = [[0]]
   for piece in target.template {
     match piece {
-      :literal(literal) => offsets = after(text, offsets, literal)
-      :field(position) => {
-        palette = target.palette(position)
-        var splitter = Splitter { text, signs: target.signs, palette }
-        offsets = splitter.after_field(offsets) catch _ { return true }
+      :literal(literal) => for edit offsets in choices { offsets = after(text, offsets, literal) }
+      :field(field) => {
+        palette = target.palette(field.position)
+        written = choices.map(offsets => {
+          var splitter = Splitter { text, signs: target.signs, palette }
+          splitter.after_part(offsets, field)
+        }) catch _ {
+          return true
+        }
+
+        choices = if field.omit_with is none { written } else { choices + written }
       }
     }
   }
 
-  false
+  choices.count(offsets => offsets.has(text.size)) > 1
 }
 
 fn Splitter.reach(edit self, stage: Stage, offsets: [Size]) {
@@ -44,8 +51,14 @@ fn Splitter.reach(edit self, stage: Stage, offsets: [Size]) {
   }
 }
 
-fn Splitter.after_field(edit self, starts: [Size]) -> List<Size> {
-  var ends = after(@text, starts, @signs.bare)
+// Follows the ways in which the field isn't left out.
+fn Splitter.after_part(edit self, starts: [Size], field: Field) -> List<Size> {
+  frame = field.omit_with else return @after_field(starts, may_be_bare: true)
+  after(@text, @after_field(after(@text, starts, frame.before), may_be_bare: false), frame.after)
+}
+
+fn Splitter.after_field(edit self, starts: [Size], may_be_bare: Bool) -> List<Size> {
+  var ends: List<Size> = if may_be_bare { after(@text, starts, @signs.bare) } else { [] }
 
   // The `unknown` sign for a whole field is found below, as one band.
   if @signs.unseen is some(sign) and sign != @signs.unknown { ends += after(@text, starts, sign) }

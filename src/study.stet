@@ -3,7 +3,7 @@
 import ./marks { Mark }
 import ./notation
 import ./scheme { Layout, LegLayout, Slot }
-import ./signs { Signs }
+import ./signs { Frame, Signs }
 
 pub type LegSide = left | right
 pub type Extent = upper | lower | whole
@@ -19,14 +19,26 @@ pub fn Position.label(self) -> Text {
   if @extent is :whole { "{@side.name} leg" } else { "{@extent.name} {@side.name}" }
 }
 
+pub data Field {
+  position: Position,
+  // If an `omit` row names the field, the rest of that row's part. No literal has that text too.
+  omit_with: Frame? = none,
+}
+
 // A part of a template such as "UL,LL:UR,LR".
-pub type Piece = literal(Text) | field(Position)
+pub type Piece = literal(Text) | field(Field)
+
+pub fn Piece.is_field_for(self, position: Position) -> Bool {
+  self is :field(field) and field.position == position
+}
 
 // No two fields are for a leg and for half of that leg.
 pub type Template = List<Piece>
   where every a in it {
     every b in it {
-      if a is :field(one) and b is :field(other) and one.overlaps(other) { one == other }
+      if a is :field(one) and b is :field(other) and one.position.overlaps(other.position) {
+        one.position == other.position
+      }
     }
   }
 
@@ -40,7 +52,11 @@ pub data Study {
 }
 
 // Whether the notation has a field for exactly this position.
-pub fn Study.writes(self, position: Position) -> Bool { @template.has(:field(position)) }
+pub fn Study.writes(self, position: Position) -> Bool {
+  claim result == notation.has_field(self, position)
+
+  @template.any(piece => piece.is_field_for(position))
+}
 
 // The marks that the study ever puts in this position.
 pub fn Study.palette(self, position: Position) -> List<Mark> {

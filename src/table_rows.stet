@@ -4,12 +4,12 @@ import ./marks { Engraving, Mark }
 import ./scheme { Layout, Slot }
 import ./sighting { Color }
 import ./signs { Alternatives, Frame }
-import ./study { Piece, Position, Template }
+import ./study { Field, Piece, Position, Template }
 
 pub table Mistake  | advice: Str {
   not_utf8         | "a table has to be UTF-8"
   no_study         | "a table begins with \"study NAME\""
-  unknown_row      | "a row is study, band, group, layout, write, bare, unseen, unknown, between, lettering, unsure or either"
+  unknown_row      | "a row is study, band, group, layout, write, omit, bare, unseen, unknown, between, lettering, unsure or either"
   repeated         | "this study, row, code or group was already given"
   bad_band         | "expected \"band CODE COLOR [flag] [lettered [PATTERN...] [in COLOR]]\""
   bad_group        | "expected \"group NAME CODE...\""
@@ -21,6 +21,7 @@ pub table Mistake  | advice: Str {
   confusable_signs | "\"unseen\" and \"unknown\" can't be blank or the same as \"bare\", and no sign can look like the codes of some bands"
   hidden_doubt     | "\"unsure\" and \"either\" have to look different from bands that are certain"
   touching_fields  | "if \"bare\" is blank, \"write\" needs something besides spaces between its fields"
+  bad_omit         | "\"omit\" needs a stretch of the \"write\" template, copied exactly, that has just one field and doesn't overlap an earlier \"omit\""
 }
 
 // As in "Gf light-green flag lettered @# @## in black".
@@ -114,7 +115,7 @@ table position_named(name: Str) -> Position? {
   else => none
 }
 
-// As in "{UL},{LL}:{UR},{LR}".
+// As in "{UL},{LL}:{UR},{LR}". Each field gets a literal on both sides, which may be empty.
 pub fn read_template(value: Str) -> Template fails Mistake {
   var pieces = List<Piece>(), rest = value
   loop {
@@ -123,15 +124,32 @@ pub fn read_template(value: Str) -> Template fails Mistake {
     (name, after) = (opened else break).cut('}')
 
     position = position_named(name) else fail :bad_template
-    if pieces.any(piece => piece is :field(earlier) and earlier.overlaps(position)) {
+    if pieces.any(piece => piece is :field(earlier) and earlier.position.overlaps(position)) {
       fail :bad_template
     }
 
-    pieces.push(:field(position))
+    pieces.push(:field(Field { position }))
     rest = after else fail :bad_template
   }
 
   if pieces.size == 1 { fail :bad_template }
+  pieces
+}
+
+// As in "{UL},". Returns the template, with the part's text moved from the literals into its field.
+// So a later part that overlaps this one doesn't find its own text there.
+pub fn read_omit(value: Str, template: Template) -> Template fails Mistake {
+  part = read_template(value) catch _ { fail :bad_omit }
+  [:literal(before), :field(named), :literal(after)] = part else fail :bad_omit
+  at = template.find_where(piece => piece.is_field_for(named.position)) else fail :bad_omit
+  some([:literal(previous), :field(field), :literal(next)]) =
+    template.slice(at - 1, at + 2) else fail :bad_omit
+  if field.omit_with is not none { fail :bad_omit }
+
+  var pieces: List<Piece> = copy template
+  pieces[at - 1] = :literal(previous.strip_suffix(before) else fail :bad_omit)
+  pieces[at] = :field(Field { ..field, omit_with: Frame { before, after } })
+  pieces[at + 1] = :literal(next.strip_prefix(after) else fail :bad_omit)
   pieces
 }
 

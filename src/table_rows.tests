@@ -36,9 +36,23 @@ test "a layout's row" {
 }
 
 test "a template's row" {
-  left = Position { side: :left, extent: :whole }
+  left = Field { position: Position { side: :left, extent: :whole } }
   expect read_template(`L={L};`) == [:literal("L="), :field(left), :literal(";")]
   expect read_template(each(`L:R`, `{L`, `{X}`, `{L}{UL}`, `{LR}{LR}`)) fails :bad_template
+}
+
+test "an omit row" {
+  template = read_template(`<L={L};>`)
+  left = Field {
+    position: Position { side: :left, extent: :whole },
+    omit_with: Frame { before: "L=", after: ";" },
+  }
+
+  expect read_omit(`L={L};`, template) == [:literal("<"), :field(left), :literal(">")]
+  expect read_omit(
+    each("", `L=`, `{L`, `{X}`, `{R}`, `{UL}`, `<{L}`, `{L}>`, `l={L}`, `{L} `),
+    template,
+  ) fails :bad_omit
 }
 
 test "a frame's row" {

@@ -58,7 +58,7 @@ fn split_rows(bytes: [u8]) -> List<Row> {
 const blanks = ascii_set(" \t")
 
 fn is_known_key(key: Str) -> Bool {
-  key is "band" | "group" | "layout" | "write" | "bare" | "unseen" | "unknown" | "between"
+  key is "band" | "group" | "layout" | "write" | "omit" | "bare" | "unseen" | "unknown" | "between"
     | "lettering" | "unsure" | "either"
 }
 
@@ -71,11 +71,16 @@ fn read_study(heading: Row, rows: [Row]) -> Study {
   layouts = read_layouts(rows, read_names(rows, study_marks))
   if layouts.is_empty() { fail heading.refusal(:incomplete) }
 
-  template =
+  var template =
     read_single(rows, "write", table_rows.read_template) else fail heading.refusal(:incomplete)
   study_signs = read_signs(heading, rows, study_marks)
   if study_signs.bare.is_blank() and has_touching_fields(template) {
     fail heading.refusal(:touching_fields)
+  }
+
+  for row in rows {
+    if row.key != "omit" { continue }
+    template = table_rows.read_omit(row.value, template) catch mistake { fail row.refusal(mistake) }
   }
 
   Study { name: heading.value, marks: study_marks, layouts, template, signs: study_signs }

@@ -71,6 +71,11 @@ test mistake_in {
   `write {L}; bare -; either (*/*); between /` => none
   `write {L}{R}; bare ""`                      => some(:touching_fields)
   `write {UL},{LL} {R}; bare " "`              => some(:touching_fields)
+  `write {L} {R}; bare ""; omit " {R}"`        => some(:touching_fields)
+  `write {L}:{R}; bare ""; omit :{R}`          => none
+  `write {L}{R}; bare -; omit {L}; omit {R}`   => none
+  `write {L}; omit {L}`                        => some(:incomplete)
+  `bare -; omit {L}`                           => some(:incomplete)
   `write {L}{R}; bare -`                       => none
   `write {L}:{R}; bare ""`                     => none
 }
