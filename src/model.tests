@@ -115,6 +115,20 @@ fn field_text(scene: Scene, views: [View], places: [Size]) -> Text {
   bands.map(band => band_text(scene, band, places)).join(scene.between)
 }
 
+fn without_bare_parts(scene: Scene, notation: Str, leg: Leg, side: Side) -> Text {
+  :halves(halves) = leg else return notation
+  var bare_fields = List<Text>(), text: Text = notation
+  if halves.upper is :bare { bare_fields.push("U{side.letter}") }
+  if halves.lower is :bare { bare_fields.push("L{side.letter}") }
+  if bare_fields.size == 2 { bare_fields.push(side.letter) }
+
+  for part in scene.omits {
+    if bare_fields.any(name => part.contains("\{{name}}")) { text = text.replace(part, "") }
+  }
+
+  text
+}
+
 fn with_leg(scene: Scene, notation: Str, leg: Leg, side: Side) -> Text {
   both = [side.upper, side.lower]
   (whole, upper, lower) = match leg {
@@ -126,7 +140,7 @@ fn with_leg(scene: Scene, notation: Str, leg: Leg, side: Side) -> Text {
     )
   }
 
-  notation
+  without_bare_parts(scene, notation, leg, side)
     .replace("\{{side.letter}}", whole)
     .replace("\{U{side.letter}}", upper)
     .replace("\{L{side.letter}}", lower)

@@ -3,7 +3,7 @@
 import random
 import ./model
 import ./samples { Sample, sample_bands }
-import ./scenes
+import ./scenes { Scene }
 import ./slip_model
 import ./tables
 
@@ -164,6 +164,14 @@ test "a ruled-out study gets the slips and the text that the models do" (seed: I
     expect near.written.notes
       == notes + ["near miss: " + expected.map(slip => slip.words).join(", or ")]
   }
+}
+
+test "many drawn scenes leave a part out, and many have no omit row" {
+  var rng = random.new(1)
+  drawn = List.filled_by(400, _ => scenes.draw(edit rng))
+  expect drawn.count(scene => scene.omits.is_empty()) >= 150
+  expect drawn.count(scene => model.expected(scene) != model.expected(Scene { ..scene, omits: [] }))
+    >= 20
 }
 
 test "the mistaken scenes reach each kind of slip, on each leg" {

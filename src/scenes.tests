@@ -99,6 +99,8 @@ pub type LayoutPlan = List<List<SlotPlan>>
 pub data Scene {
   layouts: List<LayoutPlan>,
   template: Text,
+  // The parts that `omit` rows name.
+  omits: List<Text>,
   bare: Text,
   between: Text,
   has_unseen: Bool,
@@ -111,6 +113,7 @@ pub data Scene {
 pub fn Scene.table(self) -> Text {
   var rows: List<Text> = ["study S", band_rows, "write {@template}", "unknown #"]
   rows += ["bare \"{@bare}\"", "between \"{@between}\""]
+  rows += @omits.map(part => "omit \"{part}\"")
   if @has_unseen { rows.push("unseen U") }
   if @has_unsure { rows.push("unsure *!") }
   if @has_either { rows.push("either <*+*>") }
@@ -131,12 +134,14 @@ pub fn Scene.table(self) -> Text {
   rows.join("\n")
 }
 
-const templates: List<Text> = [
-  `{UL},{LL}|{UR},{LR}`,
-  `R={R} L={L}`,
-  `{LL}|{LR}`,
-  `{LR},{UR}|{L}`,
-  `<{UL}>`,
+// Each has the parts that `omit` rows may name. Leaving them out never makes a text ambiguous,
+// which is for twins.tests to try.
+const templates: List<(Text, List<Text>)> = [
+  (`{UL},{LL}|{UR},{LR}`, [`{UL},`, `,{LR}`]),
+  (`R={R} L={L}`, [`R={R} `, `L={L}`]),
+  (`{LL}|{LR}`, [`|{LR}`, `{LL}`]),
+  (`{LR},{UR}|{L}`, [`,{UR}`, `{L}`]),
+  (`<{UL}>`, [`<{UL}>`]),
 ]
 
 fn pick<T: Copy + Owned>(edit rng: random.Rng, choices: [T]) -> T {
@@ -167,9 +172,16 @@ pub fn draw(edit rng: random.Rng) -> Scene {
     else => :sided(Legs { left, right })
   }
 
+  (template, parts) = pick(edit rng, templates)
+  var omits = List<Text>()
+  for part in parts {
+    if one_in(edit rng, 3) { omits.push(part) }
+  }
+
   Scene {
     layouts,
-    template: pick(edit rng, templates),
+    template,
+    omits,
     bare: pick(edit rng, ["0", ""]),
     between: pick(edit rng, ["", "."]),
     has_unseen: one_in(edit rng, 2),

@@ -85,3 +85,39 @@ test "text that isn't a table is refused" {
   expect read(smallest.replace("layout LL: R", "")) fails BadTable { mistake: :incomplete, line: 1 }
   expect read(['\n', 0xff]) fails BadTable { mistake: :not_utf8, line: 2 }
 }
+
+const long_template = `a{UL},,{LL}{R}},`
+
+// Where each of its fields starts and ends.
+const field_spans = [(1, 5), (7, 11), (11, 14)]
+
+fn has_just_one_field(start: Int, end: Int) -> Bool {
+  field_spans.filter(((open, close)) => open < end and start < close) is [(open, close)]
+    and start <= open
+    and close <= end
+}
+
+test "any two stretches of a template may be omitted, if each has one field and they don't overlap" {
+  var stretches = List<(Int, Int)>()
+  for start in 0..long_template.size {
+    for end in start..=long_template.size { stretches.push((start, end)) }
+  }
+
+  text = smallest.replace(`{L}`, long_template)
+  for (start, end) in stretches {
+    first = text + "omit {long_template[start..end]}\n"
+    if not has_just_one_field(start, end) {
+      expect read(first) fails BadTable { mistake: :bad_omit, line: 6 }
+      continue
+    }
+
+    for (next_start, next_end) in stretches {
+      both = first + "omit {long_template[next_start..next_end]}"
+      if has_just_one_field(next_start, next_end) and (end <= next_start or next_end <= start) {
+        expect read(both).size == 1
+      } else {
+        expect read(both) fails BadTable { mistake: :bad_omit, line: 7 }
+      }
+    }
+  }
+}

@@ -149,6 +149,32 @@ test "most drawn tables are accepted, and many have birds with one notation" {
   expect studies.count(target => check_twins(target) > 0) >= 40
 }
 
+// Names most of the fields, each perhaps with the text on either side of it.
+fn draw_omit_rows(edit rng: random.Rng, template: Str) -> Text {
+  var rows = "", free_from = 0
+  for open, byte in template.bytes {
+    if byte != '{' or rng.below(3) == 0 { continue }
+    close = open + template[open..].find_or_end('}') + 1
+    start = max(free_from, pick(edit rng, [open, (template[..open].find_last('}') else -1) + 1]))
+    free_from = pick(edit rng, [close, close + template[close..].find_or_end('{')])
+    rows += "\nomit \"{template[start..free_from]}\""
+  }
+
+  rows
+}
+
+test "birds that get one notation when parts are left out have words wherever they differ" (
+  seed: Int,
+) {
+  var rng = random.new(seed)
+  for _ in 0..5 {
+    text = draw_table(edit rng)
+    _ = tables.read(text) catch _ { continue }
+    template = text.lines().filter_map(line => line.strip_prefix("write "))[0]
+    _ = check_twins(tables.read(text + draw_omit_rows(edit rng, template))[0])
+  }
+}
+
 const sample_tables: [u8] = embed "../examples/studies.txt"
 
 test "no bird of a sample study needs words" {

@@ -52,3 +52,27 @@ END
 expect 2 package.stet 'left: red' <<'END'
 package.stet:1: a table begins with "study NAME"
 END
+
+cat >dist/terns.txt <<'END'
+study Terns
+  band R red
+  band W white
+  band M metal
+  band Gf green flag
+  group color R W
+  layout UL: [Gf]  LL: color color  UR: [M]  LR: [color]
+  write {UL},{LL}:{UR},{LR}
+  bare -
+  omit {UL},
+  omit {UR},
+END
+
+expect 0 dist/terns.txt 'UL: none, LL: red/white, UR: none, LR: white' <<'END'
+left leg: upper no bands, lower red over white; right leg: upper no bands, lower white
+  Terns: RW:W
+END
+
+sed '10s/,/;/' dist/terns.txt >dist/bad_omit.txt
+expect 2 dist/bad_omit.txt 'left: red' <<'END'
+dist/bad_omit.txt:10: "omit" needs a stretch of the "write" template, copied exactly, that has just one field and doesn't overlap an earlier "omit"
+END
