@@ -413,3 +413,17 @@ test "a notation gets words just when it doesn't show which part was left out" {
   expect match_in(rows, "-,R:-,R").text == "R,R"
   expect match_in(rows, "-,-:R,R").text == "-,R,R"
 }
+
+test "a stray space isn't enough to show which leg was left out" {
+  rows = red_anywhere + `write {L} {R}; omit "{L} "; omit {R}`
+  expect match_in(rows, "left: none").text == "U (left leg: no bands; right leg: not seen)"
+  expect match_in(rows, "right: none").text == "U  (left leg: not seen; right leg: no bands)"
+  expect match_in(rows, "R,R:R,R").text == "RR RR"
+  expect match_in(rows, "-:-").text == ""
+}
+
+test "fields with spaces between them need no words if it's plain which were left out" {
+  rows = red_anywhere + `write {UL} {LL} {UR} {LR}; omit "{UL} "; omit "{UR} "`
+  expect match_in(rows, "-,R:-,R").text == "R R"
+  expect match_in(rows, "R,R:R,R").text == "R R R R"
+}

@@ -12,16 +12,24 @@ type TwoWays {}
 // What a way has just read. The Bool says whether it's inside the `unsure` sign.
 type Stage = field | band | choice(Bool) | lettering(Bool)
 
+// If it `hides_spaces`, its reader can't see those at its ends, or tell several from one.
+type Line { bytes: [u8], hides_spaces: Bool }
+
 // Follows the ways through one field.
 type Splitter {
-  text: [u8],
+  text: Line,
   signs: read Signs,
   palette: [Mark],
   reached: Set<(Stage, Size)> = Set(),
 }
 
 // It may also be true if only the start of the text splits in two ways.
-pub fn is_ambiguous(text: [u8], target: Study) -> Bool {
+pub fn is_ambiguous(notation: [u8], target: Study) -> Bool {
+  // In "{L} {R}", a stray space may be all that shows which leg was left out.
+  hides_spaces =
+    target.template.any(piece => piece is :field(field) and field.omit_with is not none)
+  text = Line { bytes: if hides_spaces { notation.trim() } else { notation }, hides_spaces }
+
   // The offsets for each choice of parts to leave out. Four fields give at most 16 choices.
   var choices: List<List<Size>> = [[0]]
   for piece in target.template {
@@ -41,7 +49,7 @@ pub fn is_ambiguous(text: [u8], target: Study) -> Bool {
     }
   }
 
-  choices.count(offsets => offsets.has(text.size)) > 1
+  choices.count(offsets => offsets.has(text.bytes.size)) > 1
 }
 
 fn Splitter.reach(edit self, stage: Stage, offsets: [Size]) {
@@ -65,7 +73,7 @@ fn Splitter.after_field(edit self, starts: [Size], may_be_bare: Bool) -> List<Si
 
   // Each band has at least one byte.
   var band_starts = copy starts
-  for _ in 0..@text.size {
+  for _ in 0..@text.bytes.size {
     if band_starts.is_empty() { break }
     var band_ends = @after_band(band_starts, is_unsure: false)
     if @signs.unsure is some(frame) {
@@ -111,7 +119,7 @@ fn Splitter.after_choice(
   is_unsure: Bool,
 ) -> List<Size> {
   var ends = List<Size>(), code_ends = @after_code(after(@text, starts, either.frame.before))
-  for _ in 0..@text.size {
+  for _ in 0..@text.bytes.size {
     if code_ends.is_empty() { break }
     code_ends = @after_code(after(@text, code_ends, either.between))
     @reach(:choice(is_unsure), code_ends)
@@ -132,8 +140,8 @@ fn Splitter.after_lettering(
   var ends = List<Size>()
   for start in after(@text, starts, frame.before) {
     var inside = List<Size>()
-    for at in start..@text.size {
-      if not reading_bytes.has(@text[at]) { break }
+    for at in start..@text.bytes.size {
+      if not reading_bytes.has(@text.bytes[at]) { break }
       inside.push(at + 1)
     }
 
@@ -145,12 +153,29 @@ fn Splitter.after_lettering(
   ends
 }
 
-fn after(text: [u8], starts: [Size], sign: [u8]) -> List<Size> {
+fn after(text: Line, starts: [Size], sign: [u8]) -> List<Size> {
   starts.filter_map(start => end_of(text, start, sign))
 }
 
 // Returns none unless the text has the sign at `start`.
-fn end_of(text: [u8], start: Size, sign: [u8]) -> Size? {
-  rest = try text.slice(start, text.size)?.strip_prefix(sign)
-  text.size - rest.size
+fn end_of(text: Line, start: Size, sign: [u8]) -> Size? {
+  if text.hides_spaces { return end_with_any_spacing(text.bytes, start, sign) }
+  rest = try text.bytes.slice(start, text.bytes.size)?.strip_prefix(sign)
+  text.bytes.size - rest.size
+}
+
+// A space in the sign can be at any gap between the text's words, or at either end.
+fn end_with_any_spacing(text: [u8], start: Size, sign: [u8]) -> Size? {
+  var at = start
+  for byte in sign {
+    if byte.is_space() {
+      while at < text.size and text[at].is_space() { at += 1 }
+      if 0 < at < text.size and not text[at - 1].is_space() { return none }
+    } else {
+      if text.get(at) != byte { return none }
+      at += 1
+    }
+  }
+
+  at
 }

@@ -79,6 +79,8 @@ const templates: List<Text> = [
   `{L}:{R}`,
   `{R}{L}`,
   `{LL}-{LR}`,
+  `{UL} {LL} {UR} {LR}`,
+  `{LL} - {UR} {LR}`,
 ]
 
 fn pick<T: Copy + Owned>(edit rng: random.Rng, choices: [T]) -> T {
@@ -112,11 +114,12 @@ fn has_words_for(found: Rewriting, position: Size) -> Bool {
 }
 
 // Returns how many pairs of the study's birds have the same notation.
-fn check_twins(target: Study) -> Int {
+fn check_twins(target: Study, hides_spaces: Bool = false) -> Int {
   var by_notation = Map<Text, List<(Bird, Rewriting)>>(), count = 0
   for bird in birds_of(target) {
     found = written(bird, target)
-    edit twins = by_notation.get_or_insert(found.notation, [])
+    shown = if hides_spaces { found.notation.words().list().join(" ") } else { found.notation }
+    edit twins = by_notation.get_or_insert(shown, [])
     for (twin, other) in twins {
       if twin == bird { continue }
       count += 1
@@ -171,7 +174,8 @@ test "birds that get one notation when parts are left out have words wherever th
     text = draw_table(edit rng)
     _ = tables.read(text) catch _ { continue }
     template = text.lines().filter_map(line => line.strip_prefix("write "))[0]
-    _ = check_twins(tables.read(text + draw_omit_rows(edit rng, template))[0])
+    rows = draw_omit_rows(edit rng, template)
+    _ = check_twins(tables.read(text + rows)[0], hides_spaces: not rows.is_empty())
   }
 }
 
