@@ -166,7 +166,18 @@ fn finish(target: Study, take filled: Text, take notes: List<Text>) -> Rewriting
   Rewriting { study_name: target.name, text, notation: filled, notes }
 }
 
+// Writes a field, with any text that's left out along with it. Only a position that was seen to be
+// bare gets the `bare` sign.
 fn write_part(legs: Legs?, target: Study, field: Field) -> Text {
+  // Whatever the `omit` rows say, a position that has bands is written.
+  claim if legs is some(known)
+      and not notation.bands_at(notation.leg_at(known, field.position.side), field.position.extent)
+        .is_empty() {
+    any inside: Text {
+      notation.is_field(inside, legs, field.position, target) and result.contains(inside)
+    }
+  }
+
   text = write_field(legs, target, field.position)
   frame = field.omit_with else return text
   if text == target.signs.bare { "" } else { frame.around(text) }
