@@ -103,12 +103,25 @@ The tables are one text, with a row on each line. A line that begins with `#` is
 | `group NAME CODE...` | A name for any of several bands |
 | `layout UL: ... LL: ... UR: ... LR: ...` | One way that birds are banded, from top to bottom. `[x]` is optional, and a position that's left out has no bands. At least one is required |
 | `write TEMPLATE` | The notation, with `{UL}`, `{LL}`, `{UR}` and `{LR}`, or `{L}` and `{R}` for whole legs. Required |
-| `bare -` | The sign for no bands, which may be `""`. Required |
+| `omit PART` | A part of the template to leave out when its position has no bands. There may be any number |
+| `bare -` | The sign for no bands, in a field that no `omit` row names. It may be `""`. Required |
 | `between /` | What goes between bands. Nothing by default |
 | `unknown ?` | What stands in for anything that can't be written, and is then given in words. `?` by default |
 | `unseen NS`, `lettering (*)`, `unsure *?`, `either (*/*)` | How to write each of those, if the notation can. Otherwise it goes in words |
 
 A table may give two birds the same notation, as the codes `G`, `Y` and `GY` do, or fields that touch. The words then tell them apart, as in `GY:M (lower left: gray; lower right: metal)`.
+
+### Leaving out positions that have no bands
+With these rows, a bird with no upper bands is `RW:W`, and not `-,RW:-,W`, in a match or a near miss:
+
+    write {UL},{LL}:{UR},{LR}
+    bare -
+    omit {UL},
+    omit {UR},
+
+A part is a stretch of the template, copied exactly: one field, and perhaps some of the text just before or after it, as in `omit "; R {R}"`. It can't overlap an earlier row's part. Any other is refused at its line, as `bad_omit`. The rows may come before or after `write`.
+
+A position that wasn't seen keeps its part, as in `?,RW:W (upper left: not seen)`. If a notation doesn't show which part was left out, as `R,R,R` doesn't with `write {UL},{LL},{UR},{LR}` where red can go anywhere, every field is also given in words.
 
 ## What's proved and what's tested
 The proofs start from the record and the studies as they were read. Whether those match what was typed is only tested.
@@ -116,12 +129,13 @@ The proofs start from the record and the studies as they were read. Whether thos
 Proved of `Studies.report`:
 - Any description that can be read gets a report, of just that record.
 - **Ruled out by evidence.** If the record is true of a bird that's banded by a study's scheme, that study is listed. [src/truth.stet](src/truth.stet) says what "true" means.
-- **Unseen isn't bare.** Each match's notation is its study's template with the fields filled in. A field has the sign for "no bands" exactly when the record has all of that position as bare, except that every field has the `unknown` sign if the sides stay unknown. Inferring heights never makes a position bare.
-- **Order.** A field that shows bands has one part for each, from top to bottom. Any code in that part is one that the study uses there, for a color that the member named, perhaps in another shade. The whole field has the `unknown` sign instead if the sides or heights stay unknown, or if its bands would spell the `bare` or `unseen` sign, which is checked on every call. [src/notation.stet](src/notation.stet) has the details of both rules.
+- **Unseen isn't bare.** Each match's notation is its study's template with the fields filled in. A field has the sign for "no bands", or is left out by an `omit` row, exactly when the record has all of that position as bare, except that every field has the `unknown` sign if the sides stay unknown. Inferring heights never makes a position bare.
+- **Only bare parts are left out.** Nothing is left out of the template but the parts that `omit` rows name. Each is left out whole or written whole, and it's written if its position has a band.
+- **Order.** A field that shows bands has one part for each, from top to bottom. Any code in that part is one that the study uses there, for a color that the member named, perhaps in another shade. The whole field has the `unknown` sign instead if the sides or heights stay unknown, or if its bands would spell the `bare` or `unseen` sign, which is checked on every call. [src/notation.stet](src/notation.stet) has the details of these three rules.
 - **Doubt survives.** Either a field shows each of the record's doubts, or a note has that position in words. That covers an unseen position, "maybe none", a partial view, a guess, a choice of colors, a color that wasn't made out, and lettering, whether whole, half read or unread, with its color. Bands in a position that has no field get a note too, as does an inferred side or height. So does a field for a whole leg, if the study's bird could have more bands on a half that wasn't described. `text` has the notation and every note. [src/doubt.stet](src/doubt.stet) has the details.
 - A study is a match only if the record lines up with one of its layouts, as [src/fit.stet](src/fit.stet) says.
 - **One slip away.** If one slip is all that rules a study out, it's a near miss that lists that slip, but for the two exceptions above. No study is both a match and a near miss. [src/correction.stet](src/correction.stet) says what each slip changes.
-- **A near miss says what I saw.** The rules above for bare positions, order and doubt hold of its text too, with no side or height inferred, and with its own rule for a whole leg's unseen bands.
+- **A near miss says what I saw.** The rules above for bare positions, `omit` parts, order and doubt hold of its text too, with no side or height inferred, and with its own rule for a whole leg's unseen bands.
 - **A near miss is honest.** Its last note is "near miss: " and the words of its slips, of which there's at least one. Going by its kind, place and band number, each slip would make the study a match, and so would each of its `colors`.
 
 Proved of every call:
@@ -129,13 +143,13 @@ Proved of every call:
 - No description and no table makes the library panic, and every call ends. That doesn't limit how long it takes, and running out of memory still aborts the process, which is why `stet release` says that a call "may stop: uses the heap". `in_words` and the two advice functions check the struct that they're given at run time, so pass only one that the library made.
 
 Only tested:
-- That descriptions and tables are read correctly. That includes the order of the bands in the record, that a leg nobody mentioned is unseen, that a place left blank is refused, how far "I think" reaches, and that a table with misleading signs is refused.
+- That descriptions and tables are read correctly. That includes the order of the bands in the record, that a leg nobody mentioned is unseen, that a place left blank is refused, how far "I think" reaches, which text an `omit` row names, and that a table with misleading signs or a bad `omit` row is refused.
 - That the words themselves are right. Generated records are put into words and read back.
 - That a band never lines up with a kind of band that it can't be, and that an inferred side or height is the only one that the scheme allows.
-- That two of a study's birds never get the same text when each is described in full, and that no bird of a sample study then gets words. [src/twins.tests](src/twins.tests) draws tables with confusable codes and signs, and compares all their birds.
+- That two of a study's birds never get the same text when each is described in full, and that no bird of a sample study then gets words. [src/twins.tests](src/twins.tests) draws tables with confusable codes, signs and `omit` rows, and compares all their birds.
 - That a band gets the closest code, and gets the `unknown` sign or words only when it needs them, or when NOTES.md allows words to spare.
 - That the words say when a shade, "ring or flag" or lettering that matters to the study wasn't given.
 - That a slip's words agree with its other fields, that its colors are all there, and that near misses and slips are in order, once each.
 - The C side: the structs, threads, leaks and the longest descriptions ([test/hosts.sh](test/hosts.sh)).
 
-To test the finished text, [src/scenes.tests](src/scenes.tests) generates studies with up to three layouts and any mix of signs, and [src/model.tests](src/model.tests) says exactly what each should get. For near misses, [src/slip_model.tests](src/slip_model.tests) tries every change to the record.
+To test the finished text, [src/scenes.tests](src/scenes.tests) generates studies with up to three layouts and any mix of signs, with and without `omit` rows, and [src/model.tests](src/model.tests) says exactly what each should get. For near misses, [src/slip_model.tests](src/slip_model.tests) tries every change to the record.
