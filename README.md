@@ -129,23 +129,26 @@ The proofs start from the record and the studies as they were read. Whether thos
 Proved of `Studies.report`:
 - Any description that can be read gets a report, of just that record.
 - **Ruled out by evidence.** If the record is true of a bird that's banded by a study's scheme, that study is listed. [src/truth.stet](src/truth.stet) says what "true" means.
-- **Unseen isn't bare.** Each match's notation is its study's template with the fields filled in. A field has the sign for "no bands", or is left out by an `omit` row, exactly when the record has all of that position as bare, except that every field has the `unknown` sign if the sides stay unknown. Inferring heights never makes a position bare.
+- **Unseen isn't bare.** Each match's notation is its study's template with the fields filled in. A field has the sign for "no bands", or is left out by an `omit` row, exactly when the record has all of that position as bare. Inferring heights never makes a position bare. If the sides stay unknown, every field has the `unknown` sign instead.
 - **Only bare parts are left out.** Nothing is left out of the template but the parts that `omit` rows name. Each is left out whole or written whole, and it's written if its position has a band.
-- **Order.** A field that shows bands has one part for each, from top to bottom. Any code in that part is one that the study uses there, for a color that the member named, perhaps in another shade. The whole field has the `unknown` sign instead if the sides or heights stay unknown, or if its bands would spell the `bare` or `unseen` sign, which is checked on every call. [src/notation.stet](src/notation.stet) has the details of these three rules.
-- **Doubt survives.** Either a field shows each of the record's doubts, or a note has that position in words. That covers an unseen position, "maybe none", a partial view, a guess, a choice of colors, a color that wasn't made out, and lettering, whether whole, half read or unread, with its color. Bands in a position that has no field get a note too, as does an inferred side or height. So does a field for a whole leg, if the study's bird could have more bands on a half that wasn't described. `text` has the notation and every note. [src/doubt.stet](src/doubt.stet) has the details.
-- A study is a match only if the record lines up with one of its layouts, as [src/fit.stet](src/fit.stet) says.
-- **One slip away.** If one slip is all that rules a study out, it's a near miss that lists that slip, but for the two exceptions above. No study is both a match and a near miss. [src/correction.stet](src/correction.stet) says what each slip changes.
-- **A near miss says what I saw.** The rules above for bare positions, `omit` parts, order and doubt hold of its text too, with no side or height inferred, and with its own rule for a whole leg's unseen bands.
-- **A near miss is honest.** Its last note is "near miss: " and the words of its slips, of which there's at least one. Going by its kind, place and band number, each slip would make the study a match, and so would each of its `colors`.
+- **Order.** A field that shows bands shows each one, from top to bottom. Any code that's written for a band is one that the study uses there, for a color that the member named, give or take a shade, as with "blue" and dark blue. The whole field has the `unknown` sign instead if it needs a side or height that stays unknown. It also has that sign if its bands would spell the `bare` or `unseen` sign, which is checked on every call. [src/notation.stet](src/notation.stet) has the details of these three rules.
+- **Doubt survives.** Either a field shows each of the record's doubts about its position, or a note has that position in words. `text` has the notation and every note. [src/doubt.stet](src/doubt.stet) has the details.
+  - The doubts are an unseen position, "maybe none", a partial view, a guess, a choice of colors, and a color that wasn't made out. Lettering is kept in the same way, whether whole, half read or unread, with its color.
+  - A position that has no field gets a note if it has bands or "maybe none". If it wasn't seen, the text needn't say so, even where the study puts bands there.
+  - An inferred side or height gets a note. So does a field for a whole leg, if the study's bird could have more bands on a half that wasn't described.
+- **A match fits a layout.** A study is a match only if the record's bands line up with one of its layouts, in number, place and order, as [src/fit.stet](src/fit.stet) says. That a band of the wrong color, shape or lettering doesn't line up is only tested, for matches and slips alike.
+- **One slip away.** If one slip is all that rules a study out, it's a near miss that lists that slip. The exceptions are a record with no bands, and the color of a record's only band if none of its lettering was read. No study is both a match and a near miss. [src/correction.stet](src/correction.stet) says what each slip changes.
+- **A near miss says what I saw.** The rules above for bare positions, `omit` parts, order and doubt hold of its text too, with no side or height inferred. A whole leg's field gets its warning of unseen bands as "Near misses" says above.
+- **A near miss is honest.** Its last note is "near miss: " and the words of its slips, of which there's at least one. Going by its kind, place and band number, each slip would make the study a match once it was put right, and so would each of its `colors`.
 
 Proved of every call:
 - **No long post is read.** A description is refused for its length exactly when it has more than 1,000 bytes, and then neither the reader of words nor that of the compact form sees it.
 - No description and no table makes the library panic, and every call ends. That doesn't limit how long it takes, and running out of memory still aborts the process, which is why `stet release` says that a call "may stop: uses the heap". `in_words` and the two advice functions check the struct that they're given at run time, so pass only one that the library made.
 
 Only tested:
-- That descriptions and tables are read correctly. That includes the order of the bands in the record, that a leg nobody mentioned is unseen, that a place left blank is refused, how far "I think" reaches, which text an `omit` row names, and that a table with misleading signs or a bad `omit` row is refused.
+- That descriptions and tables are read correctly. That includes which leg and height each band or doubt goes to, the order of the bands in the record, that a leg nobody mentioned is unseen, that a place left blank is refused, how far "I think" reaches, which text an `omit` row names, and that a table with misleading signs or a bad `omit` row is refused.
 - That the words themselves are right. Generated records are put into words and read back.
-- That a band never lines up with a kind of band that it can't be, and that an inferred side or height is the only one that the scheme allows.
+- That an inferred side or height is the only one that the scheme allows.
 - That two of a study's birds never get the same text when each is described in full, and that no bird of a sample study then gets words. [src/twins.tests](src/twins.tests) draws tables with confusable codes, signs and `omit` rows, and compares all their birds.
 - That a band gets the closest code, and gets the `unknown` sign or words only when it needs them, or when NOTES.md allows words to spare.
 - That the words say when a shade, "ring or flag" or lettering that matters to the study wasn't given.
