@@ -56,3 +56,52 @@ These look deliberate, or follow from a written rule, but could hurt a user.
 - **A second `?` after lettering is a claim about its length.** `left: white A12?; right: metal` matches Harbor Gulls. With `A12??` or `A?3?`, it's only a near miss.
 - **A closing "Maybe more." covers only the last leg.** In `left: red; right: metal. Maybe more.` the left leg's list is taken as complete, which rules out Valley Sparrows.
 - **A text can be empty.** With `write {L}:{R}`, `omit {L}:` and `omit {R}`, and a layout whose bands are all optional, `-:-` matches with no notation and no words.
+
+## 2027-01-08, of 61dad3b
+A second look at the same code, where the review above didn't go. Its bugs aren't repeated here. I built the release and called it from C, with:
+- 19,200 descriptions made from known birds, half with a slip added, against 2,880 random studies with shades, flags, patterns and lettering colors. The matches, and the words and order of the slips in 12,775 near misses, agreed with a separate model. No inferred side or height was wrong.
+- Eight threads sharing the studies, with 4 million scrambled descriptions and 80,000 damaged tables, small stacks, forks, and reports kept after their studies were freed. A shorter run had the address sanitizer. Nothing crashed, hung or leaked.
+- About 35 odd tables written by hand, and studies that list up to 10,000 lettered bands.
+- About 130 descriptions written by hand, mostly on lettering, initials and words that reach across clauses.
+
+### Bugs, worst first
+Bugs 1 to 5 are read with no warning, and a refusal would also be a right answer. The studies are in examples/studies.txt unless they're given.
+
+1. **"Either leg" reaches only one leg, so an unseen half is written as bare.**
+   - Input: `Left leg: no bands. Right leg: metal. Couldn't see above the knee on either leg.` So too with `Couldn't see either tibia.`
+   - Right: as with "on both legs", the upper left is unseen, and Estuary Godwits is a match (rules 1 and 3 of NOTES.md).
+   - Got: `left leg: no bands; right leg: upper not seen, lower metal`. No study fits, and Harbor Gulls is a near miss with `L nil; R M`.
+2. **The band's own color is taken for that of its lettering.**
+   - Input: `left: black on white code A12; right: metal`
+   - Right: that's black letters on a white band, so Harbor Gulls matches with `L W[A12]; R M`, as it does for `white with black code A12` (rule 3). `black on white A12` is already refused.
+   - Got: `black with white lettering "A12"`, the other way round. Harbor Gulls isn't even a near miss.
+   - Likewise `lime green with code A12` has green lettering, and `navy blue engraved A12` has blue. The first rules out a study with `band L light-green lettered @## in black`, which `lime with code A12` matches.
+3. **After a height, an `R` for right becomes a red band on the left.**
+   - Input: `lower L red/yellow, upper R flag`
+   - Right: a refusal, by NOTES.md's rule on `L` and `R`, which `R upper flag` there already gets. With `upper right flag`, Lakeshore Plovers matches.
+   - Got: `left leg: upper red flag, lower red over yellow; right leg: not seen`, and no study fits.
+4. **An `R` for red becomes the right leg, and its lettering becomes the band.**
+   - Input: `R with white letters A12`
+   - Right: a red band on a leg that wasn't named, as for `red with white letters A12`. README.md gives `R` as an initial.
+   - Got: `right leg: white with lettering "A12"`. Harbor Gulls, which has no red bands, matches with `L NS; R W[A12]` and no words, so its bander would log another bird.
+   - `left: M, R with white letters A12` gives `L M; R W[A12]`, though it's refused with `Y` for `R`.
+5. **"I could only see" covers just the first leg of its sentence.**
+   - Input: `I could only see metal on the right and red on the left`
+   - Right: both lists are partial, so Valley Sparrows and Lakeshore Plovers match, as they do for `I could only see red on the left and metal on the right` (rules 3 and 4).
+   - Got: `left leg: red; right leg: at least metal`, and both are only near misses. So too with "I only saw".
+6. **One post takes minutes against a study that lists its rings one by one.**
+   - Input: a 360 KB table with `band M metal`, the rows `band 0000 white lettered 0000` to `band 9999 white lettered 9999`, a group `coded` of those, `layout LL: coded LR: M`, `write {LL}:{LR}` and `bare -`. The description is `LL: `, 980 of `W`, and `?; LR: metal`.
+   - Right: seconds. It takes 1 s with the same codes as the patterns of one `band` row. Tables have no limit, and README.md's worst figure is 4 s for 1,000 studies.
+   - Got: 146 s for that one study. It took 33 s with 5,000 rings, and 7 s with 2,500. An ordinary description takes under 1 s.
+
+### For the owner to decide
+- **"Above it" means above the joint.** `Right tarsus: metal, and a green band above it` puts green on the tibia, and Valley Sparrows isn't even a near miss. That follows from the rule on a last "above", but "it" is surely the metal band. Without its comma, `Left tibia: metal; right: green flag above red below` has both bands on the tarsus.
+- **A doubt in brackets can be lettering.** `RW(?):M` has a sure white band with unread lettering, and no study fits, though `left: RW(?); right: M` is a doubt. `left: red/white (??); right: metal` has the lettering "??", and no study fits.
+- **Half-read lettering can pass for all of it.** `white A1...` and `white code A1, rest not seen` each have just "A1", so Harbor Gulls is only a near miss. It matches with `A1*`.
+- **"Other" is always the other leg.** `Left leg: red, and the other color was hidden` has just one band on the left, which rules out Valley Sparrows. With "was white", the white band is on the right.
+- **Some mistakes in a table pass in silence.**
+  - A remark after a row is part of its value. `bare -  # no bands` is written into the notation, and `lettered @## # 2019` gains two patterns.
+  - `lettered IN BLACK` is two patterns, so the study's own birds are ruled out.
+  - With a no-break space after `bare -`, `unseen -` isn't refused, and an unseen position then looks bare, with no words.
+  - examples/studies.txt with only CR for its line ends is read as no studies, so every post gets "No study fits."
+- **A table saved with a byte order mark is refused** at line 1, with advice to begin with "study NAME", even if it does.
