@@ -427,3 +427,16 @@ test "fields with spaces between them need no words if it's plain which were lef
   expect match_in(rows, "-,R:-,R").text == "R R"
   expect match_in(rows, "R,R:R,R").text == "R R R R"
 }
+
+// The bytes that a description is refused at.
+fn at_fault(text: Str) -> Text {
+  seen = read_sighting(text) catch e { return text.bytes[e.start..e.end].utf8_lossy() }
+  "read as {in_words(seen)}"
+}
+
+test "an R that could be a lettered band's color isn't taken for the right leg" {
+  expect at_fault(each("", "left: M, ") + "R with white letters A12") == "R"
+  expect written("Gulls", "L metal, R white A12") == "L M; R W[A12]"
+  expect in_words(read_sighting("R: red with white letters A12"))
+    == `left leg: not seen; right leg: red with white lettering "A12"`
+}
