@@ -449,6 +449,44 @@ test "L and R never mean anything but what left and right would" {
   expect short is none or short == record_of("left {first}{joint}right {second}")
 }
 
+// **Ruled out by evidence.**
+test "a lettered band that's given as R is red, or is refused at the R" {
+  before = each("", "left: M, ", "left: none; ", "L metal ", "upper ", "LL: blue/", "I think ")
+  ink = each("white", "pale blue", "light or dark green", "either black or white", "white?")
+  lettering = each(
+    "{ink} letters A12",
+    "{ink} code",
+    "with {ink} lettering not read",
+    "with a {ink} code: 'a1'",
+    "had {ink} text A12",
+    "with {ink} A12",
+  )
+  after = each("", " over metal", " on the tibia")
+
+  seen = read("{before}{each("R", "r")} {lettering}{after}") catch e {
+    expect (e.start, e.end) == (before.size, before.size + 1)
+    return
+  }
+
+  expect seen == record_of("{before}red {lettering}{after}")
+}
+
+test "R is the right leg before a band that has a color of its own" {
+  band = each("white", "pale blue", "white or yellow") + each(
+    "",
+    " A12",
+    " unreadable",
+    ", code A12",
+    " with code A12",
+    " flag code A12",
+    " with black letters A12",
+    " dark blue letters A12",
+    " over yellow code A12",
+  )
+  before = each("", "L metal, ", "lower ")
+  expect read("{before}R {band}") == read("{before}right {band}")
+}
+
 test "R is still red in a list, or where the legs are named in full" {
   expect reworded("L: W, R, right: metal") == "left leg: white over red; right leg: metal"
   expect reworded("L: R flag/R?") == "left leg: red flag over red (unsure); right leg: not seen"
