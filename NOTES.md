@@ -29,6 +29,7 @@ None.
 - Lettering whose only `?` is at its end, as in "A12?", fits any pattern, since all of it may be in doubt. Lettering is ASCII, and is recorded in capitals.
 - `B` is blue or black, `P` is pink or purple, `G` is green, `K` is black and `LL` is lower left. A description is never read by a study's own codes.
 - Where `L` names the left leg, an `R` that could be red or right, as in "L metal, R flag", is refused.
+- A lone `R` before a color is the right leg, unless that color could be the lettering's, as in "R white code A12" or "R with white A12". Then it's refused. "R white A12" and "R white with code A12" are the right leg.
 - A slash means "over", and never "or". "Red and blue" gives no order, and is refused.
 - A comma between bands means "over". It's refused where both parts could be about one band, as in "blue, maybe green" or "a flag, green".
 - "Or" is a choice of one band's color. It's refused for a band with others both above and below it, unless that band begins with "either". A choice of shades, as in "light or dark blue", or of the lettering's color, needs no "either".

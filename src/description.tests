@@ -450,7 +450,7 @@ test "L and R never mean anything but what left and right would" {
 }
 
 // **Ruled out by evidence.**
-test "a lettered band that's given as R is red, or is refused at the R" {
+test "a lettered band that's given as R is refused at the R, if that could be the right leg" {
   before = each("", "left: M, ", "left: none; ", "L metal ", "upper ", "LL: blue/", "I think ")
   ink = each("white", "pale blue", "light or dark green", "either black or white", "white?")
   lettering = each(
@@ -462,13 +462,8 @@ test "a lettered band that's given as R is red, or is refused at the R" {
     "with {ink} A12",
   )
   after = each("", " over metal", " on the tibia")
-
-  seen = read("{before}{each("R", "r")} {lettering}{after}") catch e {
-    expect (e.start, e.end) == (before.size, before.size + 1)
-    return
-  }
-
-  expect seen == record_of("{before}red {lettering}{after}")
+  initial = each("R", "r")
+  expect refusal("{before}{initial} {lettering}{after}") == "red_or_right at '{initial}'"
 }
 
 test "R is the right leg before a band that has a color of its own" {

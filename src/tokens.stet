@@ -10,6 +10,8 @@ pub data Token {
   end: Size,
   // Its sentence begins with "I think".
   is_doubted: Bool = false,
+  // The filler words just before it, in lower case.
+  skipped: List<Text> = [],
 }
 
 pub fn Token.refusal(self, reason: Reason) -> Unreadable {
@@ -25,6 +27,7 @@ pub fn split(text: [u8]) -> List<Token> fails Unreadable {
   is_all_capitals = not has_lower_case(text)
 
   var found = List<Token>(), at: Size = 0, sentence = Sentence {}, is_after_opener = false
+  var skipped = List<Text>()
   while at < text.size {
     var token = if starts_word(text[at..]) {
       read_word(text, at, found, is_all_capitals)
@@ -33,7 +36,7 @@ pub fn split(text: [u8]) -> List<Token> fails Unreadable {
     }
 
     at = token.end
-    spelling = text[token.start..token.end].lower_ascii()
+    spelling = text[token.start..token.end].utf8_lossy().lower_ascii()
 
     is_opener = not sentence.has_begun and token.meaning is :hedge and spelling.ends_with("think")
     if is_opener { sentence.is_doubted = true }
@@ -53,7 +56,12 @@ pub fn split(text: [u8]) -> List<Token> fails Unreadable {
       token.meaning = :filler
     }
 
-    if token.meaning is :filler { continue }
+    if token.meaning is :filler {
+      if starts_word(spelling) { skipped.push(spelling) }
+      continue
+    }
+
+    token.skipped = replace(edit skipped, [])
 
     // An opening "I think" has passed its doubt on, so it makes way for a place. It stays before a
     // break, where it may be about the sentence before, and before a "?", which it makes a band.
@@ -95,7 +103,9 @@ fn resolve_by_context(edit found: [Token]) {
         may_start_clause =
           found.get(at - 1)?.meaning is some(:comma | :stop | :colors(_) | :initials(_) | :shape(_))
         is_whole_band = next is :over | :under | :relative(_) | :comma | :stop | :end
-        if next is :colon or is_before_view {
+        if is_before_view and may_be_colored_lettering(found[at + 1..]) {
+          fail found[at].refusal(:red_or_right)
+        } else if next is :colon or is_before_view {
           found[at].meaning = :side(:right)
         } else if has_l_for_left and may_start_clause and not is_whole_band {
           // "L metal, R flag" has a flag on the right, or a red flag on the left.
@@ -105,6 +115,24 @@ fn resolve_by_context(edit found: [Token]) {
       else => {}
     }
   }
+}
+
+// Whether the color that comes first may be that of some lettering, as in "white letters" and "with
+// white A12". In "white A12", "white with code A12" and "white with black letters", it's a band's.
+fn may_be_colored_lettering(rest: [Token]) -> Bool {
+  var has_color = false
+  for token in rest {
+    match token.meaning {
+      :colors(_) if not has_color => has_color = true
+      :alternative => has_color = false
+      :shade(_) | :dash | :question_mark | :hedge => {}
+      :lettering => return not token.skipped.has("with")
+      :reading(_) | :unread => return rest[0].skipped.has("with")
+      else => return false
+    }
+  }
+
+  false
 }
 
 fn Token.is_one_byte(self) -> Bool { @end - @start == 1 }

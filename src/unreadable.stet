@@ -15,6 +15,7 @@ pub table Reason  | advice: Str {
   left_blank      | "write \"not seen\" after this place, or \"none\" if it had no bands"
   too_long        | "describe just the bands, in at most 1,000 bytes"
   unclear_doubt   | "name the legs, and write \"left: maybe RW\" for bands in doubt, or \"left: RW over something\" for one more band"
+  red_or_right    | "write \"red\" for a red band, or \"right:\" for the right leg"
 }
 
 // `start..end` are the bytes of the description that are at fault.
