@@ -440,3 +440,17 @@ test "an R that could be a lettered band's color isn't taken for the right leg" 
   expect in_words(read_sighting("R: red with white letters A12"))
     == `left leg: not seen; right leg: red with white lettering "A12"`
 }
+
+test "\"either\" leg or tibia that wasn't seen is both of them" {
+  text = "Left leg: no bands. Right leg: metal. "
+    + each("Couldn't see above the knee on either leg.", "Couldn't see either tibia.")
+  expect in_words(read_sighting(text))
+    == "left leg: upper not seen, lower no bands; right leg: upper not seen, lower metal"
+  expect written("Godwits", text) == "R: #//M, L: #// (upper left: not seen; upper right: not seen)"
+}
+
+test "no bands \"on either leg\" is about both legs, and a band there is on one" {
+  expect in_words(read_sighting("No bands on either leg"))
+    == "left leg: no bands; right leg: no bands"
+  expect in_words(read_sighting("metal on either leg")) == "one leg: metal; other leg: not seen"
+}
