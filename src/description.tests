@@ -575,3 +575,66 @@ test "a line with a label of its own ends the reach of \"I think\", and a wrappe
   expect reworded("I think ? on the left,\nnothing on the right")
     == "left leg: unknown color (unsure); right leg: possibly no bands"
 }
+
+// **Unseen isn't bare.**
+test "what has no bands and is said of \"either\" place is recorded of both" {
+  (place, height) = each(
+    ("on either leg", ""),
+    ("EITHER\u{a0}LEG", ""),
+    ("above the knee on either leg", "upper"),
+    ("above the knee on either", "upper"),
+    ("on either leg below the joint", "lower"),
+    ("either tibia", "upper"),
+    ("on either tarsus", "lower"),
+    ("either upper leg", "upper"),
+    ("either lower leg", "lower"),
+  )
+  view =
+    each("couldn't see", "hidden", "no bands seen", "no bands", "maybe none", "bare?", "?", "-")
+  clause = each("{view} {place}", "{place} {view}", "{place}: {view}", "{place} - {view}")
+  spelled_out = "{height} left: {view}; {height} right: {view}"
+  expect read(clause) == read(spelled_out)
+  if height.is_empty() { return }
+
+  expect read("{height}: {view} on either leg") == read(spelled_out)
+
+  legs = each("left: none; right: metal", "red on the right, nothing on the left", "L red R bare")
+  joint = each(". ", ", but ", "\n")
+  expect read(each(legs + joint + clause, clause + joint + legs)) == read("{legs}. {spelled_out}")
+}
+
+// **Unseen isn't bare.**
+test "an \"either leg\" that's cut off from what wasn't seen is never skipped" {
+  text = "Left leg: none. " + each(
+    "Right leg: metal. Couldn't see above the knee, on either leg",
+    "Right leg: metal. Couldn't see above the knee\non either leg",
+    "Right leg: metal. On either leg, I couldn't see above the knee",
+    "Right leg: metal, rest hidden on either leg",
+    "Metal on the right; rest not seen on either leg",
+    "Upper right: couldn't see either tibia",
+  )
+  expect refusal(text).ends_with(" at 'either'")
+}
+
+test "\"either\" adds nothing to what's said of a band" {
+  band = each("metal", "RW?", "white, code A12", "flag, unreadable", "red, maybe more", "red/?")
+  text = each(
+    "{band} on EITHER leg",
+    "{band}, on EITHER leg",
+    "on EITHER leg {band}",
+    "EITHER tibia: {band}",
+    "lower left: none; {band} on EITHER tibia",
+    "left: {band} on EITHER leg; right: hidden",
+  )
+  expect record_of(text.replace("EITHER", "either")) == record_of(text.replace("EITHER", "the"))
+}
+
+// **Unseen isn't bare.**
+test "an \"either\" that means \"too\" says nothing of the other leg" {
+  text = "LL: none. " + each(
+    "No bands on the tibia either.",
+    "No bands either on the tibia",
+    "Nothing either above the knee",
+  )
+  expect reworded(text) == "left leg: no bands; right leg: not seen"
+}
