@@ -18,6 +18,7 @@ None.
 
 ## Other rules
 - "No bands seen", and "nothing" or "no bands" after "saw" or "could only see" in the same sentence, mean unseen. A sentence ends at `.` or `!`, or before a line that has a colon. "Maybe none" is matched and written as unseen, with words.
+- Where a place wasn't seen, or had no bands, "either" leg, tibia or tarsus means both. It's refused if a comma or a line break cuts it off from those words, or if the clause is already about one leg. Beside a band, it names no leg.
 - A dash after a leg's name is a heading, and not "no bands", if the next line or sentence begins with a height. Any other dash that could head a later clause about the same place, as in "lower legs - left red", is refused.
 - Where a dash leads from any place to what's there, a place with only a dash after it is refused. A heading's dash counts as leading, and `:-` counts as a dash. "Right: -" and "right - -" still mean no bands.
 - Bands that are listed for a height are all that's there, unless the member says "at least", "maybe more" or the like. "Red, maybe more above the knee" is refused, since the height may not be the red band's.

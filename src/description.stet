@@ -94,18 +94,27 @@ fn read_clause(edit input: Reader, first: Token) -> Clause {
     if skip_label_sign(edit input, place) { has_leading_dash = true } else { lone_dash = dash }
   }
 
+  if place.side == :either and input.is_break() { fail first.refusal(:unclear_either) }
+
   is_labeled = place != Place {}
   may_be_heading = is_labeled and input.peek() is :dash and input.peek(1) is not :comma
   var view = bands.read_view(edit input, commas_join: is_labeled)
 
   // In "L red R metal", a new label ends the clause.
-  if not is_labeled or input.peek() is not :side(_) | :position(_, _) {
+  is_before_label =
+    input.peek() is :side(_) | :position(_, _) and input.peek() is not :side(:either)
+  if not is_labeled or not is_before_label {
     while accept_place_word(edit input, edit place) {}
     if edit view is :banded(stack) and bands.accept_partial_after(edit input) {
       stack.may_have_more = true
     }
 
+    if input.peek() is :side(:either) { fail input.refusal(:unclear_either) }
     if not input.is_break() { fail input.refusal(:unexpected) }
+  }
+
+  if place.side == :either {
+    place.side = if view is :banded(_) { none } else { :both }
   }
 
   Clause { place, view, is_labeled, opens_leg, may_be_heading, has_leading_dash, lone_dash, first }

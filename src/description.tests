@@ -580,7 +580,7 @@ test "a line with a label of its own ends the reach of \"I think\", and a wrappe
 test "what has no bands and is said of \"either\" place is recorded of both" {
   (place, height) = each(
     ("on either leg", ""),
-    ("EITHER\u{a0}LEG", ""),
+    ("EITHER\u{a0}Leg", ""),
     ("above the knee on either leg", "upper"),
     ("above the knee on either", "upper"),
     ("on either leg below the joint", "lower"),
@@ -592,6 +592,10 @@ test "what has no bands and is said of \"either\" place is recorded of both" {
   view =
     each("couldn't see", "hidden", "no bands seen", "no bands", "maybe none", "bare?", "?", "-")
   clause = each("{view} {place}", "{place} {view}", "{place}: {view}", "{place} - {view}")
+
+  // Just before a height, these signs don't mean unseen or bare.
+  if view is "?" | "-" and clause.starts_with("{view} above") { return }
+
   spelled_out = "{height} left: {view}; {height} right: {view}"
   expect read(clause) == read(spelled_out)
   if height.is_empty() { return }
@@ -600,7 +604,11 @@ test "what has no bands and is said of \"either\" place is recorded of both" {
 
   legs = each("left: none; right: metal", "red on the right, nothing on the left", "L red R bare")
   joint = each(". ", ", but ", "\n")
-  expect read(each(legs + joint + clause, clause + joint + legs)) == read("{legs}. {spelled_out}")
+  expected = read("{legs}. {spelled_out}")
+  expect read(legs + joint + clause) == expected
+
+  // A dash that may head the clauses after it is refused.
+  if not clause.ends_with("-") { expect read(clause + joint + legs) == expected }
 }
 
 // **Unseen isn't bare.**

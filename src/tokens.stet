@@ -1,6 +1,7 @@
 // Splits a description into phrases. It works on bytes, so that text which isn't UTF-8 is refused
 // like any other unknown word.
 
+import ./either
 import ./unreadable { Reason, Unreadable }
 import ./vocabulary { Meaning }
 
@@ -10,8 +11,10 @@ pub data Token {
   end: Size,
   // Its sentence begins with "I think".
   is_doubted: Bool = false,
-  // The filler words just before it, in lower case.
-  skipped: List<Text> = [],
+  // In lower case.
+  spelling: Text = "",
+  // The filler words just before it.
+  skipped: List<Token> = [],
 }
 
 pub fn Token.refusal(self, reason: Reason) -> Unreadable {
@@ -27,7 +30,7 @@ pub fn split(text: [u8]) -> List<Token> fails Unreadable {
   is_all_capitals = not has_lower_case(text)
 
   var found = List<Token>(), at: Size = 0, sentence = Sentence {}, is_after_opener = false
-  var skipped = List<Text>()
+  var skipped = List<Token>()
   while at < text.size {
     var token = if starts_word(text[at..]) {
       read_word(text, at, found, is_all_capitals)
@@ -37,6 +40,7 @@ pub fn split(text: [u8]) -> List<Token> fails Unreadable {
 
     at = token.end
     spelling = text[token.start..token.end].utf8_lossy().lower_ascii()
+    token.spelling = spelling
 
     is_opener = not sentence.has_begun and token.meaning is :hedge and spelling.ends_with("think")
     if is_opener { sentence.is_doubted = true }
@@ -50,14 +54,15 @@ pub fn split(text: [u8]) -> List<Token> fails Unreadable {
       token.meaning = :unseen
     }
 
-    // "Either" only matters inside a list, where it shows that a choice is of one band's color.
+    // Inside a list, "either" shows that a choice is of one band's color. Any other is skipped,
+    // unless it turns out to mean both legs.
     if token.meaning is :either
         and found.last()?.meaning is not some(:over | :under | :relative(_)) {
       token.meaning = :filler
     }
 
     if token.meaning is :filler {
-      if starts_word(spelling) { skipped.push(spelling) }
+      if starts_word(spelling) { skipped.push(token) }
       continue
     }
 
@@ -71,7 +76,7 @@ pub fn split(text: [u8]) -> List<Token> fails Unreadable {
   }
 
   resolve_by_context(edit found)
-  found
+  either.with_sides(found, skipped)
 }
 
 // A sentence may be wrapped, so a line break only ends one before a line such as "right: none".
@@ -126,14 +131,16 @@ fn may_be_colored_lettering(rest: [Token]) -> Bool {
       :colors(_) if not has_color => has_color = true
       :alternative => has_color = false
       :shade(_) | :dash | :question_mark | :hedge => {}
-      :lettering => return not token.skipped.has("with")
-      :reading(_) | :unread => return rest[0].skipped.has("with")
+      :lettering => return not token.is_after_with()
+      :reading(_) | :unread => return rest[0].is_after_with()
       else => return false
     }
   }
 
   false
 }
+
+fn Token.is_after_with(self) -> Bool { @skipped.any(word => word.spelling == "with") }
 
 fn Token.is_one_byte(self) -> Bool { @end - @start == 1 }
 

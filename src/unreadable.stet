@@ -16,6 +16,7 @@ pub table Reason  | advice: Str {
   too_long        | "describe just the bands, in at most 1,000 bytes"
   unclear_doubt   | "name the legs, and write \"left: maybe RW\" for bands in doubt, or \"left: RW over something\" for one more band"
   red_or_right    | "write \"red\" for a red band, or \"right:\" for the right leg"
+  unclear_either  | "name each leg, or give this a sentence of its own, as in \"Couldn't see either tibia\""
 }
 
 // `start..end` are the bytes of the description that are at fault.

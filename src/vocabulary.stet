@@ -2,7 +2,8 @@
 
 import ./sighting { Band, Bands, Color, Shape }
 
-pub type Side = left | right | both | one | other
+// `either` is both legs, except beside a band.
+pub type Side = left | right | both | one | other | either
 pub type Height = upper | lower
 pub type Shade = light | dark
 
