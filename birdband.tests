@@ -454,3 +454,12 @@ test "no bands \"on either leg\" is about both legs, and a band there is on one"
     == "left leg: no bands; right leg: no bands"
   expect in_words(read_sighting("metal on either leg")) == "one leg: metal; other leg: not seen"
 }
+
+test "a height that may cover both legs of its sentence isn't lost for the second" {
+  expect at_fault("Below the knee the right leg had metal and the left had no bands")
+    == "Below the knee"
+  expect at_fault("Above the knee the left leg had metal and the right had no bands")
+    == "Above the knee"
+  expect in_words(read_sighting("lower right: metal; left: no bands"))
+    == "left leg: no bands; right leg: upper not seen, lower metal"
+}
