@@ -646,3 +646,53 @@ test "an \"either\" that means \"too\" says nothing of the other leg" {
   )
   expect reworded(text) == "left leg: no bands; right leg: not seen"
 }
+
+// **Unseen isn't bare.**
+test "a height that may cover a second leg is refused, unless it makes no difference" {
+  (height, other_height) = each(
+    ("Below the knee", "upper"),
+    ("above joint", "lower"),
+    ("On the tarsus", "upper"),
+    ("tibia", "lower"),
+    ("on the lower leg", "upper"),
+    ("upper on", "lower"),
+  )
+  (first, second) =
+    each(("the right leg", "the left"), ("L", "R"), ("left", "other"), ("one leg", "the other"))
+  before = each("", "I think ", "{first} {other_height} none; ", "{other_height} legs hidden. ")
+  verb = each(" had", ":")
+  start = "{before}{height} {first}{verb} {each("metal", "none")}" + each(" and ", "; ", " ")
+  end = "{second}{verb} {each("no bands", "red over blue", "hidden")}"
+
+  alone = read("{start}. {end}")
+  if alone == read("{start}{height} {end}") {
+    expect read(start + end) == alone
+  } else {
+    expect refusal(start + end).split('\'').get(1) is some(words) and height.contains(words)
+  }
+}
+
+// **Unseen isn't bare.**
+test "a height may cover a second leg from further off, or where the first isn't named again" {
+  text = each(
+    "Below the knee the right had metal, upper right hidden, and the left had no bands",
+    "Below the knee the right had metal,\nand maybe no bands on the left",
+    "The right tibia was hidden. Below the knee it had metal and the left had no bands",
+  )
+  expect refusal(text).ends_with(" at 'Below the knee'")
+}
+
+test "a height that's part of one place's name, or is under one leg's, covers no other" {
+  first = each(
+    "lower right: metal",
+    "On the lower right leg it had metal",
+    "lower R metal",
+    "right tarsus: metal",
+    "metal on the right below the knee",
+    "right: above the knee hidden, below the knee metal",
+    "Right leg:\nupper: hidden\ntarsus: metal",
+    "Right: upper hidden. Lower metal",
+  )
+  expect reworded(first + each("; left: none", " and the left had no bands", "\nleft none"))
+    == "left leg: no bands; right leg: upper not seen, lower metal"
+}
