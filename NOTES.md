@@ -37,6 +37,7 @@ None.
 - "Blue" and "green" fit either shade. The shade of any other color is dropped.
 - "Ring" rules out a flag, and "band" doesn't. If a band could be either, it's written as the ring, with words.
 - A height with no leg is of the last leg that was named. Bands there are refused if the other leg lacks just that height too, unless they're under a label such as "right:".
+- A height that opens a sentence, or comes before a leg's name, may cover the rest of that sentence. So it's refused if the other leg follows with no height, unless that leg is unseen or has a half described elsewhere. A label such as "lower right", "lower red" or "tarsus:" covers only its own place.
 - A lone list of bands with no leg is on one leg, and the other is unseen.
 - A side or a height that wasn't given is filled in only for a match, if the study's scheme leaves one choice, and the words then say so. Otherwise those fields get the `unknown` sign, and the bands go in words.
 - A band is written only with codes that the study uses in that position. A color that wasn't made out is never filled in.

@@ -17,6 +17,12 @@ data Clause {
   is_labeled: Bool,
   // It begins with a label for the whole leg, such as "left:", which later clauses may share.
   opens_leg: Bool,
+  // It begins with a height that's only its own, as in "tarsus:", "lower red" and "lower right".
+  has_height_label: Bool,
+  // An earlier clause's height that may cover this one too.
+  shared_height: Token? = none,
+  // Of the sentence that its view is in.
+  sentence_start: Size?,
   // Its view is a dash that could instead lead on to the next clause, as in "upper legs -".
   may_be_heading: Bool,
   // A dash leads from its place to what's there, as in "left - red".
@@ -61,9 +67,25 @@ fn read_clauses(text: [u8]) -> Sighting {
   }
 
   if clauses.is_empty() { fail Unreadable { reason: :empty, start: 0, end: text.size } }
+  find_shared_heights(edit clauses)
   seen = assemble(clauses)
   refuse_blanks(clauses)
   seen
+}
+
+// In "Below the knee the right leg had metal and the left had none", the height may cover the rest
+// of the sentence. In "left: red above the knee, below the knee blue", it's just that leg's.
+fn find_shared_heights(edit clauses: [Clause]) {
+  var shared: Token? = none, sentence_start: Size? = none
+  for edit clause in clauses {
+    opens_sentence = clause.sentence_start != sentence_start
+    sentence_start = clause.sentence_start
+    if opens_sentence { shared = none }
+    clause.shared_height = shared
+
+    is_loose = clause.first.meaning is :height(_) and not clause.has_height_label
+    if is_loose and (opens_sentence or clause.place.side is not none) { shared = clause.first }
+  }
 }
 
 // **Unseen isn't bare.** Beside "Left leg - red", "Right leg -" is a line that was left blank.
@@ -83,6 +105,7 @@ fn read_clause(edit input: Reader, first: Token) -> Clause {
   claim if succeeds { input.rest.size < old input.rest.size }
 
   opens_leg = input.peek() is :side(_) and input.peek(1) is :colon | :dash
+  has_height_label = starts_with_height_label(input)
   var place = Place {}, has_leading_dash = false, lone_dash: Token? = none
   while accept_place_word(edit input, edit place) {
     // After "upper: left flag", "right none" could be the whole leg or half of it.
@@ -98,6 +121,7 @@ fn read_clause(edit input: Reader, first: Token) -> Clause {
 
   is_labeled = place != Place {}
   may_be_heading = is_labeled and input.peek() is :dash and input.peek(1) is not :comma
+  sentence_start = input.rest.first()?.sentence_start
   var view = bands.read_view(edit input, commas_join: is_labeled)
 
   // In "L red R metal", a new label ends the clause.
@@ -117,7 +141,24 @@ fn read_clause(edit input: Reader, first: Token) -> Clause {
     place.side = if view is :banded(_) { none } else { :both }
   }
 
-  Clause { place, view, is_labeled, opens_leg, may_be_heading, has_leading_dash, lone_dash, first }
+  Clause {
+    place,
+    view,
+    is_labeled,
+    opens_leg,
+    has_height_label,
+    sentence_start,
+    may_be_heading,
+    has_leading_dash,
+    lone_dash,
+    first,
+  }
+}
+
+fn starts_with_height_label(input: Reader) -> Bool {
+  [height, next, ..] = input.rest else return false
+  is_adjective = height.spelling is "upper" | "lower" and next.skipped.is_empty()
+  height.meaning is :height(_) and (is_adjective or next.meaning is :colon | :dash)
 }
 
 // Takes the next token if it gives a part of the place that's still missing.
@@ -248,9 +289,12 @@ fn LegDraft.finish(self) -> Leg {
     lower: @lower?.view else :unseen,
   })
 
-  // In "left: red, upper not seen", the red band has to be on the lower leg.
   match (@upper?.view, @lower?.view) {
+    // **Unseen isn't bare.** The member may have spoken of only half of this leg.
+    (none, none) if whole.shared_height is some(height) and whole.view is not :unseen =>
+      fail height.refusal(:unclear_height)
     (none, none) => Leg.without_heights(whole.view)
+    // In "left: red, upper not seen", the red band has to be on the lower leg.
     (some(upper), none) if upper is not :banded(_) => :halves(Halves { upper, lower: whole.view })
     (none, some(lower)) if lower is not :banded(_) => :halves(Halves { upper: whole.view, lower })
     else => fail whole.first.refusal(:described_twice)

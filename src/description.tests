@@ -661,14 +661,15 @@ test "a height that may cover a second leg is refused, unless it makes no differ
     each(("the right leg", "the left"), ("L", "R"), ("left", "other"), ("one leg", "the other"))
   before = each("", "I think ", "{first} {other_height} none; ", "{other_height} legs hidden. ")
   verb = each(" had", ":")
-  start = "{before}{height} {first}{verb} {each("metal", "none")}" + each(" and ", "; ", " ")
+  start = "{before}{height} {first}{verb} {each("metal", "none")}"
   end = "{second}{verb} {each("no bands", "red over blue", "hidden")}"
+  text = start + each(" and ", "; ", " ") + end
 
   alone = read("{start}. {end}")
-  if alone == read("{start}{height} {end}") {
-    expect read(start + end) == alone
+  if alone == read("{start}; {height} {end}") {
+    expect read(text) == alone
   } else {
-    expect refusal(start + end).split('\'').get(1) is some(words) and height.contains(words)
+    expect refusal(text).split('\'').get(1) is some(words) and height.contains(words)
   }
 }
 

@@ -9,6 +9,7 @@ pub data Token {
   meaning: Meaning,
   start: Size,
   end: Size,
+  sentence_start: Size = 0,
   // Its sentence begins with "I think".
   is_doubted: Bool = false,
   // In lower case.
@@ -22,7 +23,12 @@ pub fn Token.refusal(self, reason: Reason) -> Unreadable {
 }
 
 // What's been read of the current sentence.
-data Sentence { has_begun: Bool = false, is_doubted: Bool = false, is_after_saw: Bool = false }
+data Sentence {
+  start: Size = 0,
+  has_begun: Bool = false,
+  is_doubted: Bool = false,
+  is_after_saw: Bool = false,
+}
 
 // Leaves out spaces and filler words.
 pub fn split(text: [u8]) -> List<Token> fails Unreadable {
@@ -45,11 +51,12 @@ pub fn split(text: [u8]) -> List<Token> fails Unreadable {
     is_opener = not sentence.has_begun and token.meaning is :hedge and spelling.ends_with("think")
     if is_opener { sentence.is_doubted = true }
     if starts_word(spelling) or token.meaning is not :filler | :stop { sentence.has_begun = true }
+    token.sentence_start = sentence.start
     token.is_doubted = sentence.is_doubted
 
     // "I saw red on the left, and nothing on the right" doesn't say that the right leg was in view.
     if spelling.contains("saw") or spelling.ends_with("only see") { sentence.is_after_saw = true }
-    if ends_sentence(spelling, text[at..]) { sentence = Sentence {} }
+    if ends_sentence(spelling, text[at..]) { sentence = Sentence { start: at } }
     if sentence.is_after_saw and token.meaning is :bare and spelling.starts_with("no") {
       token.meaning = :unseen
     }

@@ -17,6 +17,7 @@ pub table Reason  | advice: Str {
   unclear_doubt   | "name the legs, and write \"left: maybe RW\" for bands in doubt, or \"left: RW over something\" for one more band"
   red_or_right    | "write \"red\" for a red band, or \"right:\" for the right leg"
   unclear_either  | "name each leg, or give this a sentence of its own, as in \"Couldn't see either tibia\""
+  unclear_height  | "give each leg its own height, as in \"lower right: metal; lower left: none\", or its own sentence"
 }
 
 // `start..end` are the bytes of the description that are at fault.
