@@ -463,3 +463,15 @@ test "a height that may cover both legs of its sentence isn't lost for the secon
   expect in_words(read_sighting("lower right: metal; left: no bands"))
     == "left leg: no bands; right leg: upper not seen, lower metal"
 }
+
+test "one band doesn't become two after a remark on both legs" {
+  expect at_fault("Lower legs in water, green flag A12 on the tibia") == "green"
+  expect at_fault("No bands above the knees, white A12 on the tarsus") == "white"
+}
+
+test "a band that's given to one leg, or to both, is still read" {
+  expect written("Plovers", "Lower legs in water, green flag A12 on the left tibia")
+    == "Gf(A12),?:?,?"
+  expect in_words(read_sighting("both legs: upper metal, lower red"))
+    == "left leg: upper metal, lower red; right leg: upper metal, lower red"
+}
