@@ -697,3 +697,55 @@ test "a height that's part of one place's name, or is under one leg's, covers no
   expect reworded(first + each("; left: none", " and the left had no bands", "\nleft none"))
     == "left leg: no bands; right leg: upper not seen, lower metal"
 }
+
+// **One band, once.**
+test "a band that isn't given to both legs is never recorded twice" {
+  view = each("in water", "couldn't see", "no bands", "maybe none", "metal")
+  (place, height) = each(
+    ("lower legs", "tibia"),
+    ("both upper legs", "lower"),
+    ("above the knees", "below the knee"),
+    ("both legs below the knee", "upper"),
+    ("upper on each leg", "tarsus"),
+    ("either tarsus", "above the knee"),
+  )
+  remark = each("{place} {view}", "{place}: {view}", "{view} on {place}")
+  leg = each("", "left", "one leg", "other", "either")
+  band = each("green flag A12 on {leg} {height}", "{leg} {height} I saw a green flag")
+  joint = each(", ", "; ", " and ", ". ", "\n")
+  text = each(remark + joint + band, band + joint + remark)
+
+  // This goes on to say what else both legs have.
+  if text.starts_with("both legs") and view == "metal" and joint != ". " { return }
+
+  seen = record_of(text) else return
+  expect seen.bands().count(found => found.shape is :flag) == 1
+}
+
+// **One band, once.**
+test "neither a remark after a band nor an earlier sentence gives it to both legs" {
+  text = each(
+    "green flag, rest hidden on both legs",
+    "green flag; maybe more on each leg",
+    "Both legs: hidden below the knee. A green flag on the tibia.",
+    "Both legs: lower metal. On the tibia I saw a green flag.",
+    "Both legs had no bands below the knee, but I saw a green flag on the tibia",
+    "Either leg:\nlower: hidden\nupper: green flag",
+  )
+  expect read(text) fails Unreadable { .. }
+}
+
+test "a band under \"both legs\" is on both" {
+  upper = each("metal", "no bands")
+  text = each(
+    "both legs: upper {upper}, lower red",
+    "both legs upper {upper}, lower red",
+    "Both legs - {upper} above the knee; red below",
+    "Both legs:\n  tibia: {upper}\n  tarsus: red",
+    "Both legs:\nupper: {upper}, red on the tarsus",
+    "Both legs: upper {upper}. Lower red.",
+    "Each leg had {upper} on the tibia and red on the tarsus",
+    "upper legs {upper}, red on both lower legs",
+  )
+  expect reworded(text) == "left leg: upper {upper}, lower red; right leg: upper {upper}, lower red"
+}
