@@ -4,7 +4,7 @@
 None.
 
 ## Rules that must always hold
-1. **Unseen isn't bare.** A leg, or half of one, that I didn't see is never written as having no bands. Nor is a place that I left blank.
+1. **Unseen isn't bare.** A leg, or half of one, that I didn't see, or didn't speak of, is never written as having no bands. Nor is a place that I left blank.
 2. **Order.** My bands keep their top-to-bottom order in the record and in every study's notation.
 3. **Ruled out by evidence.** If what I said is true of a study's bird, that study is listed, however little I saw.
 4. **Doubt survives.** Doubt that a study's notation can't express is added in words.
@@ -15,6 +15,7 @@ None.
 9. **A near miss says what I saw.** Rules 1, 2 and 4 hold of its text too.
 10. **A near miss is honest.** Its text always says that it is one, and each slip that it names would really make the study fit.
 11. **Only bare parts are left out.** Only a part that my table names is ever left out, and never one whose position has a band. By rule 1, nor is one whose position I didn't see.
+12. **One band, once.** A band that I name once is recorded once, unless I say that both legs have it.
 
 ## Other rules
 - "No bands seen", and "nothing" or "no bands" after "saw" or "could only see" in the same sentence, mean unseen. A sentence ends at `.` or `!`, or before a line that has a colon. "Maybe none" is matched and written as unseen, with words.
@@ -37,6 +38,7 @@ None.
 - "Blue" and "green" fit either shade. The shade of any other color is dropped.
 - "Ring" rules out a flag, and "band" doesn't. If a band could be either, it's written as the ring, with words.
 - A height with no leg is of the last leg that was named. Bands there are refused if the other leg lacks just that height too, unless they're under a label such as "right:".
+- After a clause about both legs, bands with a height but no leg are refused, unless they go on with a list that "both legs" or "each leg" began. That takes a label, a band or "had" after those words, and then the same sentence or a label such as "lower:". "Red, rest hidden on both legs" is refused too.
 - A height that opens a sentence, or comes before a leg's name, may cover the rest of that sentence. So it's refused if the other leg follows with no height, unless that leg is unseen or has a half described elsewhere. A label such as "lower right", "lower red" or "tarsus:" covers only its own place.
 - A lone list of bands with no leg is on one leg, and the other is unseen.
 - A side or a height that wasn't given is filled in only for a match, if the study's scheme leaves one choice, and the words then say so. Otherwise those fields get the `unknown` sign, and the bands go in words.

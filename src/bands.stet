@@ -21,12 +21,19 @@ pub fn read_view(edit input: Reader, commas_join: Bool) -> View {
 }
 
 pub fn accept_partial_after(edit input: Reader) -> Bool {
-  if input.is_break() and input.peek(1) is :partial_after { input.skip() }
+  is_set_off = input.is_break() and input.peek(1) is :partial_after
+  if is_set_off { input.skip() }
   ambiguous = input.refusal(:ambiguous)
   if not input.accept(:partial_after) { return false }
 
   // In "red, maybe more above the knee", the height may not be the red band's.
   if ends_with_height(input) { fail ambiguous }
+
+  // **One band, once.** In "red, rest hidden on both legs", only one leg may have a red band.
+  if is_set_off and input.peek() is :side(:both) and input.is_break(1) {
+    fail input.refusal(:one_or_both)
+  }
+
   true
 }
 

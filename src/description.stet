@@ -17,8 +17,10 @@ data Clause {
   is_labeled: Bool,
   // It begins with a label for the whole leg, such as "left:", which later clauses may share.
   opens_leg: Bool,
-  // It begins with a height that's only its own, as in "tarsus:", "lower red" and "lower right".
+  // Its label has a height that's only its own, as in "tarsus:", "lower red" and "lower right".
   has_height_label: Bool,
+  // Its view comes after "had" or "has".
+  is_after_had: Bool,
   // An earlier clause's height that may cover this one too.
   shared_height: Token? = none,
   // Of the sentence that its view is in.
@@ -122,6 +124,7 @@ fn read_clause(edit input: Reader, first: Token) -> Clause {
   is_labeled = place != Place {}
   may_be_heading = is_labeled and input.peek() is :dash and input.peek(1) is not :comma
   sentence_start = input.rest.first()?.sentence_start
+  is_after_had = input.rest.first()?.is_after(["had", "has"]) == true
   var view = bands.read_view(edit input, commas_join: is_labeled)
 
   // In "L red R metal", a new label ends the clause.
@@ -147,6 +150,7 @@ fn read_clause(edit input: Reader, first: Token) -> Clause {
     is_labeled,
     opens_leg,
     has_height_label,
+    is_after_had,
     sentence_start,
     may_be_heading,
     has_leading_dash,
@@ -156,7 +160,9 @@ fn read_clause(edit input: Reader, first: Token) -> Clause {
 }
 
 fn starts_with_height_label(input: Reader) -> Bool {
-  [height, next, ..] = input.rest else return false
+  var ahead = copy input
+  if ahead.peek() is :side(_) { ahead.skip() }
+  [height, next, ..] = ahead.rest else return false
   is_adjective = height.spelling is "upper" | "lower" and next.skipped.is_empty()
   height.meaning is :height(_) and (is_adjective or next.meaning is :colon | :dash)
 }
@@ -214,7 +220,6 @@ fn is_heading_dash(input: Reader) -> Bool {
 fn assemble(clauses: [Clause]) -> Sighting {
   are_sides_named = clauses.any(clause => clause.place.side is some(:left | :right))
   var drafts = [LegDraft {}, LegDraft {}], are_sides_known = true, previous: Side? = none
-  var is_under_label = false
   for at, clause in clauses {
     // In "red on the left, nothing above the knee and metal on the right", it's unclear whose knee.
     next_with_side = clauses[at..].first_where(later => later.place.side is not none)
@@ -228,12 +233,15 @@ fn assemble(clauses: [Clause]) -> Sighting {
       are_sides_known = false
     }
 
-    // In "LL red, LR metal, flag on the tibia", the flag could be on either leg.
-    if clause.place.side is not none {
-      is_under_label = clause.opens_leg
-    } else if clause.view is :banded(_) and not is_under_label and side is not :both {
-      other_leg = drafts[if side is :left | :one { 1 } else { 0 }]
-      if other_leg.lacks_only(clause.place.height) { fail clause.first.refusal(:no_leg) }
+    last_with_side = clauses[..at].last_where(earlier => earlier.place.side is not none)
+    if clause.place.side is none and clause.view is :banded(_) and last_with_side is some(named) {
+      if side is :both {
+        if not named.gives_both_legs(clause) { fail clause.first.refusal(:one_or_both) }
+      } else if not named.opens_leg {
+        // In "LL red, LR metal, flag on the tibia", the flag could be on either leg.
+        other_leg = drafts[if side is :left | :one { 1 } else { 0 }]
+        if other_leg.lacks_only(clause.place.height) { fail clause.first.refusal(:no_leg) }
+      }
     }
 
     if side is :left | :one | :both { drafts[0].add(clause) }
@@ -244,6 +252,19 @@ fn assemble(clauses: [Clause]) -> Sighting {
   (first, second) = (drafts[0].finish(), drafts[1].finish())
   if are_sides_known { return :sided(Legs { left: first, right: second }) }
   :sides_unknown(UnsidedLegs { one: first, other: second })
+}
+
+// **One band, once.** Whether a later clause that names no leg goes on to say what both legs have.
+// It does after "both legs: upper none" and "both legs had none above the knee", and doesn't after
+// "lower legs in water" or "both legs bare above the knee".
+fn Clause.gives_both_legs(self, later: Clause) -> Bool {
+  if @first.meaning is not :side(:both) { return false }
+
+  begins_list = @opens_leg or @is_after_had or @view is :banded(_)
+  if later.has_height_label { return begins_list or @has_height_label }
+  begins_list
+    and later.sentence_start == @sentence_start
+    and (@opens_leg or not later.first.is_after(["saw", "it", "bird"]))
 }
 
 fn leg_of(clause: Clause, previous: Side?, is_alone: Bool) -> Side {

@@ -732,7 +732,7 @@ test "neither a remark after a band nor an earlier sentence gives it to both leg
     "Both legs had no bands below the knee, but I saw a green flag on the tibia",
     "Either leg:\nlower: hidden\nupper: green flag",
   )
-  expect read(text) fails Unreadable { .. }
+  expect read(text) fails Unreadable { reason: :one_or_both, .. }
 }
 
 test "a band under \"both legs\" is on both" {

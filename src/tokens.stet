@@ -22,6 +22,11 @@ pub fn Token.refusal(self, reason: Reason) -> Unreadable {
   Unreadable { reason, start: @start, end: @end }
 }
 
+// Whether one of these filler words was skipped just before it.
+pub fn Token.is_after(self, words: [Text]) -> Bool {
+  @skipped.any(word => words.has(word.spelling))
+}
+
 // What's been read of the current sentence.
 data Sentence {
   start: Size = 0,
@@ -138,16 +143,14 @@ fn may_be_colored_lettering(rest: [Token]) -> Bool {
       :colors(_) if not has_color => has_color = true
       :alternative => has_color = false
       :shade(_) | :dash | :question_mark | :hedge => {}
-      :lettering => return not token.is_after_with()
-      :reading(_) | :unread => return rest[0].is_after_with()
+      :lettering => return not token.is_after(["with"])
+      :reading(_) | :unread => return rest[0].is_after(["with"])
       else => return false
     }
   }
 
   false
 }
-
-fn Token.is_after_with(self) -> Bool { @skipped.any(word => word.spelling == "with") }
 
 fn Token.is_one_byte(self) -> Bool { @end - @start == 1 }
 

@@ -18,6 +18,7 @@ pub table Reason  | advice: Str {
   red_or_right    | "write \"red\" for a red band, or \"right:\" for the right leg"
   unclear_either  | "name each leg, or give this a sentence of its own, as in \"Couldn't see either tibia\""
   unclear_height  | "give each leg its own height, as in \"lower right: metal; lower left: none\", or its own sentence"
+  one_or_both     | "say which leg had the band, as in \"upper left: red\", \"one leg: upper red\" or \"both legs: upper red\""
 }
 
 // `start..end` are the bytes of the description that are at fault.
