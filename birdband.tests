@@ -475,3 +475,28 @@ test "a band that's given to one leg, or to both, is still read" {
   expect in_words(read_sighting("both legs: upper metal, lower red"))
     == "left leg: upper metal, lower red; right leg: upper metal, lower red"
 }
+
+const knots = """
+  study Knots
+    band L light-green lettered @## in black
+    band R red
+    band M metal
+    layout LL: L  UR: [M]  LR: R
+    write \{LL}:\{LR}
+    bare -
+    lettering (*)
+  """
+
+fn knot_match(text: Str) -> Text { Studies.read(knots).report(text).matches[0].text }
+
+test knot_match {
+  "LL: lime A12; LR: red"           => "L(A12):R (upper right: not seen)"
+  "LL: lime A12; UR: none; LR: red" => "L(A12):R (upper right: no bands)"
+  "left: lime A12; right: red"      => "L(A12):R (upper right: not seen; heights inferred from the study's scheme)"
+}
+
+test "a near miss has words for an unseen half that the study bands but doesn't write" {
+  expect Studies.read(knots).report("LL: lime A12; LR: none").near_misses[0].written.text
+    == "L(A12):- (upper right: not seen; near miss: lower right may be missing a band, "
+      + "or right leg may have upper and lower swapped)"
+}
