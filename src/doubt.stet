@@ -101,16 +101,26 @@ pub spec fn field_says_all(text: [u8], leg: Leg, position: Position, target: Stu
   }
 }
 
-// Where the template has no field, the notes have any bands that were or may have been there.
+// Where the template has no field, the notes have any bands that were or may have been there. They
+// also say that a half was unseen or bare, unless the study never bands it.
 pub spec fn covers_gaps(notes: [Text], leg: Leg, side: LegSide, target: Study) -> Bool {
   every extent: Extent {
     position = Position { side, extent }
     extent is :whole
       or notation.has_field(target, position)
       or notation.has_field(target, Position { side, extent: :whole })
-      or is_view_of(:unseen, leg, extent)
-      or is_view_of(:bare, leg, extent)
       or has_words(notes, leg, position)
+      or (is_never_banded(position, target)
+        and (is_view_of(:unseen, leg, extent) or is_view_of(:bare, leg, extent)))
+  }
+}
+
+// No layout has a band there, not even an optional one.
+pub spec fn is_never_banded(position: Position, target: Study) -> Bool {
+  every layout in target.layouts {
+    leg = if position.side is :left { layout.left } else { layout.right }
+    (position.extent is :lower or leg.upper.is_empty())
+      and (position.extent is :upper or leg.lower.is_empty())
   }
 }
 

@@ -157,12 +157,12 @@ fn unstated(scene: Scene, bands: [Band], places: [Size]) -> Text {
 }
 
 fn view_notes(scene: Scene, view: View, field: Str, label: Str, places: [Size]) -> List<Text> {
+  is_ever_banded = scene.layouts.any(layout => places.any(place => not layout[place].is_empty()))
   needs_words = match view {
-    :unseen => has_field(scene, field) and not scene.has_unseen
+    :unseen => if has_field(scene, field) { not scene.has_unseen } else { is_ever_banded }
     :possibly_bare => true
     // With no field, a bird that has bands there would get the same notation.
-    :bare => not has_field(scene, field)
-      and scene.layouts.any(layout => places.any(place => not layout[place].is_empty()))
+    :bare => not has_field(scene, field) and is_ever_banded
     :banded(stack) => not has_field(scene, field)
       or stack.may_have_more
       or stack.bands.any(band => band_needs_words(scene, band, places))

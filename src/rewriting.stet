@@ -316,7 +316,7 @@ fn view_notes(view: View, target: Study, position: Position, is_ambiguous: Bool)
     or if notation.has_field(target, position) {
       can_write(view, position, target)
     } else {
-      view is :unseen | :bare
+      view is :unseen | :bare and doubt.is_never_banded(position, target)
     }
 
   palette = target.palette(position)

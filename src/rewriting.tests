@@ -113,8 +113,7 @@ test "each doubt that the notation can't express is in the words" (sample: Sampl
 
   for view in views_of(sample.first.leg()) + views_of(sample.second.leg()) {
     needs_words = match view {
-      :unseen => template != `{LL}|{R}`
-      :possibly_bare => true
+      :unseen | :possibly_bare => true
       :bare => false
       :banded(stack) => stack.may_have_more or stack.bands.any(band => expected_for(band).1)
     }
