@@ -12,10 +12,11 @@ None.
 6. **One text, one bird.** Two of a study's birds that differ in their bands, each fully described, never get the same text.
 7. **No long post is read.** No description over 1,000 bytes is read, and none is refused for its length at 1,000 or fewer.
 8. **One slip away.** If one slip is all that rules a study out, it's a near miss. The exceptions are a record with no bands, and the color of a record's only band if none of its lettering was read. No study is both a match and a near miss.
-9. **A near miss says what I saw.** Rules 1, 2 and 4 hold of its text too.
+9. **A near miss says what I saw.** Rules 1, 2, 4 and 13 hold of its text too.
 10. **A near miss is honest.** Its text always says that it is one, and each slip that it names would really make the study fit.
 11. **Only bare parts are left out.** Only a part that my table names is ever left out, and never one whose position has a band. By rule 1, nor is one whose position I didn't see.
 12. **One band, once.** A band that I name once is recorded once, unless I say that both legs have it.
+13. **Unseen is said.** If I didn't see a place that a study bands, that study's text says so, by its sign or in words.
 
 ## Other rules
 - "No bands seen", and "nothing" or "no bands" after "saw" or "could only see" in the same sentence, mean unseen. A sentence ends at `.` or `!`, or before a line that has a colon. "Maybe none" is matched and written as unseen, with words.
@@ -48,7 +49,6 @@ None.
 - So too if a notation could be read with different `omit` parts left out, and then the fields that were left out get words as well. In a study with an `omit` row, spaces at either end of a notation, or several in place of one, don't tell two readings apart.
 - An `omit` part is left out just where its field would have had the `bare` sign. So it's written for "maybe none", for the other half of a leg whose heights were inferred, and whenever the sides stay unknown.
 - A field for a whole leg gets words for the heights that were given, if a layout has the same bands at other heights. So a near miss whose bands are only at the wrong heights always gets them.
-- A bare position that has no field gets words, if a layout has bands there.
 - A band gets words if another kind of band has its code, and they differ only in something that isn't written, such as the color of the lettering. A metal band with no lettering gets none.
 - A table is refused if its `unseen` or `unknown` sign is blank or the same as `bare`, or if one of those three spells a list of its codes, as `bare RW` does with the codes `R` and `W`.
 - A table is refused if `unsure` or `either` adds nothing to show the doubt, or turns one of its codes into other codes, as `unsure *f` does with `G` and `Gf`.

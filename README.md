@@ -134,7 +134,7 @@ Proved of `Studies.report`:
 - **Order.** A field that shows bands shows each one, from top to bottom. Any code that's written for a band is one that the study uses there, for a color that the member named, give or take a shade, as with "blue" and dark blue. The whole field has the `unknown` sign instead if it needs a side or height that stays unknown. It also has that sign if its bands would spell the `bare` or `unseen` sign, which is checked on every call. [src/notation.stet](src/notation.stet) has the details of these three rules.
 - **Doubt survives.** Either a field shows each of the record's doubts about its position, or a note has that position in words. `text` has the notation and every note. [src/doubt.stet](src/doubt.stet) has the details.
   - The doubts are an unseen position, "maybe none", a partial view, a guess, a choice of colors, and a color that wasn't made out. Lettering is kept in the same way, whether whole, half read or unread, with its color.
-  - A position that has no field gets a note if it has bands or "maybe none". If it wasn't seen, the text needn't say so, even where the study puts bands there.
+  - A position that has no field gets a note if it has bands or "maybe none". So does one that's unseen or bare, if any of the study's layouts has a band there, even an optional one.
   - An inferred side or height gets a note. So does a field for a whole leg, if the study's bird could have more bands on a half that wasn't described.
 - **A match fits a layout.** A study is a match only if the record's bands line up with one of its layouts, in number, place and order, as [src/fit.stet](src/fit.stet) says. That a band of the wrong color, shape or lettering doesn't line up is only tested, for matches and slips alike.
 - **One slip away.** If one slip is all that rules a study out, it's a near miss that lists that slip. The exceptions are a record with no bands, and the color of a record's only band if none of its lettering was read. No study is both a match and a near miss. [src/correction.stet](src/correction.stet) says what each slip changes.

@@ -160,7 +160,7 @@ test "what a notation leaves out is given in words if it tells two birds apart" 
   lower = rows + `; write {LL}`
   expect match_in(lower, "UL: none; LL: red").text == "R (upper left: no bands)"
   expect match_in(lower, "LL: white with red letters A1").text
-    == `W(A1) (lower left: white with red lettering "A1")`
+    == `W(A1) (upper left: not seen; lower left: white with red lettering "A1")`
 }
 
 test "a description may have 1,000 bytes, and no more" {

@@ -323,8 +323,8 @@ fn view_notes(view: View, target: Study, position: Position, is_ambiguous: Bool)
   is_covered = if target.writes(position) {
     target.signs.can_express(view, palette) and not is_ambiguous
   } else {
-    // A bird with bands there would get the same notation as one that's bare.
-    view is :unseen or (view is :bare and palette.is_empty())
+    // A bird with bands there would get the same notation as one that's unseen or bare.
+    view is :unseen | :bare and not target.bands(position)
   }
 
   if is_covered { return [] }

@@ -135,9 +135,11 @@ test "any notation, layouts and sighting give the text that the model does" (see
 
 test "the drawn scenes reach each way of placing the legs, and rule some studies out" {
   var rng = random.new(1)
-  outcomes = List.filled_by(400, _ => model.expected(scenes.draw(edit rng)))
+  many = List.filled_by(800, _ => model.expected(scenes.draw(edit rng)))
+  expect many.count(outcome => outcome is some((_, []))) >= 5
+
+  outcomes = many[..400]
   expect 10 <= outcomes.count(outcome => outcome is none) <= 100
-  expect outcomes.count(outcome => outcome is some((_, []))) >= 5
   for words in ["right not given", "right inferred", "heights not given", "heights inferred"] {
     expect outcomes.count(
       outcome => outcome is some((_, notes)) and notes.any(note => note.contains(words))

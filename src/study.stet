@@ -1,5 +1,6 @@
 // A study's scheme and its notation.
 
+import ./doubt
 import ./marks { Mark }
 import ./notation
 import ./scheme { Layout, LegLayout, Slot }
@@ -56,6 +57,21 @@ pub fn Study.writes(self, position: Position) -> Bool {
   claim result == notation.has_field(self, position)
 
   @template.any(piece => piece.is_field_for(position))
+}
+
+// Whether any layout has a band in this position, even an optional one.
+pub fn Study.bands(self, position: Position) -> Bool {
+  claim result == not doubt.is_never_banded(position, self)
+
+  @layouts.any(layout => match position.side {
+    :left => has_slots(layout.left, position.extent)
+    :right => has_slots(layout.right, position.extent)
+  })
+}
+
+fn has_slots(leg: LegLayout, extent: Extent) -> Bool {
+  (extent is not :lower and not leg.upper.is_empty())
+    or (extent is not :upper and not leg.lower.is_empty())
 }
 
 // The marks that the study ever puts in this position.
