@@ -49,6 +49,22 @@ expect 1 examples/studies.txt 'left: not red' <<'END'
 Can't read "not" at byte 6: this isn't a known word; if it's a band's lettering, put it in quotes
 END
 
+expect 1 examples/studies.txt 'left: M, R with white letters A12' <<'END'
+Can't read "R" at byte 9: write "red" for a red band, or "right:" for the right leg
+END
+
+expect 1 examples/studies.txt 'No bands, on either leg' <<'END'
+Can't read "either" at byte 13: name each leg, or give this a sentence of its own, as in "Couldn't see either tibia"
+END
+
+expect 1 examples/studies.txt 'Below the knee the right leg had metal and the left had none' <<'END'
+Can't read "Below the knee" at byte 0: give each leg its own height, as in "lower right: metal; lower left: none", or its own sentence
+END
+
+expect 1 examples/studies.txt 'Lower legs in water, green flag A12 on the tibia' <<'END'
+Can't read "green" at byte 21: say which leg had the band, as in "upper left: red", "one leg: upper red" or "both legs: upper red"
+END
+
 expect 2 package.stet 'left: red' <<'END'
 package.stet:1: a table begins with "study NAME"
 END
