@@ -1,7 +1,7 @@
 # Notes
 
 ## Open questions
-None.
+- Should the misreadings under "Limits" in README.md be refused? Several break rule 1, 3 or 4, but the owner has asked for them to be listed as limits, so they're read as they were.
 
 ## Rules that must always hold
 1. **Unseen isn't bare.** A leg, or half of one, that I didn't see, or didn't speak of, is never written as having no bands. Nor is a place that I left blank.

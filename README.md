@@ -77,6 +77,10 @@ These rules could surprise a member:
 - Beside `Left leg - red`, a line such as `Right leg -` is refused, since it may have been left blank. Write `none` or `not seen`.
 - "I think" at the start of a sentence doubts all of it: each band is unsure, and "no bands" is "possibly no bands".
 - `red/blue or green/yellow` is refused, since it could be one pair or the other. A choice of colors between two other bands has to begin with "either".
+- `R with white letters A12` is refused, since its `R` could be red or right. `R:` and `R white A12` are the right leg.
+- `Couldn't see either tibia` and `no bands on either leg` are about both legs, but `metal on either leg` is one band.
+- `Below the knee the right leg had metal and the left had none` is refused, since the height may cover both legs. Give each its own.
+- `Lower legs in water, green flag on the tibia` is refused. Name the flag's leg, or write "one leg" or "both legs". Under the label `both legs:`, a band is on both.
 - A word outside the vocabulary is refused, since a skipped "not" would change the sighting. So pass the description of the bands, and not a whole post.
 - `left: red over blue` doesn't say that the rest of that leg was bare, so it fits a study that also puts a flag above the joint.
 - A lost or faded band rules its study out, so it's at best a near miss. A study that expects losses can mark those bands as optional.
@@ -109,6 +113,8 @@ The tables are one text, with a row on each line. A line that begins with `#` is
 | `unknown ?` | What stands in for anything that can't be written, and is then given in words. `?` by default |
 | `unseen NS`, `lettering (*)`, `unsure *?`, `either (*/*)` | How to write each of those, if the notation can. Otherwise it goes in words |
 
+If a layout bands a half that the template has no field for, that half is always given in words, as in `L:R (upper right: not seen)`.
+
 A table may give two birds the same notation, as the codes `G`, `Y` and `GY` do, or fields that touch. The words then tell them apart, as in `GY:M (lower left: gray; lower right: metal)`.
 
 ### Leaving out positions that have no bands
@@ -122,6 +128,36 @@ With these rows, a bird with no upper bands is `RW:W`, and not `-,RW:-,W`, in a 
 A part is a stretch of the template, copied exactly: one field, and perhaps some of the text just before or after it, as in `omit "; R {R}"`. It can't overlap an earlier row's part. Any other is refused at its line, as `bad_omit`. The rows may come before or after `write`.
 
 A position that wasn't seen keeps its part, as in `?,RW:W (upper left: not seen)`. If a notation doesn't show which part was left out, as `R,R,R` doesn't with `write {UL},{LL},{UR},{LR}` where red can go anywhere, every field is also given in words.
+
+## Limits
+These give no warning, so have the member confirm the record's words.
+
+A place that may not have been seen is recorded as having no bands:
+- In `Left leg: white A12. The partly hidden right leg had no bands.`, "partly hidden" goes to the left leg.
+- A second "other leg" goes back to the first leg, and takes its bands or its "none" there.
+- `Right leg -` is bare, unless a dash elsewhere leads to what was seen.
+- "Nothing" is bare in `right: nothing I saw`, and in the sentence after "I saw".
+- A height after a leg's bands is only that leg's, so all of the left is bare in `no bands on the left and metal on the right below the knee`.
+
+A band is misplaced or misread:
+- "One leg ... and one leg ..." is the same leg twice.
+- `R` is a red band in `Left: red/white, R flag`, in `Left: red/white, R ?` and in `lower L red/yellow, upper R flag`.
+- Once a height is named, a closing "above it" means above the joint, and `green above red below` has both bands on the tarsus.
+- "Other" is always the other leg, even in "the other color".
+- Of two colors before a word such as "code", the second is the lettering's, even in `black on white code A12` and `lime green with code A12`.
+- A word in capitals may become bands or lettering, as in `ORG` and `red FADED`.
+
+A doubt is lost, which can rule out the right study:
+- "I could only see" and "I only saw" make only the first leg's list partial, and a closing "Maybe more." only the last leg's.
+- `A12??` has five characters, and `A?3?` has four. `A1...` and `code A1, rest not seen` have just two, so write `A1*`.
+- The brackets hold lettering, and not a doubt, in `RW(?):M` and `red/white (??)`.
+
+In a table:
+- A remark after a row is part of its value, and `lettered IN BLACK` has two patterns.
+- A no-break space is part of a sign, so it can make `bare` and `unseen` look alike without being refused.
+- A CR alone doesn't end a line, so such a text may be read as no studies. A byte order mark is refused as a missing `study` row.
+- If `omit` rows name the whole template, a bird with no bands has an empty text.
+- Thousands of `band` rows in one study are slow. With 10,000, an ordinary post took under 1 s, but one of 996 bytes took about two minutes. List the codes as one row's patterns instead.
 
 ## What's proved and what's tested
 The proofs start from the record and the studies as they were read. Whether those match what was typed is only tested.
@@ -146,7 +182,7 @@ Proved of every call:
 - No description and no table makes the library panic, and every call ends. That doesn't limit how long it takes, and running out of memory still aborts the process, which is why `stet release` says that a call "may stop: uses the heap". `in_words` and the two advice functions check the struct that they're given at run time, so pass only one that the library made.
 
 Only tested:
-- That descriptions and tables are read correctly. That includes which leg and height each band or doubt goes to, the order of the bands in the record, that a leg nobody mentioned is unseen, that a place left blank is refused, how far "I think" reaches, which text an `omit` row names, and that a table with misleading signs or a bad `omit` row is refused.
+- That descriptions and tables are read correctly. That includes which leg and height each band or doubt goes to, the order of the bands in the record, that a leg nobody mentioned is unseen, that a place left blank is refused, how far "I think", "either" and a height reach, whether `R` is red or right, that a band is recorded only once, which text an `omit` row names, and that a table with misleading signs or a bad `omit` row is refused.
 - That the words themselves are right. Generated records are put into words and read back.
 - That an inferred side or height is the only one that the scheme allows.
 - That two of a study's birds never get the same text when each is described in full, and that no bird of a sample study then gets words. [src/twins.tests](src/twins.tests) draws tables with confusable codes, signs and `omit` rows, and compares all their birds.
