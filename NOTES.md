@@ -1,9 +1,8 @@
 # Notes
 
-## Open questions
-- Should the misreadings under "Limits" in README.md be refused? Several break rule 1, 3 or 4, but the owner has asked for them to be listed as limits, so they're read as they were.
-
 ## Rules that must always hold
+The misreadings under ["Limits" in README.md](README.md#limits) are the known exceptions to these rules. The owner has decided that they stay as they are.
+
 1. **Unseen isn't bare.** A leg, or half of one, that I didn't see, or didn't speak of, is never written as having no bands. Nor is a place that I left blank.
 2. **Order.** My bands keep their top-to-bottom order in the record and in every study's notation.
 3. **Ruled out by evidence.** If what I said is true of a study's bird, that study is listed, however little I saw.
@@ -19,40 +18,45 @@
 13. **Unseen is said.** If I didn't see a place that a study bands, that study's text says so, by its sign or in words.
 
 ## Other rules
-- "No bands seen", and "nothing" or "no bands" after "saw" or "could only see" in the same sentence, mean unseen. A sentence ends at `.` or `!`, or before a line that has a colon. "Maybe none" is matched and written as unseen, with words.
-- Where a place wasn't seen, or had no bands, "either" leg, tibia or tarsus means both. It's refused if a comma or a line break cuts it off from those words, or if the clause is already about one leg. Beside a band, it names no leg.
-- A dash after a leg's name is a heading, and not "no bands", if the next line or sentence begins with a height. Any other dash that could head a later clause about the same place, as in "lower legs - left red", is refused.
-- Where a dash leads from any place to what's there, a place with only a dash after it is refused. A heading's dash counts as leading, and `:-` counts as a dash. "Right: -" and "right - -" still mean no bands.
-- Bands that are listed for a height are all that's there, unless the member says "at least", "maybe more" or the like. "Red, maybe more above the knee" is refused, since the height may not be the red band's.
+These add to what SPEC.md and README.md say.
+
+### What was seen
+- A sentence ends at `.` or `!`, or before a line that has a colon.
+- "No bands seen" means unseen. So does "nothing" or "no bands" after "saw" or "could only see" in the same sentence.
+- "Maybe none" is matched and written as unseen, with words.
+- Bands that are listed for a height are all that's there, unless the member says "at least", "maybe more" or the like.
 - A band that the member is unsure of may be any band, or none. `?` doubts the band or the initials before it. "Maybe" doubts the rest of its list, or at the end, all of it.
-- "I think" doubts all of a sentence only as its very first words, and may then come before a place. After "but", a semicolon, or a line break that doesn't end the sentence, it's like "maybe". At the start, it's refused just before a comma or a stop, where it may be about the sentence before.
-- In the compact form, a `?` that begins a list is a band whose color wasn't made out. One straight after a band is refused, even if the band ends with lettering, as in `Gf(A1)?`.
-- A word or a place in brackets, as in `W(faded)` or `W(L)`, is never lettering. Lettering in quotes always is.
-- Capitals after a band that could be lettering or a small word, as in `Gf AN`, are refused.
-- Lettering whose only `?` is at its end, as in "A12?", fits any pattern, since all of it may be in doubt. Lettering is ASCII, and is recorded in capitals.
+- In the compact form, a `?` that begins a list is a band whose color wasn't made out.
+
+### Legs and heights
+- A lone list of bands with no leg is on one leg, and the other is unseen.
+- A height with no leg is of the last leg that was named. Bands there are refused if the other leg lacks just that height too, unless they're under a label such as "right:".
+- Bands with no leg go on both legs only in a list that "both legs" or "each leg" began. That takes a label, a band or "had" after those words, and then the same sentence or a label such as "lower:".
+- "Red, maybe more above the knee" and "red, rest hidden on both legs" are refused, since the place may not be the red band's.
+- A dash after a leg's name is a heading, and not "no bands", if the next line or sentence begins with a height. Any other dash that could head a later clause about the same place, as in "lower legs - left red", is refused.
+
+### Bands and lettering
+- A slash means "over", and never "or". So does a comma between bands, but it's refused where both parts could be about one band, as in "blue, maybe green" or "a flag, green". "Red and blue" gives no order, and is refused.
+- A choice of shades, as in "light or dark blue", or of the lettering's color, needs no "either".
 - `B` is blue or black, `P` is pink or purple, `G` is green, `K` is black and `LL` is lower left. A description is never read by a study's own codes.
-- Where `L` names the left leg, an `R` that could be red or right, as in "L metal, R flag", is refused.
-- A lone `R` before a color is the right leg, unless that color could be the lettering's, as in "R white code A12" or "R with white A12". Then it's refused. "R white A12" and "R white with code A12" are the right leg.
-- A slash means "over", and never "or". "Red and blue" gives no order, and is refused.
-- A comma between bands means "over". It's refused where both parts could be about one band, as in "blue, maybe green" or "a flag, green".
-- "Or" is a choice of one band's color. It's refused for a band with others both above and below it, unless that band begins with "either". A choice of shades, as in "light or dark blue", or of the lettering's color, needs no "either".
 - "Blue" and "green" fit either shade. The shade of any other color is dropped.
 - "Ring" rules out a flag, and "band" doesn't. If a band could be either, it's written as the ring, with words.
-- A height with no leg is of the last leg that was named. Bands there are refused if the other leg lacks just that height too, unless they're under a label such as "right:".
-- After a clause about both legs, bands with a height but no leg are refused, unless they go on with a list that "both legs" or "each leg" began. That takes a label, a band or "had" after those words, and then the same sentence or a label such as "lower:". "Red, rest hidden on both legs" is refused too.
-- A height that opens a sentence, or comes before a leg's name, may cover the rest of that sentence. So it's refused if the other leg follows with no height, unless that leg is unseen or has a half described elsewhere. A label such as "lower right", "lower red" or "tarsus:" covers only its own place.
-- A lone list of bands with no leg is on one leg, and the other is unseen.
-- A side or a height that wasn't given is filled in only for a match, if the study's scheme leaves one choice, and the words then say so. Otherwise those fields get the `unknown` sign, and the bands go in words.
-- A band is written only with codes that the study uses in that position. A color that wasn't made out is never filled in.
-- Bands whose doubts or lettering would spell the `bare` or the `unseen` sign get the `unknown` sign, with words.
-- If a notation could be split into the study's fields, codes and signs in two ways, every field is also given in words. That takes no account of how many bands the layouts have, and it's enough that the notation's start does. So the words may be to spare.
-- So too if a notation could be read with different `omit` parts left out, and then the fields that were left out get words as well. In a study with an `omit` row, spaces at either end of a notation, or several in place of one, don't tell two readings apart.
-- An `omit` part is left out just where its field would have had the `bare` sign. So it's written for "maybe none", for the other half of a leg whose heights were inferred, and whenever the sides stay unknown.
+- A word or a place in brackets, as in `W(faded)` or `W(L)`, is never lettering, and what's in quotes always is. Capitals after a band that could be lettering or a small word, as in `Gf AN`, are refused.
+- Lettering is ASCII, and is recorded in capitals. If its only `?` is at its end, as in "A12?", it fits any pattern, since all of it may be in doubt.
+
+### Writing a notation
+- A side or a height that wasn't given is filled in if a matching study's scheme leaves one choice.
+- A color that wasn't made out is never filled in.
+- Every field, even one that's left out, is also given in words if the notation could be split into the study's fields, codes and signs in two ways. That takes no account of how many bands the layouts have, and it's enough that the notation's start does, so the words may be to spare. In a study with an `omit` row, spaces at either end of a notation, or several in place of one, don't tell two readings apart.
 - A field for a whole leg gets words for the heights that were given, if a layout has the same bands at other heights. So a near miss whose bands are only at the wrong heights always gets them.
 - A band gets words if another kind of band has its code, and they differ only in something that isn't written, such as the color of the lettering. A metal band with no lettering gets none.
-- A table is refused if its `unseen` or `unknown` sign is blank or the same as `bare`, or if one of those three spells a list of its codes, as `bare RW` does with the codes `R` and `W`.
-- A table is refused if `unsure` or `either` adds nothing to show the doubt, or turns one of its codes into other codes, as `unsure *f` does with `G` and `Gf`.
-- A table is refused if `bare` is blank and its template has only spaces, or nothing, between two fields, whatever its `omit` rows.
+
+### Tables that are refused
+- Its `unseen` or `unknown` sign is blank or the same as `bare`, or one of those three spells a list of its codes, as `bare RW` does with the codes `R` and `W`.
+- Its `unsure` or `either` adds nothing to show the doubt, or turns one of its codes into other codes, as `unsure *f` does with `G` and `Gf`.
+- Its `bare` is blank and its template has only spaces, or nothing, between two fields, whatever its `omit` rows.
+
+### Near misses
 - A near miss whose sides weren't given has the `unknown` sign in every field, even if its two legs are alike.
 - Lettering that's all `?` and `*`, as in `purple "???"`, wasn't read, so it doesn't allow a color slip on a record's only band. An unsure band counts as one of a record's bands.
 - A color slip names only the kinds of band that could be at that very spot. A study's "green" isn't named where only its "dark green" goes.

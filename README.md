@@ -74,18 +74,18 @@ A report's `near_misses` are in the order of the tables, whether or not there ar
 Separate positions with `;` or `,`. [src/vocabulary.stet](src/vocabulary.stet) has every word.
 
 These rules could surprise a member:
-- Beside `Left leg - red`, a line such as `Right leg -` is refused, since it may have been left blank. Write `none` or `not seen`.
-- "I think" at the start of a sentence doubts all of it: each band is unsure, and "no bands" is "possibly no bands".
+- Beside `Left leg - red`, a line such as `Right leg -` is refused, since it may have been left blank. Write `none` or `not seen`. That goes for any description in which a dash leads from a place or a heading to what's there, and for `Right leg:-` too. `Right: -` and `right - -` still mean no bands.
+- "I think" at the start of a sentence doubts all of it: each band is unsure, and "no bands" is "possibly no bands". It may then come before a place, but is refused just before a comma or a stop, where it may be about the sentence before. Later in a sentence, even after "but" or a semicolon, it's like "maybe".
 - `red/blue or green/yellow` is refused, since it could be one pair or the other. A choice of colors between two other bands has to begin with "either".
-- `R with white letters A12` is refused, since its `R` could be red or right. `R:` and `R white A12` are the right leg.
-- `Couldn't see either tibia` and `no bands on either leg` are about both legs, but `metal on either leg` is one band.
-- `Below the knee the right leg had metal and the left had none` is refused, since the height may cover both legs. Give each its own.
+- `R:`, `R white A12` and `R white with code A12` are the right leg. A lone `R` is refused where it could also be red. That's before a color that could be the lettering's, as in `R white code A12` and `R with white A12`, or where `L` names the left leg, as in `L metal, R flag`.
+- `Couldn't see either tibia` and `no bands on either leg` are about both legs, but `metal on either leg` is one band. "Either leg" is refused if a comma or a line break cuts it off from "couldn't see" or "no bands", or if its clause is already about one leg.
+- `Below the knee the right leg had metal and the left had none` is refused, since the height may cover both legs. Give each its own. That goes for any height that opens a sentence or comes before a leg's name, unless the second leg is unseen or has a half described elsewhere. A label such as `lower right`, `lower red` or `tarsus:` covers only its own place.
 - `Lower legs in water, green flag on the tibia` is refused. Name the flag's leg, or write "one leg" or "both legs". Under the label `both legs:`, a band is on both.
 - A word outside the vocabulary is refused, since a skipped "not" would change the sighting. So pass the description of the bands, and not a whole post.
 - `left: red over blue` doesn't say that the rest of that leg was bare, so it fits a study that also puts a flag above the joint.
 - A lost or faded band rules its study out, so it's at best a near miss. A study that expects losses can mark those bands as optional.
 - Two-color bands, neck collars and notations that read from the foot up aren't supported. `red/white` is always two bands.
-- In the compact form each capital is a band, so `GY:BK` has four. `RW?:M` is refused, since its `?` could be a doubt or a third band.
+- In the compact form each capital is a band, so `GY:BK` has four. A `?` straight after a band, as in `RW?:M` or `M:Gf(A1)?`, is refused, since it could be a doubt or one more band.
 - Once a height is named, a last "above" or "below" means the joint. So `left tarsus: red, white above` has white on the tibia.
 
 ## A study's table
