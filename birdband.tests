@@ -500,3 +500,46 @@ test "a near miss has words for an unseen half that the study bands but doesn't 
     == "L(A12):- (upper right: not seen; near miss: lower right may be missing a band, "
       + "or right leg may have upper and lower swapped)"
 }
+
+test "a match says what wasn't seen before it says what was inferred" {
+  expect knot_match("one leg: lime A12; other leg: red")
+    == "L(A12):R (upper right: not seen; left and right inferred from the study's scheme; "
+      + "heights inferred from the study's scheme)"
+}
+
+test "a half with no field keeps its words beside an unseen sign or an omitted part" {
+  studies = Studies.read(knots + "\nunseen NS\nomit :\{LR}")
+  expect studies.report("LL: lime A12").matches[0].text == "L(A12):NS (upper right: not seen)"
+  expect studies.report("LL: lime A12; LR: none").near_misses[0].written.text
+    == "L(A12) (upper right: not seen; near miss: lower right may be missing a band, "
+      + "or right leg may have upper and lower swapped)"
+}
+
+test "\"either tarsus\" that wasn't seen leaves both legs' bands above the joint" {
+  text = "Left: red. Right: metal. Couldn't see either tarsus."
+  expect in_words(read_sighting(text))
+    == "left leg: upper red, lower not seen; right leg: upper metal, lower not seen"
+  expect names_for(text) == "Godwits"
+  expect written("Godwits", text)
+    == "R: M//#, L: R//# (lower left: not seen; lower right: not seen)"
+}
+
+test "\"I think\" and \"saw\" reach both legs through \"either\"" {
+  doubted = "I think no bands on either leg"
+  expect in_words(read_sighting(doubted))
+    == "left leg: possibly no bands; right leg: possibly no bands"
+  expect names_for(doubted) == "Plovers Sparrows Godwits Gulls"
+
+  unseen = "I saw no bands on either tibia. Lower left: red/white; lower right: metal"
+  expect in_words(read_sighting(unseen))
+    == "left leg: upper not seen, lower red over white; right leg: upper not seen, lower metal"
+}
+
+test "a less common word or sign is read as the usual one is" {
+  text = "left = yellow inscribed 2AB4; right = aluminium"
+  expect names_for(text) == "Gulls"
+  expect written("Gulls", text) == "L Y[2AB4]; R M"
+  expect in_words(read_sighting("LL: aluminium beneath violet; LR: unbanded"))
+    == "left leg: upper not seen, lower purple over metal; "
+      + "right leg: upper not seen, lower no bands"
+}

@@ -749,3 +749,51 @@ test "a band under \"both legs\" is on both" {
   )
   expect reworded(text) == "left leg: upper {upper}, lower red; right leg: upper {upper}, lower red"
 }
+
+test "what each leg \"has\" is on both, until the sentence takes a new subject" {
+  expect reworded("Each leg has no bands on the tibia and red on the tarsus")
+    == "left leg: upper no bands, lower red; right leg: upper no bands, lower red"
+
+  subject = each("the bird", "it")
+  text = "Both legs had no bands below the knee, but {subject} had a green flag on the tibia"
+  expect refusal(text) == "one_or_both at 'green'"
+}
+
+test "a height covers no leg in a later sentence" {
+  expect reworded("Below the knee the right leg had metal! The left had no bands")
+    == "left leg: no bands; right leg: upper not seen, lower metal"
+}
+
+test "an unknown word is blamed before a leg that's described twice, and that before a blank" {
+  expect read("left: red; left: blue; right: faded") fails Unreadable {
+    reason: :unknown_word,
+    start: 30,
+    end: 35,
+  }
+
+  expect read("left - red; left - blue; right -") fails Unreadable {
+    reason: :described_twice,
+    start: 12,
+    end: 16,
+  }
+}
+
+test "a mistyped phrase is still read, but has no effect on the words around it" {
+  (text, same) = each(
+    ("I think' red on left, none on right", "maybe red on left, none on right"),
+    ("could only  see red on left, none on right", "at least red on left, none on right"),
+    ("I s'aw none on left", "none on left"),
+    ("I saw' none on left", "I saw none on left"),
+    ("I saw n'one on left", "I saw bare on left"),
+    ("none on eithe'r leg", "none on the leg"),
+    ("red/eithe'r blue or green/red", "red/either blue or green/red"),
+    ("none either tibia'", "none on the tibia"),
+    ("both legs had red tibia, I saw' blue tarsus", "both legs had red tibia, blue tarsus"),
+  )
+  expect read(text) == read(same)
+}
+
+test "lettering that spells \"saw\" counts as that word" {
+  expect reworded("left: white {each("'saw'", "SAW1")}; right: none")
+    .ends_with("right leg: not seen")
+}
