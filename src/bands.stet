@@ -21,10 +21,11 @@ pub fn read_view(edit input: Reader, commas_join: Bool) -> View {
 }
 
 pub fn accept_partial_after(edit input: Reader) -> Bool {
-  is_set_off = input.is_break() and input.peek(1) is :partial_after
+  is_set_off = input.is_break() and input.peek(1) is :partial_after(_)
   if is_set_off { input.skip() }
   ambiguous = input.refusal(:ambiguous)
-  if not input.accept(:partial_after) { return false }
+  if input.peek() is not :partial_after(_) { return false }
+  input.skip()
 
   // In "red, maybe more above the knee", the height may not be the red band's.
   if ends_with_height(input) { fail ambiguous }
@@ -40,7 +41,7 @@ pub fn accept_partial_after(edit input: Reader) -> Bool {
 // Whether all that's left of the clause is a place that has a height.
 fn ends_with_height(input: Reader) -> Bool {
   size = input.rest.find_where(
-    token => token.meaning is not :side(_) | :height(_) | :position(_, _)
+    token => token.meaning is not :side(_) | :height(_, _) | :position(_, _)
   ) else input.rest.size
   input.is_break(size) and input.rest[..size].any(token => token.meaning is not :side(_))
 }
@@ -79,7 +80,7 @@ fn read_bands(edit input: Reader, commas_join: Bool) -> Bands {
   loop {
     decreases input.rest.size
 
-    has_either = input.accept(:either)
+    has_either = input.accept(:either_color)
     if input.accept(:hedge) { is_hedged = true }
     if not has_either and peek_choice(input, bands.size) is some(choice) { choices.push(choice) }
 
@@ -140,13 +141,13 @@ fn as_guesses(bands: [Band]) -> List<Band> { bands.map(band => Band { ..band, is
 fn continues_list(input: Reader) -> Bool {
   for ahead in 1..input.rest.size {
     if input.is_break(ahead) { break }
-    if input.peek(ahead) is :side(_) | :height(_) | :position(_, _) { return false }
+    if input.peek(ahead) is :side(_) | :height(_, _) | :position(_, _) { return false }
   }
 
   var after = copy input
   after.skip()
   _ = after.accept(:hedge)
-  not after.is_break() and after.peek() is not :partial_after
+  not after.is_break() and after.peek() is not :partial_after(_)
 }
 
 // Whether what follows the comma that's next could be more about the band before it. Each of

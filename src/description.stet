@@ -85,7 +85,7 @@ fn find_shared_heights(edit clauses: [Clause]) {
     if opens_sentence { shared = none }
     clause.shared_height = shared
 
-    is_loose = clause.first.meaning is :height(_) and not clause.has_height_label
+    is_loose = clause.first.meaning is :height(_, _) and not clause.has_height_label
     if is_loose and (opens_sentence or clause.place.side is not none) { shared = clause.first }
   }
 }
@@ -124,7 +124,7 @@ fn read_clause(edit input: Reader, first: Token) -> Clause {
   is_labeled = place != Place {}
   may_be_heading = is_labeled and input.peek() is :dash and input.peek(1) is not :comma
   sentence_start = input.rest.first()?.sentence_start
-  is_after_had = input.rest.first()?.is_after(["had", "has"]) == true
+  is_after_had = input.rest.first()?.is_after(:had) == true
   var view = bands.read_view(edit input, commas_join: is_labeled)
 
   // In "L red R metal", a new label ends the clause.
@@ -163,15 +163,15 @@ fn starts_with_height_label(input: Reader) -> Bool {
   var ahead = copy input
   if ahead.peek() is :side(_) { ahead.skip() }
   [height, next, ..] = ahead.rest else return false
-  is_adjective = height.spelling is "upper" | "lower" and next.skipped.is_empty()
-  height.meaning is :height(_) and (is_adjective or next.meaning is :colon | :dash)
+  is_adjective = height.meaning is :height(_, :adjective) and next.skipped.is_empty()
+  height.meaning is :height(_, _) and (is_adjective or next.meaning is :colon | :dash)
 }
 
 // Takes the next token if it gives a part of the place that's still missing.
 fn accept_place_word(edit input: Reader, edit place: Place) -> Bool {
   match input.peek() {
     :side(side) if place.side is none => place.side = side
-    :height(height) if place.height is none => place.height = height
+    :height(height, _) if place.height is none => place.height = height
     :position(side, height) if place == Place {} => place = Place { side, height }
     else => return false
   }
@@ -202,7 +202,7 @@ fn skip_label_sign(edit input: Reader, place: Place) -> Bool {
     true
   } else if has_colon {
     // "Left leg:" may head a line for each height.
-    if input.peek(1) is :height(_) { _ = input.accept(:stop) }
+    if input.peek() is :stop(_) and input.peek(1) is :height(_, _) { input.skip() }
     false
   } else {
     not bands.is_last_of_view(input) and input.accept(:dash)
@@ -212,8 +212,8 @@ fn skip_label_sign(edit input: Reader, place: Place) -> Bool {
 // In "Left leg -", above a line such as "upper: hidden", the dash doesn't say that the leg is bare.
 fn is_heading_dash(input: Reader) -> Bool {
   input.peek() is :dash
-    and input.peek(1) is :stop
-    and input.peek(2) is :height(_)
+    and input.peek(1) is :stop(_)
+    and input.peek(2) is :height(_, _)
     and input.peek(3) is not :side(_)
 }
 
@@ -264,7 +264,7 @@ fn Clause.gives_both_legs(self, later: Clause) -> Bool {
   if later.has_height_label { return begins_list or @has_height_label }
   begins_list
     and later.sentence_start == @sentence_start
-    and (@opens_leg or not later.first.is_after(["saw", "it", "bird"]))
+    and (@opens_leg or not (later.first.is_after(:saw) or later.first.is_after(:bird)))
 }
 
 fn leg_of(clause: Clause, previous: Side?, is_alone: Bool) -> Side {

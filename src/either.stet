@@ -23,10 +23,10 @@ pub fn with_sides(found: [Token], skipped_last: [Token]) -> List<Token> {
 
 // It has to be of the legs, which it isn't in "no bands on the tibia either".
 fn find_either_leg(skipped: [Token], next: [Token]) -> Token? {
-  at = try skipped.find_where(word => word.spelling == "either")
+  at = try skipped.find_where(word => word.meaning is :filler(:either))
   after = skipped.get(at + 1) else next.first()
-  is_of_legs = skipped.get(at - 1)?.spelling == "on"
-    or after?.spelling is some("leg" | "tibia" | "tarsus" | "upper" | "lower")
+  is_of_legs = skipped.get(at - 1)?.meaning is some(:filler(:on))
+    or after?.meaning is some(:filler(:leg) | :height(_, :adjective | :noun))
   if is_of_legs { skipped[at] } else { none }
 }
 
@@ -47,14 +47,19 @@ fn is_about_no_bands(before: [Token], after: [Token]) -> Bool {
     or after.first_where(is_of_view)?.meaning is some(:bare | :unseen)
 }
 
-fn is_break(token: Token) -> Bool { token.meaning is :comma | :stop }
+fn is_break(token: Token) -> Bool { token.meaning.is_break() }
 
 fn is_of_view(token: Token) -> Bool {
-  token.meaning is not :side(_) | :height(_) | :position(_, _) | :hedge | :colon | :comma | :stop
+  token.meaning is not :side(_)
+    | :height(_, _)
+    | :position(_, _)
+    | :hedge
+    | :colon
+    | :comma
+    | :stop(_)
 }
 
 // "Rest hidden" is about what wasn't seen, and "maybe more" is about bands.
 fn is_bandless(token: Token) -> Bool {
-  token.meaning is :bare | :unseen | :question_mark | :dash
-    or (token.meaning is :partial_after and not token.spelling.ends_with("more"))
+  token.meaning is :bare | :unseen | :question_mark | :dash | :partial_after(:rest_hidden)
 }

@@ -8,7 +8,7 @@ pub data Reader { rest: [Token], text_size: Size }
 
 pub fn Reader.peek(self, ahead: Int = 0) -> Meaning { @rest.get(ahead)?.meaning else :end }
 
-pub fn Reader.is_break(self, ahead: Int = 0) -> Bool { @peek(ahead) is :comma | :stop | :end }
+pub fn Reader.is_break(self, ahead: Int = 0) -> Bool { @peek(ahead).is_break() }
 
 pub fn Reader.skip(edit self, count: Size = 1) { @rest = @rest[min(count, @rest.size)..] }
 

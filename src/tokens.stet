@@ -3,7 +3,7 @@
 
 import ./either
 import ./unreadable { Reason, Unreadable }
-import ./vocabulary { Meaning }
+import ./vocabulary { Filler, Meaning }
 
 pub data Token {
   meaning: Meaning,
@@ -12,8 +12,6 @@ pub data Token {
   sentence_start: Size = 0,
   // Its sentence begins with "I think".
   is_doubted: Bool = false,
-  // In lower case.
-  spelling: Text = "",
   // The filler words just before it.
   skipped: List<Token> = [],
 }
@@ -22,9 +20,9 @@ pub fn Token.refusal(self, reason: Reason) -> Unreadable {
   Unreadable { reason, start: @start, end: @end }
 }
 
-// Whether one of these filler words was skipped just before it.
-pub fn Token.is_after(self, words: [Text]) -> Bool {
-  @skipped.any(word => words.has(word.spelling))
+// Whether this filler word was skipped just before it.
+pub fn Token.is_after(self, filler: Filler) -> Bool {
+  @skipped.any(word => word.meaning == :filler(filler))
 }
 
 // What's been read of the current sentence.
@@ -50,31 +48,33 @@ pub fn split(text: [u8]) -> List<Token> fails Unreadable {
     }
 
     at = token.end
-    spelling = text[token.start..token.end].utf8_lossy().lower_ascii()
-    token.spelling = spelling
+    if token.meaning is :space { continue }
 
-    is_opener = not sentence.has_begun and token.meaning is :hedge and spelling.ends_with("think")
+    is_opener = not sentence.has_begun and token.meaning is :i_think
     if is_opener { sentence.is_doubted = true }
-    if starts_word(spelling) or token.meaning is not :filler | :stop { sentence.has_begun = true }
+    if token.meaning is not :stop(:pause) { sentence.has_begun = true }
     token.sentence_start = sentence.start
     token.is_doubted = sentence.is_doubted
 
     // "I saw red on the left, and nothing on the right" doesn't say that the right leg was in view.
-    if spelling.contains("saw") or spelling.ends_with("only see") { sentence.is_after_saw = true }
-    if ends_sentence(spelling, text[at..]) { sentence = Sentence { start: at } }
-    if sentence.is_after_saw and token.meaning is :bare and spelling.starts_with("no") {
-      token.meaning = :unseen
-    }
+    if speaks_of_seeing(token) { sentence.is_after_saw = true }
+    if token.meaning is :stop(:full_stop) { sentence = Sentence { start: at } }
 
     // Inside a list, "either" shows that a choice is of one band's color. Any other is skipped,
     // unless it turns out to mean both legs.
-    if token.meaning is :either
-        and found.last()?.meaning is not some(:over | :under | :relative(_)) {
-      token.meaning = :filler
+    is_in_list = found.last()?.meaning is some(:over | :under | :relative(_))
+    match token.meaning {
+      :i_think => token.meaning = :hedge
+      :only_saw => token.meaning = :partial_before
+      :nothing => token.meaning = if sentence.is_after_saw { :unseen } else { :bare }
+      :either | :mistyped_either if is_in_list => token.meaning = :either_color
+      :either => token.meaning = :filler(:either)
+      :mistyped_either => token.meaning = :filler(:other)
+      else => {}
     }
 
-    if token.meaning is :filler {
-      if starts_word(spelling) { skipped.push(token) }
+    if token.meaning is :filler(_) {
+      skipped.push(token)
       continue
     }
 
@@ -82,7 +82,10 @@ pub fn split(text: [u8]) -> List<Token> fails Unreadable {
 
     // An opening "I think" has passed its doubt on, so it makes way for a place. It stays before a
     // break, where it may be about the sentence before, and before a "?", which it makes a band.
-    if is_after_opener and token.meaning is not :comma | :stop | :question_mark { _ = found.pop() }
+    if is_after_opener and token.meaning is not :comma | :stop(_) | :question_mark {
+      _ = found.pop()
+    }
+
     is_after_opener = is_opener
     found.push(token)
   }
@@ -91,9 +94,10 @@ pub fn split(text: [u8]) -> List<Token> fails Unreadable {
   either.with_sides(found, skipped)
 }
 
-// A sentence may be wrapped, so a line break only ends one before a line such as "right: none".
-fn ends_sentence(sign: [u8], rest: [u8]) -> Bool {
-  sign == "." or sign == "!" or (sign == "\n" and rest.cut('\n').0.has(':'))
+// Lettering that spells the word counts too, as "Limits" in README.md says.
+fn speaks_of_seeing(word: Token) -> Bool {
+  word.meaning is :only_saw | :filler(:saw | :mistyped_saw)
+    or (word.meaning is :reading(lettering) and lettering.contains("SAW"))
 }
 
 // Settles whether "R" is red or right, and whether "above" and "below" refer to the joint.
@@ -103,11 +107,11 @@ fn resolve_by_context(edit found: [Token]) {
   for at in 0..found.size {
     next = found.get(at + 1)?.meaning else :end
     match found[at].meaning {
-      :height(_) => has_named_height = true
+      :height(_, _) => has_named_height = true
       :relative(height) => {
-        is_height = next is :colon or (has_named_height and next is :comma | :stop | :end)
+        is_height = next is :colon or (has_named_height and next.is_break())
         found[at].meaning = if is_height {
-          :height(height)
+          :height(height, :aside)
         } else if height is :upper {
           :over
         } else {
@@ -117,9 +121,9 @@ fn resolve_by_context(edit found: [Token]) {
       :colors([:red]) if found[at].is_one_byte() => {
         is_before_view = next is :shade(_) | :bare | :unseen
           or (next is :colors(_) and found.get(at + 1)?.is_one_byte() == false)
-        may_start_clause =
-          found.get(at - 1)?.meaning is some(:comma | :stop | :colors(_) | :initials(_) | :shape(_))
-        is_whole_band = next is :over | :under | :relative(_) | :comma | :stop | :end
+        may_start_clause = found.get(at - 1)?.meaning
+          is some(:comma | :stop(_) | :colors(_) | :initials(_) | :shape(_))
+        is_whole_band = next is :over | :under | :relative(_) | :comma | :stop(_) | :end
         if is_before_view and may_be_colored_lettering(found[at + 1..]) {
           fail found[at].refusal(:red_or_right)
         } else if next is :colon or is_before_view {
@@ -143,8 +147,8 @@ fn may_be_colored_lettering(rest: [Token]) -> Bool {
       :colors(_) if not has_color => has_color = true
       :alternative => has_color = false
       :shade(_) | :dash | :question_mark | :hedge => {}
-      :lettering => return not token.is_after(["with"])
-      :reading(_) | :unread => return rest[0].is_after(["with"])
+      :lettering => return not token.is_after(:along_with)
+      :reading(_) | :unread => return rest[0].is_after(:along_with)
       else => return false
     }
   }
@@ -176,7 +180,7 @@ fn read_word(text: [u8], start: Size, earlier: [Token], is_all_capitals: Bool) -
   require start < text.size
   claim if succeeds { result.start == start and start < result.end <= text.size }
 
-  previous = earlier.last()?.meaning else :stop
+  previous = earlier.last()?.meaning else :end
   end = word_end(text, start)
   word = text[start..end]
   phrase = longest_phrase(text, start)
@@ -197,7 +201,7 @@ fn read_word(text: [u8], start: Size, earlier: [Token], is_all_capitals: Bool) -
   if phrase is some(known) {
     // In "white IT" and "white code LR", the capitals may be lettering and not words.
     may_be_lettering =
-      previous is :lettering or (known.meaning is :filler and previous is :colors(_) | :shape(_))
+      previous is :lettering or (known.meaning is :filler(_) and previous is :colors(_) | :shape(_))
     if may_be_lettering and not has_lower_case(word) and not is_all_capitals {
       fail known.refusal(:ambiguous)
     }
@@ -222,7 +226,9 @@ fn is_stray_code(text: [u8], token: Token, earlier: [Token]) -> Bool {
   require token.start <= token.end <= text.size
 
   word = text[token.start..token.end]
-  if token.meaning is not :filler | :stop or word.size > 3 or has_lower_case(word) { return false }
+  if token.meaning is not :filler(_) | :stop(_) or word.size > 3 or has_lower_case(word) {
+    return false
+  }
 
   band = earlier.last_items(2).last_where(other => other.meaning is not :comma | :colon)
     else return false
@@ -240,7 +246,7 @@ fn ends_band(text: [u8]) -> Bool {
   rest = text[text.skip(0, blanks)..]
   (sign, _) = rest.decode_char(0) else return true
   next = vocabulary.meaning_of_sign(sign) else longest_phrase(rest, 0)?.meaning
-  next is some(:stop | :comma | :question_mark | :over | :under | :relative(_))
+  next is some(:stop(_) | :comma | :question_mark | :over | :under | :relative(_))
 }
 
 const blanks = ascii_set(" \t\r")
@@ -261,7 +267,10 @@ fn longest_phrase(text: [u8], start: Size) -> Token? {
       phrase += text[at..end].utf8_lossy().lower_ascii()
     }
 
-    if vocabulary.meaning_of(phrase) is some(meaning) { longest = Token { meaning, start, end } }
+    if vocabulary.meaning_of(phrase, typed: text[start..end]) is some(meaning) {
+      longest = Token { meaning, start, end }
+    }
+
     phrase += " "
     at = text.skip(end, " ")
   }
@@ -277,6 +286,11 @@ fn read_sign(text: [u8], start: Size) -> Token {
     else fail Unreadable { reason: :unknown_word, start, end: start + 1 }
   end = if sign == '?' { text.skip(start + 1, "?") } else { start + size }
   if closer_of(sign) is some(closer) { return read_enclosed(text, start, end, closer) }
+
+  // A sentence may be wrapped, so a line break only ends one before a line such as "right: none".
+  if sign == '\n' and text[end..].cut('\n').0.has(':') {
+    return Token { meaning: :stop(:full_stop), start, end }
+  }
 
   meaning = vocabulary.meaning_of_sign(sign)
     else fail Unreadable { reason: :unknown_word, start, end }
@@ -306,7 +320,7 @@ fn read_enclosed(text: [u8], start: Size, inside_start: Size, closer: Str) -> To
     remark = inside.utf8_lossy().lower_ascii()
     if remark is "?" | "unsure" { return Token { meaning: :question_mark, start, end } }
 
-    if has_lower_case(inside) and vocabulary.place_phrase(remark) is some(meaning) {
+    if has_lower_case(inside) and vocabulary.place_in_brackets(remark) is some(meaning) {
       return Token { meaning, start, end }
     }
 

@@ -4,9 +4,9 @@ fn meanings(text: [u8]) -> List<Meaning> { split(text).map(token => token.meanin
 
 test meanings {
   "a Red ring on the left"     => [:colors([:red]), :shape(:ring), :side(:left)]
-  "above, above the knee"      => [:over, :comma, :height(:upper)]
-  "above the knee, below"      => [:height(:upper), :comma, :height(:lower)]
-  "no bands; no bands seen"    => [:bare, :stop, :unseen]
+  "above, above the knee"      => [:over, :comma, :height(:upper, :aside)]
+  "above the knee, below"      => [:height(:upper, :aside), :comma, :height(:lower, :aside)]
+  "no bands; no bands seen"    => [:bare, :stop(:pause), :unseen]
   "couldn't see, couldn’t see" => [:unseen, :comma, :unseen]
   "B??"                        => [:colors([:blue, :black]), :question_mark]
   "BLUE OR GREEN"              => [:colors([:blue]), :alternative, :colors([:green])]

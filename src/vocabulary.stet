@@ -1,4 +1,5 @@
-// The words and signs that a description may use.
+// The words and signs that a description may use. Every rule goes by a word's `Meaning`, so a
+// synonym only has to be added to the right row here.
 
 import ./sighting { Band, Bands, Color, Shape }
 
@@ -6,6 +7,18 @@ import ./sighting { Band, Bands, Color, Shape }
 pub type Side = left | right | both | one | other | either
 pub type Height = upper | lower
 pub type Shade = light | dark
+
+// How a height was named: "upper", "tibia", or in passing, as in "above the knee" and "(upper)".
+pub type Phrasing = adjective | noun | aside
+
+// Why a list may not be all that's there.
+pub type Remark = maybe_more | rest_hidden
+
+// What ends a clause. Only a `full_stop` also ends its sentence.
+pub type Stop = conjunction | pause | full_stop
+
+// A word that says nothing by itself, though a rule may ask whether it came before another.
+pub type Filler = had | saw | mistyped_saw | bird | along_with | on | leg | either | other
 
 pub type Meaning =
   | colors(List<Color>)
@@ -18,32 +31,65 @@ pub type Meaning =
   | unread
   | reading(Text)
   | side(Side)
-  | height(Height)
+  | height(Height, Phrasing)
   | position(Side, Height)
-  | relative(Height)  // "above" or "below", which may be of a band or of the joint.
   | over
   | under
   | alternative
-  | either
+  | either_color  // The "either" of "red over either blue or green".
   | hedge
   | partial_before
-  | partial_after
+  | partial_after(Remark)
   | bare
   | unseen
   | question_mark
   | dash
   | colon
   | comma
-  | stop
-  | filler
+  | stop(Stop)
   | end
+  // The rest are settled by the words around them, or left out, before any clause is read.
+  | i_think           // A hedge, which may cover its whole sentence.
+  | only_saw          // A partial view, which is also a "saw".
+  | nothing           // It may be bare or unseen.
+  | relative(Height)  // "Above" or "below", which may be of a band or of the joint.
+  | either            // It may be of a band's colors, of the legs, or of neither.
+  | mistyped_either
+  | filler(Filler)
+  | space
+
+// Whether it comes between two clauses.
+pub fn Meaning.is_break(self) -> Bool { self is :comma | :stop(_) | :end }
 
 pub const max_phrase_words = 4
 
-// `phrase` is in lower case, with no apostrophes, and one space between its words.
-pub fn meaning_of(phrase: Str) -> Meaning? {
+// `phrase` is what was `typed`, in lower case, with no apostrophes, and one space between its
+// words.
+pub fn meaning_of(phrase: Str, typed: [u8]) -> Meaning? {
   if colors_named(phrase) is some(colors) { return :colors(colors) }
-  band_phrase(phrase) else place_phrase(phrase) else view_phrase(phrase) else linking_phrase(phrase)
+
+  meaning = try (band_phrase(phrase)
+    else place_phrase(phrase)
+    else view_phrase(phrase)
+    else linking_phrase(phrase))
+  if typed.size == phrase.size { return meaning }
+  as_mistyped(meaning, typed.utf8_lossy().lower_ascii())
+}
+
+// A phrase that was `typed` with a stray apostrophe or space, as in "I think'", is still read. But
+// if that breaks the part that's named here, it's read as a plainer phrase.
+fn as_mistyped(meaning: Meaning, typed: Str) -> Meaning {
+  match meaning {
+    :i_think if not typed.ends_with("think") => :hedge
+    :only_saw if not typed.contains("saw") and not typed.ends_with("only see") => :partial_before
+    :nothing if not typed.starts_with("no") => :bare
+    :partial_after(_) if not typed.ends_with("more") => :partial_after(:rest_hidden)
+    :height(height, _) => :height(height, :aside)
+    :either => :mistyped_either
+    :filler(:saw) if typed.contains("saw") => :filler(:mistyped_saw)
+    :filler(_) => :filler(:other)
+    else => meaning
+  }
 }
 
 // An initial that's commonly used for two colors stands for either.
@@ -90,10 +136,12 @@ pub table place_phrase(phrase: Str) -> Meaning? {
   "both legs" or "each leg"    => :side(:both)
   "one leg" or "left or right" or "right or left" => :side(:one)
   "other"                      => :side(:other)
-  "upper" or "tibia"           => :height(:upper)
-  "above the knee" or "above knee" or "above the joint" or "above joint" => :height(:upper)
-  "lower" or "tarsus"          => :height(:lower)
-  "below the knee" or "below knee" or "below the joint" or "below joint" => :height(:lower)
+  "upper"                      => :height(:upper, :adjective)
+  "tibia"                      => :height(:upper, :noun)
+  "above the knee" or "above knee" or "above the joint" or "above joint" => :height(:upper, :aside)
+  "lower"                      => :height(:lower, :adjective)
+  "tarsus"                     => :height(:lower, :noun)
+  "below the knee" or "below knee" or "below the joint" or "below joint" => :height(:lower, :aside)
   "ul"                         => :position(:left, :upper)
   "ll"                         => :position(:left, :lower)
   "ur"                         => :position(:right, :upper)
@@ -103,19 +151,26 @@ pub table place_phrase(phrase: Str) -> Meaning? {
   else                         => none
 }
 
+pub fn place_in_brackets(phrase: Str) -> Meaning? {
+  meaning = try place_phrase(phrase)
+  if meaning is :height(height, _) { :height(height, :aside) } else { meaning }
+}
+
 table view_phrase(phrase: Str) -> Meaning? {
-  "none" or "nothing" or "bare" or "empty" or "unbanded" or "unringed" => :bare
-  "no bands" or "no band" or "no rings" or "no ring" => :bare
+  "bare" or "empty" or "unbanded" or "unringed" => :bare
+  "none" or "nothing" or "no bands" or "no band" or "no rings" or "no ring" => :nothing
   "unseen" or "not seen" or "wasnt seen" or "not visible" or "unknown" => :unseen
   "hidden" or "obscured" or "tucked" or "tucked up" or "in water" or "underwater" => :unseen
   "didnt see" or "did not see" or "couldnt see" or "could not see" or "cant see" => :unseen
   // These could as well be said of a hidden leg as of a bare one.
   "none seen" or "nothing seen" or "no bands seen" or "no rings seen" => :unseen
   "none visible" or "nothing visible" or "no bands visible" or "no rings visible" => :unseen
-  "at least" or "only saw" or "saw only" or "could only see" => :partial_before
-  "maybe more" or "possibly more" or "partly hidden" or "partly seen" => :partial_after
-  "rest hidden" or "rest not seen" => :partial_after
-  else                             => none
+  "at least"                                   => :partial_before
+  "only saw" or "saw only" or "could only see" => :only_saw
+  "maybe more" or "possibly more"              => :partial_after(:maybe_more)
+  "partly hidden" or "partly seen"             => :partial_after(:rest_hidden)
+  "rest hidden" or "rest not seen"             => :partial_after(:rest_hidden)
+  else                                         => none
 }
 
 table linking_phrase(phrase: Str) -> Meaning? {
@@ -125,11 +180,17 @@ table linking_phrase(phrase: Str) -> Meaning? {
   "below"               => :relative(:lower)
   "or" or "or maybe" or "or possibly" or "or perhaps" => :alternative
   "either"              => :either
-  "maybe" or "possibly" or "probably" or "perhaps" or "poss" or "prob" or "i think" => :hedge
-  "and" or "but"        => :stop
-  "a" or "an" or "the" or "i" or "it" or "its" or "bird" or "birds" or "leg" => :filler
-  "is" or "was" or "has" or "had" or "saw" or "wearing" or "with" or "on" or "only" => :filler
-  "color" or "colour" or "any bands" or "any rings" => :filler
+  "maybe" or "possibly" or "probably" or "perhaps" or "poss" or "prob" => :hedge
+  "i think"             => :i_think
+  "and" or "but"        => :stop(:conjunction)
+  "has" or "had"        => :filler(:had)
+  "saw"                 => :filler(:saw)
+  "it" or "bird"        => :filler(:bird)
+  "with"                => :filler(:along_with)
+  "on"                  => :filler(:on)
+  "leg"                 => :filler(:leg)
+  "a" or "an" or "the" or "i" or "its" or "birds" or "is" or "was" or "wearing" => :filler(:other)
+  "only" or "color" or "colour" or "any bands" or "any rings" => :filler(:other)
   else                  => none
 }
 
@@ -139,8 +200,9 @@ pub table meaning_of_sign(sign: Char) -> Meaning? {
   '-' or '–' or '—'               => :dash
   ':' or '='                      => :colon
   ','                             => :comma
-  ';' or '.' or '!' or '\n'       => :stop
-  ' ' or '\t' or '\r' or '\u{a0}' => :filler
+  ';' or '\n'                     => :stop(:pause)
+  '.' or '!'                      => :stop(:full_stop)
+  ' ' or '\t' or '\r' or '\u{a0}' => :space
   else                            => none
 }
 
