@@ -1,9 +1,10 @@
+import ./context
 import ./tokens
 import ./unreadable { Unreadable }
 import ./wording
 
 fn reworded(text: Str) -> Text {
-  found = tokens.split(text)
+  found = context.settle(tokens.split(text))
   var input = Reader { rest: found, text_size: text.size }
   view = read_view(edit input, commas_join: true)
   if input.peek() is not :end { fail input.refusal(:unexpected) }

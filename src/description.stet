@@ -2,6 +2,7 @@
 
 import ./bands
 import ./compact
+import ./context
 import ./reader { Reader }
 import ./sighting { Halves, Leg, Legs, Sighting, UnsidedLegs, View }
 import ./tokens { Token }
@@ -62,7 +63,7 @@ pub fn read(text: [u8]) -> Sighting fails Unreadable {
 }
 
 fn read_clauses(text: [u8]) -> Sighting {
-  found = tokens.split(text)
+  found = context.settle(tokens.split(text))
   var input = Reader { rest: found, text_size: text.size }, clauses = List<Clause>()
   while input.rest.first() is some(first) {
     if input.is_break() { input.skip() } else { clauses.push(read_clause(edit input, first)) }
@@ -123,8 +124,8 @@ fn read_clause(edit input: Reader, first: Token) -> Clause {
 
   is_labeled = place != Place {}
   may_be_heading = is_labeled and input.peek() is :dash and input.peek(1) is not :comma
-  sentence_start = input.rest.first()?.sentence_start
-  is_after_had = input.rest.first()?.is_after(:had) == true
+  sentence_start = input.rest.first()?.sentence
+  is_after_had = input.rest.first()?.skipped.has(:had) == true
   var view = bands.read_view(edit input, commas_join: is_labeled)
 
   // In "L red R metal", a new label ends the clause.
@@ -264,7 +265,7 @@ fn Clause.gives_both_legs(self, later: Clause) -> Bool {
   if later.has_height_label { return begins_list or @has_height_label }
   begins_list
     and later.sentence_start == @sentence_start
-    and (@opens_leg or not (later.first.is_after(:saw) or later.first.is_after(:bird)))
+    and (@opens_leg or not (later.first.skipped.has(:saw) or later.first.skipped.has(:bird)))
 }
 
 fn leg_of(clause: Clause, previous: Side?, is_alone: Bool) -> Side {

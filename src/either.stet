@@ -2,32 +2,40 @@
 // leg". In "metal on either leg" it names no leg, and is skipped.
 
 import ./tokens { Token }
+import ./vocabulary { Meaning }
 
-// Returns the tokens, with a side put back for each such "either". `skipped_last` are the filler
-// words after the last token.
-pub fn with_sides(found: [Token], skipped_last: [Token]) -> List<Token> {
+// Returns the words, with each "either" settled as being of colors, of the legs, or mere filler.
+pub fn settled(words: [Token]) -> List<Token> {
   var all = List<Token>()
-  for at in 0..found.size + 1 {
-    next = found[at..].first_items(1)
-    skipped = if next is [token] { token.skipped[..] } else { skipped_last }
-    if find_either_leg(skipped, next) is some(word)
-        and is_about_no_bands(found[..at], found[at..]) {
-      all.push(Token { ..word, meaning: :side(:either) })
-    }
+  for at, word in words {
+    meaning = meaning_between(words[..at], word.meaning, words[at + 1..])
 
-    all.extend(next)
+    // It takes in the filler before it, so "upper on either leg" is one label, like "upper left".
+    if meaning is :side(:either) { all.truncate(all.size - tokens.last_skipped(all).size) }
+    all.push(Token { ..word, meaning })
   }
 
   all
 }
 
-// It has to be of the legs, which it isn't in "no bands on the tibia either".
-fn find_either_leg(skipped: [Token], next: [Token]) -> Token? {
-  at = try skipped.find_where(word => word.meaning is :filler(:either))
-  after = skipped.get(at + 1) else next.first()
-  is_of_legs = skipped.get(at - 1)?.meaning is some(:filler(:on))
-    or after?.meaning is some(:filler(:leg) | :height(_, :adjective | :noun))
-  if is_of_legs { skipped[at] } else { none }
+fn meaning_between(before: [Token], word: Meaning, after: [Token]) -> Meaning {
+  match word {
+    :either | :mistyped_either if is_in_list(before) => :either_color
+    :either if is_of_legs(before, after) and is_about_no_bands(before, after) => :side(:either)
+    :either | :mistyped_either => :filler(:other)
+    else => word
+  }
+}
+
+fn is_in_list(before: [Token]) -> Bool {
+  before.last_where(word => word.meaning is not :filler(_))?.meaning is some(:over | :under)
+}
+
+// It isn't of the legs in "no bands on the tibia either", or just after another "either".
+fn is_of_legs(before: [Token], after: [Token]) -> Bool {
+  is_beside_leg = before.last()?.meaning is some(:filler(:on))
+    or after.first()?.meaning is some(:filler(:leg) | :height(_, :adjective | :noun))
+  is_beside_leg and not tokens.last_skipped(before).any(word => word.meaning is :either)
 }
 
 // Whether the clause that these two meet in says that a place was unseen or bare.
@@ -50,13 +58,14 @@ fn is_about_no_bands(before: [Token], after: [Token]) -> Bool {
 fn is_break(token: Token) -> Bool { token.meaning.is_break() }
 
 fn is_of_view(token: Token) -> Bool {
-  token.meaning is not :side(_)
-    | :height(_, _)
-    | :position(_, _)
-    | :hedge
-    | :colon
-    | :comma
-    | :stop(_)
+  not token.is_skipped()
+    and token.meaning is not :side(_)
+      | :height(_, _)
+      | :position(_, _)
+      | :hedge
+      | :colon
+      | :comma
+      | :stop(_)
 }
 
 // "Rest hidden" is about what wasn't seen, and "maybe more" is about bands.

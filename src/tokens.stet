@@ -1,7 +1,6 @@
 // Splits a description into phrases. It works on bytes, so that text which isn't UTF-8 is refused
 // like any other unknown word.
 
-import ./either
 import ./unreadable { Reason, Unreadable }
 import ./vocabulary { Filler, Meaning }
 
@@ -9,154 +8,61 @@ pub data Token {
   meaning: Meaning,
   start: Size,
   end: Size,
-  sentence_start: Size = 0,
+  // The rest are filled in by `context.settle`. Tokens of one sentence have the same number here.
+  sentence: Size = 0,
   // Its sentence begins with "I think".
   is_doubted: Bool = false,
   // The filler words just before it.
-  skipped: List<Token> = [],
+  skipped: List<Filler> = [],
 }
 
 pub fn Token.refusal(self, reason: Reason) -> Unreadable {
   Unreadable { reason, start: @start, end: @end }
 }
 
-// Whether this filler word was skipped just before it.
-pub fn Token.is_after(self, filler: Filler) -> Bool {
-  @skipped.any(word => word.meaning == :filler(filler))
+pub fn Token.is_initial(self) -> Bool { @end - @start == 1 }
+
+// Whether a rule that asks for the next word, or the last, looks past this one. An "either" is
+// skipped until it's been settled.
+pub fn Token.is_skipped(self) -> Bool { @meaning is :filler(_) | :either | :mistyped_either }
+
+pub fn first_meaning(words: [Token]) -> Meaning {
+  words.first_where(word => not word.is_skipped())?.meaning else :end
 }
 
-// What's been read of the current sentence.
-data Sentence {
-  start: Size = 0,
-  has_begun: Bool = false,
-  is_doubted: Bool = false,
-  is_after_saw: Bool = false,
+pub fn last_meaning(words: [Token]) -> Meaning {
+  words.last_where(word => not word.is_skipped())?.meaning else :end
 }
 
-// Leaves out spaces and filler words.
+// The skipped words that these begin with.
+pub fn first_skipped(words: [Token]) -> [Token] {
+  words[..(words.find_where(word => not word.is_skipped()) else words.size)]
+}
+
+// The skipped words that these end with.
+pub fn last_skipped(words: [Token]) -> [Token] {
+  words[(words.find_last_where(word => not word.is_skipped()) else -1) + 1..]
+}
+
+// Returns each phrase and sign, and leaves out only the spaces.
 pub fn split(text: [u8]) -> List<Token> fails Unreadable {
   // In a description that's all capitals, they don't set lettering apart from unknown words.
   is_all_capitals = not has_lower_case(text)
 
-  var found = List<Token>(), at: Size = 0, sentence = Sentence {}, is_after_opener = false
-  var skipped = List<Token>()
+  var found = List<Token>(), at: Size = 0
   while at < text.size {
-    var token = if starts_word(text[at..]) {
+    token = if starts_word(text[at..]) {
       read_word(text, at, found, is_all_capitals)
     } else {
       read_sign(text, at)
     }
 
     at = token.end
-    if token.meaning is :space { continue }
-
-    is_opener = not sentence.has_begun and token.meaning is :i_think
-    if is_opener { sentence.is_doubted = true }
-    if token.meaning is not :stop(:pause) { sentence.has_begun = true }
-    token.sentence_start = sentence.start
-    token.is_doubted = sentence.is_doubted
-
-    // "I saw red on the left, and nothing on the right" doesn't say that the right leg was in view.
-    if speaks_of_seeing(token) { sentence.is_after_saw = true }
-    if token.meaning is :stop(:full_stop) { sentence = Sentence { start: at } }
-
-    // Inside a list, "either" shows that a choice is of one band's color. Any other is skipped,
-    // unless it turns out to mean both legs.
-    is_in_list = found.last()?.meaning is some(:over | :under | :relative(_))
-    match token.meaning {
-      :i_think => token.meaning = :hedge
-      :only_saw => token.meaning = :partial_before
-      :nothing => token.meaning = if sentence.is_after_saw { :unseen } else { :bare }
-      :either | :mistyped_either if is_in_list => token.meaning = :either_color
-      :either => token.meaning = :filler(:either)
-      :mistyped_either => token.meaning = :filler(:other)
-      else => {}
-    }
-
-    if token.meaning is :filler(_) {
-      skipped.push(token)
-      continue
-    }
-
-    token.skipped = replace(edit skipped, [])
-
-    // An opening "I think" has passed its doubt on, so it makes way for a place. It stays before a
-    // break, where it may be about the sentence before, and before a "?", which it makes a band.
-    if is_after_opener and token.meaning is not :comma | :stop(_) | :question_mark {
-      _ = found.pop()
-    }
-
-    is_after_opener = is_opener
-    found.push(token)
+    if token.meaning is not :space { found.push(token) }
   }
 
-  resolve_by_context(edit found)
-  either.with_sides(found, skipped)
+  found
 }
-
-// Lettering that spells the word counts too, as "Limits" in README.md says.
-fn speaks_of_seeing(word: Token) -> Bool {
-  word.meaning is :only_saw | :filler(:saw | :mistyped_saw)
-    or (word.meaning is :reading(lettering) and lettering.contains("SAW"))
-}
-
-// Settles whether "R" is red or right, and whether "above" and "below" refer to the joint.
-fn resolve_by_context(edit found: [Token]) {
-  has_l_for_left = found.any(token => token.meaning is :side(:left) and token.is_one_byte())
-  var has_named_height = false
-  for at in 0..found.size {
-    next = found.get(at + 1)?.meaning else :end
-    match found[at].meaning {
-      :height(_, _) => has_named_height = true
-      :relative(height) => {
-        is_height = next is :colon or (has_named_height and next.is_break())
-        found[at].meaning = if is_height {
-          :height(height, :aside)
-        } else if height is :upper {
-          :over
-        } else {
-          :under
-        }
-      }
-      :colors([:red]) if found[at].is_one_byte() => {
-        is_before_view = next is :shade(_) | :bare | :unseen
-          or (next is :colors(_) and found.get(at + 1)?.is_one_byte() == false)
-        may_start_clause = found.get(at - 1)?.meaning
-          is some(:comma | :stop(_) | :colors(_) | :initials(_) | :shape(_))
-        is_whole_band = next is :over | :under | :relative(_) | :comma | :stop(_) | :end
-        if is_before_view and may_be_colored_lettering(found[at + 1..]) {
-          fail found[at].refusal(:red_or_right)
-        } else if next is :colon or is_before_view {
-          found[at].meaning = :side(:right)
-        } else if has_l_for_left and may_start_clause and not is_whole_band {
-          // "L metal, R flag" has a flag on the right, or a red flag on the left.
-          fail found[at].refusal(:ambiguous)
-        }
-      }
-      else => {}
-    }
-  }
-}
-
-// Whether the color that comes first may be that of some lettering, as in "white letters" and "with
-// white A12". In "white A12", "white with code A12" and "white with black letters", it's a band's.
-fn may_be_colored_lettering(rest: [Token]) -> Bool {
-  var has_color = false
-  for token in rest {
-    match token.meaning {
-      :colors(_) if not has_color => has_color = true
-      :alternative => has_color = false
-      :shade(_) | :dash | :question_mark | :hedge => {}
-      :lettering => return not token.is_after(:along_with)
-      :reading(_) | :unread => return rest[0].is_after(:along_with)
-      else => return false
-    }
-  }
-
-  false
-}
-
-fn Token.is_one_byte(self) -> Bool { @end - @start == 1 }
 
 const alphanumeric = ascii_set_where(c => c is 'a'..='z' | 'A'..='Z' | '0'..='9')
 const wildcards = ascii_set("?*")
@@ -180,7 +86,7 @@ fn read_word(text: [u8], start: Size, earlier: [Token], is_all_capitals: Bool) -
   require start < text.size
   claim if succeeds { result.start == start and start < result.end <= text.size }
 
-  previous = earlier.last()?.meaning else :end
+  previous = last_meaning(earlier)
   end = word_end(text, start)
   word = text[start..end]
   phrase = longest_phrase(text, start)
@@ -230,8 +136,7 @@ fn is_stray_code(text: [u8], token: Token, earlier: [Token]) -> Bool {
     return false
   }
 
-  band = earlier.last_items(2).last_where(other => other.meaning is not :comma | :colon)
-    else return false
+  band = last_before_sign(earlier) else return false
   if band.meaning is not :colors(_) | :shape(_) | :initials(_) | :lettering | :question_mark {
     return false
   }
@@ -239,6 +144,13 @@ fn is_stray_code(text: [u8], token: Token, earlier: [Token]) -> Bool {
   is_next_to_band = text[..token.start].trim_end().size == band.end
   (is_next_to_band and word.utf8_lossy() is "A" | "AN" | "THE" | "I" | "IT" | "ITS")
     or ends_band(text[token.end..])
+}
+
+// The last word that isn't skipped, or the one before it if that's a comma or a colon.
+fn last_before_sign(words: [Token]) -> read Token? {
+  at = try words.find_last_where(word => not word.is_skipped())
+  if words[at].meaning is not :comma | :colon { return words[at] }
+  words[..at].last_where(word => not word.is_skipped())
 }
 
 // Whether the text begins with something that comes after the whole of a band.

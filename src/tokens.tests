@@ -1,6 +1,7 @@
+import ./context
 import ./sighting { Band }
 
-fn meanings(text: [u8]) -> List<Meaning> { split(text).map(token => token.meaning) }
+fn meanings(text: [u8]) -> List<Meaning> { context.settle(split(text)).map(token => token.meaning) }
 
 test meanings {
   "a Red ring on the left"     => [:colors([:red]), :shape(:ring), :side(:left)]

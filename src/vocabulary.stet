@@ -18,7 +18,7 @@ pub type Remark = maybe_more | rest_hidden
 pub type Stop = conjunction | pause | full_stop
 
 // A word that says nothing by itself, though a rule may ask whether it came before another.
-pub type Filler = had | saw | mistyped_saw | bird | along_with | on | leg | either | other
+pub type Filler = had | saw | mistyped_saw | bird | along_with | on | leg | other
 
 pub type Meaning =
   | colors(List<Color>)
