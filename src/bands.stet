@@ -1,5 +1,6 @@
 // Reads what a member saw in one place, such as "blue or green over white A12", or "not seen".
 
+import ./dashes
 import ./reader { Reader }
 import ./sighting { Band, Bands, Color, Readings, Stack, View }
 import ./unreadable { Unreadable }
@@ -46,15 +47,10 @@ fn ends_with_height(input: Reader) -> Bool {
   input.is_break(size) and input.rest[..size].any(token => token.meaning is not :side(_))
 }
 
-// Whether the clause ends after the next token.
-pub fn is_last_of_view(input: Reader) -> Bool {
-  input.is_break(1) or input.peek(1) is :side(_) | :position(_, _)
-}
-
 fn read_bandless(edit input: Reader) -> View? {
-  is_last = is_last_of_view(input)
-  if input.accept(:unseen) or (is_last and input.accept(:question_mark)) { return :unseen }
-  if is_last and input.accept(:dash) { return :bare }
+  if input.accept(:unseen) { return :unseen }
+  if input.is_last_of_view() and input.accept(:question_mark) { return :unseen }
+  if dashes.accept_bare(edit input) { return :bare }
 
   is_hedged = input.peek() is :hedge and input.peek(1) is :bare
   if is_hedged { input.skip() }

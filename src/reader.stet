@@ -2,13 +2,21 @@
 
 import ./tokens { Token }
 import ./unreadable { Reason, Unreadable }
-import ./vocabulary { Meaning }
+import ./vocabulary { Filler, Meaning }
 
 pub data Reader { rest: [Token], text_size: Size }
 
 pub fn Reader.peek(self, ahead: Int = 0) -> Meaning { @rest.get(ahead)?.meaning else :end }
 
 pub fn Reader.is_break(self, ahead: Int = 0) -> Bool { @peek(ahead).is_break() }
+
+// Whether this filler word was skipped just before the next token.
+pub fn Reader.is_after(self, filler: Filler) -> Bool { @rest.first()?.skipped.has(filler) == true }
+
+// Whether the view ends after the next token.
+pub fn Reader.is_last_of_view(self) -> Bool {
+  @is_break(1) or @peek(1) is :side(_) | :position(_, _)
+}
 
 pub fn Reader.skip(edit self, count: Size = 1) { @rest = @rest[min(count, @rest.size)..] }
 
