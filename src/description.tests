@@ -1,5 +1,5 @@
 import ./samples { Sample, ViewChoice }
-import ./sighting { Band, Stack }
+import ./sighting { Band, Halves, Legs, Stack, View }
 import ./wording
 
 fn reworded(text: Str) -> Text { wording.of_sighting(read(text)) }
