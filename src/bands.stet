@@ -41,10 +41,8 @@ pub fn accept_partial_after(edit input: Reader) -> Bool {
 
 // Whether all that's left of the clause is a place that has a height.
 fn ends_with_height(input: Reader) -> Bool {
-  size = input.rest.find_where(
-    token => token.meaning is not :side(_) | :height(_, _) | :position(_, _)
-  ) else input.rest.size
-  input.is_break(size) and input.rest[..size].any(token => token.meaning is not :side(_))
+  size = input.rest.find_where(token => not token.meaning.is_place()) else input.rest.size
+  input.is_break(size) and input.rest[..size].any(token => not token.meaning.is_leg())
 }
 
 fn read_bandless(edit input: Reader) -> View? {
@@ -137,7 +135,7 @@ fn as_guesses(bands: [Band]) -> List<Band> { bands.map(band => Band { ..band, is
 fn continues_list(input: Reader) -> Bool {
   for ahead in 1..input.rest.size {
     if input.is_break(ahead) { break }
-    if input.peek(ahead) is :side(_) | :height(_, _) | :position(_, _) { return false }
+    if input.peek(ahead).is_place() { return false }
   }
 
   var after = copy input

@@ -2,6 +2,7 @@
 
 import ./bands
 import ./dashes
+import ./either
 import ./reader { Reader }
 import ./sighting { View }
 import ./tokens { Token }
@@ -24,13 +25,13 @@ pub fn Clause.is_labeled(self) -> Bool { not @label.is_empty() }
 
 // Whether it begins with a label for the whole leg, such as "left:", which later clauses may share.
 pub fn Clause.opens_leg(self) -> Bool {
-  @at_start.peek() is :side(_) and @at_start.peek(1) is :colon | :dash
+  @at_start.peek().is_leg() and @at_start.peek(1) is :colon | :dash
 }
 
 // Whether its label has a height that's only its own, as in "tarsus:", "lower red" and "lower
 // right".
 pub fn Clause.has_height_label(self) -> Bool {
-  at = if @at_start.peek() is :side(_) { 1 } else { 0 }
+  at = if @at_start.peek().is_leg() { 1 } else { 0 }
   :height(_, phrasing) = @at_start.peek(at) else return false
   next = @at_start.rest.get(at + 1) else return false
   next.meaning is :colon | :dash or (phrasing is :adjective and next.skipped.is_empty())
@@ -64,29 +65,25 @@ fn read_clause(edit input: Reader) -> Clause {
 
   at_start = copy input
   var place = read_label(edit input)
-  if place.side == :either and input.is_break() { fail at_start.refusal(:unclear_either) }
+  label = at_start.up_to(input)
+  either.refuse_cut_off(at_start, label)
 
-  label = at_start.rest[..at_start.rest.size - input.rest.size]
   at_view = copy input
   var view = bands.read_view(edit input, commas_join: not label.is_empty())
 
   // In "L red R metal", a new label ends the clause.
-  is_before_label =
-    input.peek() is :side(_) | :position(_, _) and input.peek() is not :side(:either)
+  is_before_label = input.peek() is :side(_) | :position(_, _)
   if label.is_empty() or not is_before_label {
     while accept_place_word(edit input, edit place) {}
     if edit view is :banded(stack) and bands.accept_partial_after(edit input) {
       stack.may_have_more = true
     }
 
-    if input.peek() is :side(:either) { fail input.refusal(:unclear_either) }
+    either.refuse_after_leg(input)
     if not input.is_break() { fail input.refusal(:unexpected) }
   }
 
-  if place.side == :either {
-    place.side = if view is :banded(_) { none } else { :both }
-  }
-
+  if either.names_no_leg(at_start.up_to(input), view) { place.side = none }
   Clause { place, view, label, at_start, at_view }
 }
 
@@ -98,7 +95,7 @@ fn read_label(edit input: Reader) -> Place {
   var place = Place {}
   while accept_place_word(edit input, edit place) {
     // After "upper: left flag", "right none" could be the whole leg or half of it.
-    if place.side is none and input.peek() is :colon | :dash and input.peek(1) is :side(_) {
+    if place.side is none and input.peek() is :colon | :dash and input.peek(1).is_leg() {
       fail ambiguous
     }
 
@@ -124,6 +121,7 @@ fn skip_label_sign(edit input: Reader, place: Place) {
 fn accept_place_word(edit input: Reader, edit place: Place) -> Bool {
   match input.peek() {
     :side(side) if place.side is none => place.side = side
+    :either_leg if place.side is none => place.side = :both
     :height(height, _) if place.height is none => place.height = height
     :position(side, height) if place == Place {} => place = Place { side, height }
     else => return false

@@ -17,7 +17,7 @@ pub fn accept_heading(edit input: Reader) -> Bool {
   is_heading = input.peek() is :dash
     and input.peek(1) is :stop(_)
     and input.peek(2) is :height(_, _)
-    and input.peek(3) is not :side(_)
+    and not input.peek(3).is_leg()
   if is_heading { input.skip(2) }
   is_heading
 }

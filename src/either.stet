@@ -1,6 +1,11 @@
-// Finds where "either" means both legs, as in "couldn't see either tibia" and "no bands on either
-// leg". In "metal on either leg" it names no leg, and is skipped.
+// What "either" does:
+// - In a list, as in "red over either blue or green", it shows that a choice is of one band's
+//   color.
+// - In "couldn't see either tibia" and "no bands on either leg", it's both legs.
+// - Anywhere else, as in "metal on either leg", it's filler.
 
+import ./reader { Reader }
+import ./sighting { View }
 import ./tokens { Token }
 import ./vocabulary { Meaning }
 
@@ -11,7 +16,7 @@ pub fn settled(words: [Token]) -> List<Token> {
     meaning = meaning_between(words[..at], word.meaning, words[at + 1..])
 
     // It takes in the filler before it, so "upper on either leg" is one label, like "upper left".
-    if meaning is :side(:either) { all.truncate(all.size - tokens.last_skipped(all).size) }
+    if meaning is :either_leg { all.truncate(all.size - tokens.last_skipped(all).size) }
     all.push(Token { ..word, meaning })
   }
 
@@ -21,7 +26,7 @@ pub fn settled(words: [Token]) -> List<Token> {
 fn meaning_between(before: [Token], word: Meaning, after: [Token]) -> Meaning {
   match word {
     :either | :mistyped_either if is_in_list(before) => :either_color
-    :either if is_of_legs(before, after) and is_about_no_bands(before, after) => :side(:either)
+    :either if is_of_legs(before, after) and is_about_no_bands(before, after) => :either_leg
     :either | :mistyped_either => :filler(:other)
     else => word
   }
@@ -40,15 +45,10 @@ fn is_of_legs(before: [Token], after: [Token]) -> Bool {
 
 // Whether the clause that these two meet in says that a place was unseen or bare.
 fn is_about_no_bands(before: [Token], after: [Token]) -> Bool {
-  start = (before.find_last_where(is_break) else -1) + 1
-  end = after.find_where(is_break) else after.size
-  clause = before[start..] + after[..end]
-
-  // "Either left or right" may be just one of them.
-  if clause.any(token => token.meaning is :side(:one)) { return false }
-
-  view = clause.filter(is_of_view)
-  if not view.is_empty() { return view.all(is_bandless) }
+  head = before[(before.find_last_where(is_break) else -1) + 1..]
+  tail = after[..(after.find_where(is_break) else after.size)]
+  if head.any(may_be_one_leg) or tail.any(may_be_one_leg) { return false }
+  if head.any(is_of_view) or tail.any(is_of_view) { return true }
 
   // A comma or a line break has cut it off, so it may belong on either side.
   before.last_where(is_of_view)?.meaning is some(:bare | :unseen)
@@ -59,16 +59,36 @@ fn is_break(token: Token) -> Bool { token.meaning.is_break() }
 
 fn is_of_view(token: Token) -> Bool {
   not token.is_skipped()
-    and token.meaning is not :side(_)
-      | :height(_, _)
-      | :position(_, _)
-      | :hedge
-      | :colon
-      | :comma
-      | :stop(_)
+    and not token.meaning.is_place()
+    and token.meaning is not :hedge | :colon | :comma | :stop(_)
+}
+
+// "Either left or right" may be just one of them, and so may the leg that a band is on.
+fn may_be_one_leg(token: Token) -> Bool {
+  token.meaning is :side(:one) or (is_of_view(token) and not is_bandless(token))
 }
 
 // "Rest hidden" is about what wasn't seen, and "maybe more" is about bands.
 fn is_bandless(token: Token) -> Bool {
   token.meaning is :bare | :unseen | :question_mark | :dash | :partial_after(:rest_hidden)
 }
+
+// Some bands only show once the clause is read, as in "red, rest hidden on either leg". There it
+// isn't both legs after all.
+pub fn names_no_leg(clause: [Token], view: View) -> Bool {
+  view is :banded(_) and has_either_leg(clause)
+}
+
+// In "no bands, on either leg", it's a label with nothing under it.
+pub fn refuse_cut_off(at_start: Reader, label: [Token]) {
+  if has_either_leg(label) and at_start.is_break(label.size) {
+    fail at_start.refusal(:unclear_either)
+  }
+}
+
+// In "upper right: couldn't see either tibia", it's left over, since the clause has its leg.
+pub fn refuse_after_leg(at_end: Reader) {
+  if at_end.peek() is :either_leg { fail at_end.refusal(:unclear_either) }
+}
+
+fn has_either_leg(words: [Token]) -> Bool { words.any(word => word.meaning is :either_leg) }

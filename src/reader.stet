@@ -15,7 +15,16 @@ pub fn Reader.is_after(self, filler: Filler) -> Bool { @rest.first()?.skipped.ha
 
 // Whether the view ends after the next token.
 pub fn Reader.is_last_of_view(self) -> Bool {
-  @is_break(1) or @peek(1) is :side(_) | :position(_, _)
+  @is_break(1) or @peek(1).is_leg() or @peek(1) is :position(_, _)
+}
+
+// The tokens that were read between here and `later`.
+pub fn Reader.up_to(self, later: Reader) -> [Token] {
+  from self
+
+  require later.rest.size <= @rest.size
+
+  @rest[..@rest.size - later.rest.size]
 }
 
 pub fn Reader.skip(edit self, count: Size = 1) { @rest = @rest[min(count, @rest.size)..] }

@@ -3,8 +3,7 @@
 
 import ./sighting { Band, Bands, Color, Shape }
 
-// `either` is both legs, except beside a band.
-pub type Side = left | right | both | one | other | either
+pub type Side = left | right | both | one | other
 pub type Height = upper | lower
 pub type Shade = light | dark
 
@@ -31,6 +30,7 @@ pub type Meaning =
   | unread
   | reading(Text)
   | side(Side)
+  | either_leg  // The "either" of "no bands on either leg".
   | height(Height, Phrasing)
   | position(Side, Height)
   | over
@@ -60,6 +60,10 @@ pub type Meaning =
 
 // Whether it comes between two clauses.
 pub fn Meaning.is_break(self) -> Bool { self is :comma | :stop(_) | :end }
+
+pub fn Meaning.is_leg(self) -> Bool { self is :side(_) | :either_leg }
+
+pub fn Meaning.is_place(self) -> Bool { @is_leg() or self is :height(_, _) | :position(_, _) }
 
 pub const max_phrase_words = 4
 
