@@ -104,7 +104,7 @@ fn goes_on_both_legs(named: Clause, later: Clause) -> Bool {
 }
 
 // The clauses about one leg.
-data LegDraft { upper: Clause? = none, lower: Clause? = none, whole: Clause? = none }
+data LegDraft { upper: read Clause? = none, lower: read Clause? = none, whole: read Clause? = none }
 
 fn LegDraft.add(edit self, clause: Clause) {
   from clause
