@@ -10,7 +10,7 @@ import ./sighting { Band, Bands, Halves, Leg, Legs, Sighting, Stack, View }
 import ./signs
 import ./slips { Slip }
 import ./splitting
-import ./study { Extent, Field, LegSide, Position, Study }
+import ./study { Extent, Field, LegSide, Position, Study, layout_on }
 import ./truth { Bird }
 import ./wording
 
@@ -277,10 +277,6 @@ fn could_be_at_other_heights(leg: Leg, target: Study, side: LegSide) -> Bool {
     or not target.layouts.any(layout => layout_on(layout, side).fits(leg))
 }
 
-fn layout_on(layout: Layout, side: LegSide) -> read LegLayout {
-  if side is :left { layout.left } else { layout.right }
-}
-
 // A field for a whole leg reads as all that's on it, but "left: red" may be of just one half.
 fn hidden_band_notes(legs: Legs, target: Study, side: LegSide) -> List<Text> {
   claim every bird: Bird {
@@ -293,10 +289,7 @@ fn hidden_band_notes(legs: Legs, target: Study, side: LegSide) -> List<Text> {
 
   stack = stack_written_as_whole(legs, target, side) else return []
   may_hide_bands = target.layouts.any(
-    layout => layout.fits(legs) and match side {
-      :left => layout.left.may_hide_bands(stack)
-      :right => layout.right.may_hide_bands(stack)
-    }
+    layout => layout.fits(legs) and layout_on(layout, side).may_hide_bands(stack)
   )
   if may_hide_bands { [hidden_band_note(side)] } else { [] }
 }
@@ -324,7 +317,7 @@ fn view_notes(view: View, target: Study, position: Position, is_ambiguous: Bool)
     target.signs.can_express(view, palette) and not is_ambiguous
   } else {
     // A bird with bands there would get the same notation as one that's unseen or bare.
-    view is :unseen | :bare and not target.bands(position)
+    view is :unseen | :bare and not target.is_banded_at(position)
   }
 
   if is_covered { return [] }

@@ -9,6 +9,10 @@ import ./signs { Frame, Signs }
 pub type LegSide = left | right
 pub type Extent = upper | lower | whole
 
+pub fn layout_on(layout: Layout, side: LegSide) -> edit LegLayout {
+  if side is :left { layout.left } else { layout.right }
+}
+
 // A leg, or half of one.
 pub data Position { side: LegSide, extent: Extent }
 
@@ -60,33 +64,24 @@ pub fn Study.writes(self, position: Position) -> Bool {
 }
 
 // Whether any layout has a band in this position, even an optional one.
-pub fn Study.bands(self, position: Position) -> Bool {
+pub fn Study.is_banded_at(self, position: Position) -> Bool {
   claim result == not doubt.is_never_banded(position, self)
 
-  @layouts.any(layout => match position.side {
-    :left => has_slots(layout.left, position.extent)
-    :right => has_slots(layout.right, position.extent)
-  })
-}
-
-fn has_slots(leg: LegLayout, extent: Extent) -> Bool {
-  (extent is not :lower and not leg.upper.is_empty())
-    or (extent is not :upper and not leg.lower.is_empty())
+  @any_slot_at(position, _ => true)
 }
 
 // The marks that the study ever puts in this position.
 pub fn Study.palette(self, position: Position) -> List<Mark> {
   claim result == notation.marks_at(position, self)
 
-  @marks.filter(mark => @layouts.any(layout => match position.side {
-    :left => is_used_on(layout.left, position.extent, mark)
-    :right => is_used_on(layout.right, position.extent, mark)
-  }))
+  @marks.filter(mark => @any_slot_at(position, slot => slot.marks.has(mark)))
 }
 
-fn is_used_on(leg: LegLayout, extent: Extent, mark: Mark) -> Bool {
-  (extent is not :lower and is_used_in(leg.upper, mark))
-    or (extent is not :upper and is_used_in(leg.lower, mark))
+// Whether any layout has such a slot in this position.
+fn Study.any_slot_at(self, position: Position, is_wanted: fn(Slot) -> Bool) -> Bool {
+  @layouts.any(layout => {
+    leg = layout_on(layout, position.side)
+    (position.extent is not :lower and leg.upper.any(is_wanted))
+      or (position.extent is not :upper and leg.lower.any(is_wanted))
+  })
 }
-
-fn is_used_in(slots: [Slot], mark: Mark) -> Bool { slots.any(slot => slot.marks.has(mark)) }

@@ -91,7 +91,7 @@ pub fn read_layout(value: Str, names: Names) -> Layout fails Mistake {
 
     position = positions.last() else fail :bad_layout
     slot = read_slot(word, names)
-    edit leg = if position.side is :left { layout.left } else { layout.right }
+    edit leg = study.layout_on(edit layout, position.side)
     if position.extent is :upper { leg.upper.push(slot) } else { leg.lower.push(slot) }
   }
 
