@@ -50,6 +50,8 @@ pub fn Clause.shares_sentence(self, other: Clause) -> Bool {
 pub fn Clause.refusal(self, reason: Reason) -> Unreadable { @at_start.refusal(reason) }
 
 pub fn read(take input: Reader) -> List<Clause> fails Unreadable {
+  claim never fails Unreadable { reason: :too_long, .. }
+
   var all = List<Clause>()
   while not input.rest.is_empty() {
     if input.is_break() { input.skip() } else { all.push(read_clause(edit input)) }

@@ -7,6 +7,8 @@ import ./unreadable { Unreadable }
 import ./vocabulary { Height, Side }
 
 pub fn assemble(all: [Clause]) -> Sighting fails Unreadable {
+  claim never fails Unreadable { reason: :too_long, .. }
+
   var draft = Draft {}
   for at, clause in all {
     side = if clause.place.side is some(named) {
