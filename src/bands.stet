@@ -4,7 +4,7 @@ import ./dashes
 import ./reader { Reader }
 import ./sighting { Band, Bands, Color, Readings, Stack, View }
 import ./unreadable { Unreadable }
-import ./vocabulary { Meaning }
+import ./vocabulary
 
 // With `commas_join`, "red, blue" is red over blue.
 pub fn read_view(edit input: Reader, commas_join: Bool) -> View {

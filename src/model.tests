@@ -2,7 +2,7 @@
 // the library, and description.tests reads that back.
 
 import ./scenes { LayoutPlan, Look, Scene, SlotPlan }
-import ./sighting { Band, Bands, Halves, Leg, Legs, Sighting, Stack, View }
+import ./sighting { Band, Bands, Halves, Leg, Legs, Stack, View }
 import ./wording
 
 const all_looks = scenes.looks + scenes.wrong_looks

@@ -5,7 +5,7 @@ import ./doubt
 import ./fit
 import ./marks { Mark }
 import ./notation { is_seen_bare }
-import ./scheme { Layout, LegLayout }
+import ./scheme { LegLayout }
 import ./sighting { Band, Bands, Halves, Leg, Legs, Sighting, Stack, View }
 import ./signs
 import ./slips { Slip }

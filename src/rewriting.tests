@@ -135,16 +135,20 @@ test "any notation, layouts and sighting give the text that the model does" (see
 
 test "the drawn scenes reach each way of placing the legs, and rule some studies out" {
   var rng = random.new(1)
-  many = List.filled_by(800, _ => model.expected(scenes.draw(edit rng)))
-  expect many.count(outcome => outcome is some((_, []))) >= 5
-
-  outcomes = many[..400]
+  outcomes = List.filled_by(400, _ => model.expected(scenes.draw(edit rng)))
   expect 10 <= outcomes.count(outcome => outcome is none) <= 100
   for words in ["right not given", "right inferred", "heights not given", "heights inferred"] {
     expect outcomes.count(
       outcome => outcome is some((_, notes)) and notes.any(note => note.contains(words))
     ) >= 10
   }
+}
+
+// Only about one in a hundred does, so this takes more scenes than the test above.
+test "some drawn scenes get a text with no words" {
+  var rng = random.new(1)
+  outcomes = List.filled_by(800, _ => model.expected(scenes.draw(edit rng)))
+  expect outcomes.count(outcome => outcome is some((_, []))) >= 5
 }
 
 test "a ruled-out study gets the slips and the text that the models do" (seed: Int) {

@@ -58,7 +58,7 @@ fn Signs.write_bands(self, bands: [Band], palette: [Mark]) -> Text? {
   if text == @bare or text == @unseen { none } else { text }
 }
 
-pub fn Signs.write_band(self, band: Band, palette: [Mark]) -> Text {
+fn Signs.write_band(self, band: Band, palette: [Mark]) -> Text {
   claim notation.shows_band(result, band, self, palette)
   claim if @can_express_band(band, palette) returns true {
     doubt.says_all_of_band(result, band, self, palette)

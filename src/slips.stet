@@ -1,14 +1,12 @@
 // Finds the slips that could be all that rules a study out.
 
-import ./alignment { aligns }
 import ./correction { Change, is_listed_if }
 import ./fit
-import ./lineup { Lineup }
-import ./marks { Mark }
-import ./scheme { Layout, LegLayout, Slot }
-import ./sighting { Band, Color, Halves, Leg, Legs, Sighting, Stack, View }
-import ./study { Extent, Study }
 import ./list_slips
+import ./marks { Mark }
+import ./scheme { Layout, LegLayout }
+import ./sighting { Color, Halves, Leg, Legs, Sighting, Stack }
+import ./study { Extent, Study }
 
 // Slips are listed in this order.
 pub type SlipKind = missing | color | lettering | order | heights | sides

@@ -97,7 +97,7 @@ fn as_mistyped(meaning: Meaning, typed: Str) -> Meaning {
 }
 
 // An initial that's commonly used for two colors stands for either.
-pub table colors_named(word: Str) -> List<Color>? {
+table colors_named(word: Str) -> List<Color>? {
   "red" or "r"                    => [:red]
   "orange" or "o"                 => [:orange]
   "yellow" or "y"                 => [:yellow]
