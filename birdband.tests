@@ -1,11 +1,11 @@
-const sample_tables: [u8] = embed "examples/studies.txt"
+import ./src/helpers { names_for, refusal, reworded, sample_tables, table_of, written }
 
-fn names_for(text: Str) -> Text {
-  Studies.read(sample_tables)
-    .report(text).matches
-    .map(found => found.study_name.cut(' ').1 else "")
-    .join(" ")
-}
+// `rows` are those of one study, with "; " between them.
+fn report_in(rows: Str, text: Str) -> Report { Studies.read(table_of(rows)).report(text) }
+
+fn match_in(rows: Str, text: Str) -> Rewriting { report_in(rows, text).matches[0] }
+
+fn near_miss_in(rows: Str, text: Str) -> Text { report_in(rows, text).near_misses[0].written.text }
 
 test names_for {
   "both legs hidden"                     => "Plovers Sparrows Godwits Gulls"
@@ -19,11 +19,6 @@ test names_for {
   "white with black letters A12"         => "Gulls"
   "white 123"                            => ""
   "no bands on both legs"                => ""
-}
-
-fn written(study_name: Str, text: Str) -> Text {
-  matches = Studies.read(sample_tables).report(text).matches
-  matches.first_where(found => found.study_name.ends_with(study_name))?.text else "ruled out"
 }
 
 test "a sighting with no doubts needs no words" {
@@ -78,40 +73,22 @@ test "a guess that the study never uses in that position has no code, and is giv
   expect written("Plovers", "UL: red?") == "?,?:?,? (upper left: red (unsure))"
 }
 
-fn written_with(rows: Str, text: Str) -> Text {
-  tables = "study S; band R red; band W white lettered; layout LL: [R] [W]; write \{LL}; {rows}"
-  Studies.read(tables.replace("; ", "\n")).report("LL: {text}").matches[0].text
-}
-
 test "bands that would spell the sign for no bands, or for unseen, are given in words" {
-  expect written_with("bare ??", "something/something")
+  rows = `band R red; band W white lettered; layout LL: [R] [W]; write {LL}; `
+  expect match_in(rows + "bare ??", "LL: something/something").text
     == "? (lower left: unknown color over unknown color)"
-  expect written_with("bare R!; unsure *!", "red?") == "? (lower left: red (unsure))"
-  expect written_with("bare W0; lettering *", "white 0")
+  expect match_in(rows + "bare R!; unsure *!", "LL: red?").text == "? (lower left: red (unsure))"
+  expect match_in(rows + "bare W0; lettering *", "LL: white 0").text
     == `? (lower left: white with lettering "0")`
-  expect written_with("bare -; unseen W0; lettering *", "white 0")
+  expect match_in(rows + "bare -; unseen W0; lettering *", "LL: white 0").text
     == `? (lower left: white with lettering "0")`
-  expect written_with("bare W0; lettering *", "white 1") == "W1"
+  expect match_in(rows + "bare W0; lettering *", "LL: white 1").text == "W1"
 }
 
 test "a field for a whole leg doesn't pass off half a leg as all of it" {
-  tables = """
-    study S
-    band R red
-    band Of orange flag
-    layout UL: [Of] LL: R
-    write \{L}
-    bare -
-    """
-  studies = Studies.read(tables)
-  expect studies.report("left: red").matches[0].text
-    == "R (left leg: may have bands that weren't seen)"
-  expect studies.report("left: orange flag over red").matches[0].text == "OfR"
-}
-
-// `rows` are those of one study, with "; " between them.
-fn match_in(rows: Str, text: Str) -> Rewriting {
-  Studies.read("study S\n" + rows.replace("; ", "\n")).report(text).matches[0]
+  rows = `band R red; band Of orange flag; layout UL: [Of] LL: R; write {L}; bare -`
+  expect match_in(rows, "left: red").text == "R (left leg: may have bands that weren't seen)"
+  expect match_in(rows, "left: orange flag over red").text == "OfR"
 }
 
 const gray_rows = "band G green; band Y yellow; band GY gray; band M metal; group c G Y GY; "
@@ -179,8 +156,7 @@ test "a long post is refused for its length, whatever is in it" {
 
 test "a sighting that's all in doubt still fits a study" {
   text = "I think red over blue on the left, nothing on the right"
-  expect in_words(read_sighting(text))
-    == "left leg: red (unsure) over blue (unsure); right leg: possibly no bands"
+  expect reworded(text) == "left leg: red (unsure) over blue (unsure); right leg: possibly no bands"
   expect written("Sparrows", text).starts_with("r?/b? - ? (")
 }
 
@@ -215,14 +191,10 @@ test "near misses are listed beside matches" {
   ]
 }
 
-// `rows` are the layouts and the template of one study, with "; " between them.
-fn near_miss_in(rows: Str, text: Str) -> Text {
-  tables = "study S; band R red; band W white; band M metal; bare -; unseen U; {rows}"
-  Studies.read(tables.replace("; ", "\n")).report(text).near_misses[0].written.text
-}
+const three_bands = "band R red; band W white; band M metal; bare -; unseen U; "
 
 test "a near miss has no side or height inferred" {
-  rows = `layout LL: R LR: M; write {LL}:{LR}`
+  rows = three_bands + `layout LL: R LR: M; write {LL}:{LR}`
   expect near_miss_in(rows, "left: metal")
     == "?:U (left leg: metal, heights not given; near miss: left and right may be swapped)"
   expect near_miss_in(rows, "one leg: upper metal")
@@ -231,7 +203,7 @@ test "a near miss has no side or height inferred" {
 }
 
 test "a near miss's whole leg may hide bands, if any layout bands both halves of either leg" {
-  rows = `write {L}:{R}; layout LL: R LR: M`
+  rows = three_bands + `write {L}:{R}; layout LL: R LR: M`
   expect near_miss_in(rows, "left: metal")
     == "?:U (left leg: metal; near miss: left and right may be swapped)"
 
@@ -244,13 +216,13 @@ test "a near miss's whole leg may hide bands, if any layout bands both halves of
 }
 
 test "a field for a whole leg doesn't pass off swapped heights as the study's own" {
-  expect near_miss_in(`layout LL: R; write {L}`, "UL: red; LL: none")
+  expect near_miss_in(three_bands + `layout LL: R; write {L}`, "UL: red; LL: none")
     == "R (left leg: upper red, lower no bands; "
       + "near miss: left leg may have upper and lower swapped)"
 }
 
 test "a near miss gets words if its notation splits in two ways" {
-  expect near_miss_in(`layout LL: R R LR: R; write {LL}{LR}`, "LL: red; LR: red/red")
+  expect near_miss_in(three_bands + `layout LL: R R LR: R; write {LL}{LR}`, "LL: red; LR: red/red")
     == "RRR (lower left: red; lower right: red over red; near miss: left and right may be swapped)"
 }
 
@@ -314,7 +286,10 @@ test "a lone color, or no band at all, has no near misses" {
 }
 
 test "a near miss's two legs get no sides even if they're alike" {
-  expect near_miss_in(`layout LL: R LR: M; write {L}:{R}`, "red on one leg, red on the other")
+  expect near_miss_in(
+    three_bands + `layout LL: R LR: M; write {L}:{R}`,
+    "red on one leg, red on the other",
+  )
     == "?:? (one leg: red; other leg: red; left and right not given; "
       + "near miss: one leg band 1 may be metal, or other leg band 1 may be metal)"
 }
@@ -428,51 +403,44 @@ test "fields with spaces between them need no words if it's plain which were lef
   expect match_in(rows, "R,R:R,R").text == "R R R R"
 }
 
-// The bytes that a description is refused at.
-fn at_fault(text: Str) -> Text {
-  seen = read_sighting(text) catch e { return text.bytes[e.start..e.end].utf8_lossy() }
-  "read as {in_words(seen)}"
-}
-
 test "an R that could be a lettered band's color isn't taken for the right leg" {
-  expect at_fault(each("", "left: M, ") + "R with white letters A12") == "R"
+  expect refusal(each("", "left: M, ") + "R with white letters A12") == "red_or_right at 'R'"
   expect written("Gulls", "L metal, R white A12") == "L M; R W[A12]"
-  expect in_words(read_sighting("R: red with white letters A12"))
+  expect reworded("R: red with white letters A12")
     == `left leg: not seen; right leg: red with white lettering "A12"`
 }
 
 test "\"either\" leg or tibia that wasn't seen is both of them" {
   text = "Left leg: no bands. Right leg: metal. "
     + each("Couldn't see above the knee on either leg.", "Couldn't see either tibia.")
-  expect in_words(read_sighting(text))
+  expect reworded(text)
     == "left leg: upper not seen, lower no bands; right leg: upper not seen, lower metal"
   expect written("Godwits", text) == "R: #//M, L: #// (upper left: not seen; upper right: not seen)"
 }
 
 test "no bands \"on either leg\" is about both legs, and a band there is on one" {
-  expect in_words(read_sighting("No bands on either leg"))
-    == "left leg: no bands; right leg: no bands"
-  expect in_words(read_sighting("metal on either leg")) == "one leg: metal; other leg: not seen"
+  expect reworded("No bands on either leg") == "left leg: no bands; right leg: no bands"
+  expect reworded("metal on either leg") == "one leg: metal; other leg: not seen"
 }
 
 test "a height that may cover both legs of its sentence isn't lost for the second" {
-  expect at_fault("Below the knee the right leg had metal and the left had no bands")
-    == "Below the knee"
-  expect at_fault("Above the knee the left leg had metal and the right had no bands")
-    == "Above the knee"
-  expect in_words(read_sighting("lower right: metal; left: no bands"))
+  expect refusal("Below the knee the right leg had metal and the left had no bands")
+    == "unclear_height at 'Below the knee'"
+  expect refusal("Above the knee the left leg had metal and the right had no bands")
+    == "unclear_height at 'Above the knee'"
+  expect reworded("lower right: metal; left: no bands")
     == "left leg: no bands; right leg: upper not seen, lower metal"
 }
 
 test "one band doesn't become two after a remark on both legs" {
-  expect at_fault("Lower legs in water, green flag A12 on the tibia") == "green"
-  expect at_fault("No bands above the knees, white A12 on the tarsus") == "white"
+  expect refusal("Lower legs in water, green flag A12 on the tibia") == "one_or_both at 'green'"
+  expect refusal("No bands above the knees, white A12 on the tarsus") == "one_or_both at 'white'"
 }
 
 test "a band that's given to one leg, or to both, is still read" {
   expect written("Plovers", "Lower legs in water, green flag A12 on the left tibia")
     == "Gf(A12),?:?,?"
-  expect in_words(read_sighting("both legs: upper metal, lower red"))
+  expect reworded("both legs: upper metal, lower red")
     == "left leg: upper metal, lower red; right leg: upper metal, lower red"
 }
 
@@ -517,7 +485,7 @@ test "a half with no field keeps its words beside an unseen sign or an omitted p
 
 test "\"either tarsus\" that wasn't seen leaves both legs' bands above the joint" {
   text = "Left: red. Right: metal. Couldn't see either tarsus."
-  expect in_words(read_sighting(text))
+  expect reworded(text)
     == "left leg: upper red, lower not seen; right leg: upper metal, lower not seen"
   expect names_for(text) == "Godwits"
   expect written("Godwits", text)
@@ -526,12 +494,11 @@ test "\"either tarsus\" that wasn't seen leaves both legs' bands above the joint
 
 test "\"I think\" and \"saw\" reach both legs through \"either\"" {
   doubted = "I think no bands on either leg"
-  expect in_words(read_sighting(doubted))
-    == "left leg: possibly no bands; right leg: possibly no bands"
+  expect reworded(doubted) == "left leg: possibly no bands; right leg: possibly no bands"
   expect names_for(doubted) == "Plovers Sparrows Godwits Gulls"
 
   unseen = "I saw no bands on either tibia. Lower left: red/white; lower right: metal"
-  expect in_words(read_sighting(unseen))
+  expect reworded(unseen)
     == "left leg: upper not seen, lower red over white; right leg: upper not seen, lower metal"
 }
 
@@ -539,7 +506,7 @@ test "a less common word or sign is read as the usual one is" {
   text = "left = yellow inscribed 2AB4; right = aluminium"
   expect names_for(text) == "Gulls"
   expect written("Gulls", text) == "L Y[2AB4]; R M"
-  expect in_words(read_sighting("LL: aluminium beneath violet; LR: unbanded"))
+  expect reworded("LL: aluminium beneath violet; LR: unbanded")
     == "left leg: upper not seen, lower purple over metal; "
       + "right leg: upper not seen, lower no bands"
 }

@@ -1,8 +1,7 @@
+import ./helpers { record_of, refusal, reworded }
 import ./samples { Sample, ViewChoice }
 import ./sighting { Band, Halves, Legs, Stack, View }
 import ./wording
-
-fn reworded(text: Str) -> Text { wording.of_sighting(read(text)) }
 
 test "the same bird can be described in many ways" {
   text = each(
@@ -173,14 +172,6 @@ test "a band that could be on either leg isn't put on the last one named" {
   expect read(text) fails Unreadable { reason: :no_leg, .. }
 }
 
-fn refusal(text: Str) -> Text {
-  _ = read(text) catch e {
-    return "{e.reason.name} at '{text.bytes[e.start..e.end].utf8_lossy()}'"
-  }
-
-  "accepted"
-}
-
 test refusal {
   "R:M"                                  => "ambiguous at 'R'"
   "RW:"                                  => "unexpected at ':'"
@@ -265,11 +256,6 @@ test "positions may come in any order, and one that's left out is unseen" (menti
     left: :halves(Halves { upper: views[0], lower: views[1] }),
     right: :halves(Halves { upper: views[2], lower: views[3] }),
   })
-}
-
-// Returns none if the description is refused.
-fn record_of(text: Str) -> Sighting? {
-  read(text) catch _ { none }
 }
 
 // **Unseen isn't bare.**

@@ -2,6 +2,7 @@
 // so it usually fits even when the slots are required.
 
 import random
+import ./helpers { pick }
 import ./sighting { Band, Bands, Halves, Leg, Legs, Sighting, Stack, UnsidedLegs, View }
 
 // One way that a member might describe a band, and what the study below should make of it.
@@ -143,10 +144,6 @@ const templates: List<(Text, List<Text>)> = [
   (`{LR},{UR}|{L}`, [`,{UR}`, `{L}`]),
   (`<{UL}>`, [`<{UL}>`]),
 ]
-
-fn pick<T: Copy + Owned>(edit rng: random.Rng, choices: [T]) -> T {
-  choices[rng.below(choices.size)]
-}
 
 fn one_in(edit rng: random.Rng, count: Size) -> Bool { rng.below(count) == 0 }
 

@@ -1,4 +1,5 @@
 import ./description
+import ./helpers { table_of }
 import ./tables
 
 const band_rows = "band M metal; band Rf red flag; band W white; band R red; band G green; "
@@ -7,9 +8,8 @@ const band_rows = "band M metal; band Rf red flag; band W white; band R red; ban
 
 // `layouts` has "; " between them.
 fn slips_in(layouts: Str, text: Str) -> List<Slip> {
-  rows =
-    "study S; {band_rows}; write \{L}:\{R}; bare -; layout " + layouts.replace("; ", "; layout ")
-  target = tables.read(rows.replace("; ", "\n"))[0]
+  rows = "{band_rows}; write \{L}:\{R}; bare -; layout " + layouts.replace("; ", "; layout ")
+  target = tables.read(table_of(rows))[0]
   seen = description.read(text)
   expect scheme.fitting_sides(seen, target.layouts).is_empty()
   find(seen, target)

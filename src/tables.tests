@@ -1,8 +1,9 @@
-const samples: [u8] = embed "../examples/studies.txt"
+import ./helpers { sample_tables, table_of }
+
 const smallest = "study S\nband R red\nlayout LL: R\nwrite \{L}\nbare -\n"
 
 test "the sample tables are read" {
-  studies = read(samples)
+  studies = read(sample_tables)
   expect studies.map(found => found.layouts.size) == [2, 1, 2, 2]
   expect studies[2].name == "Estuary Godwits"
   expect studies[2].signs == Signs { bare: "", unknown: "#" }
@@ -44,11 +45,8 @@ test "a table can't make an unseen leg look bare, or look like a band" {
 
 // The mistake in a study that has the codes R, W, Wf and RR, and the rows that are given.
 fn mistake_in(rows: Str) -> Mistake? {
-  bands = "band R red\nband W white\nband Wf white flag\nband RR pink"
-  _ = read("study S\n{bands}\nlayout LL: R W\n" + rows.replace("; ", "\n")) catch e {
-    return e.mistake
-  }
-
+  bands = "band R red; band W white; band Wf white flag; band RR pink"
+  _ = read(table_of("{bands}; layout LL: R W; {rows}")) catch e { return e.mistake }
   none
 }
 

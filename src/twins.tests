@@ -1,6 +1,7 @@
 // **One text, one bird.** Writes out every bird of a study, and compares their texts.
 
 import random
+import ./helpers { pick, sample_tables, table_of }
 import ./marks { Mark }
 import ./rewriting { Rewriting }
 import ./samples { Sample }
@@ -83,13 +84,9 @@ const templates: List<Text> = [
   `{LL} - {UR} {LR}`,
 ]
 
-fn pick<T: Copy + Owned>(edit rng: random.Rng, choices: [T]) -> T {
-  choices[rng.below(choices.size)]
-}
-
 fn draw_table(edit rng: random.Rng) -> Text {
   (codes, band_rows) = pick(edit rng, kits)
-  var rows: List<Text> = ["study S", band_rows, "group c {codes}"]
+  var rows: List<Text> = [band_rows, "group c {codes}"]
   rows.push("write " + pick(edit rng, templates))
   rows.push(pick(edit rng, ["bare 0", "bare -", `bare ""`]))
   rows.push(pick(edit rng, ["", "between /", "between -"]))
@@ -104,7 +101,7 @@ fn draw_table(edit rng: random.Rng) -> Text {
     rows.push("layout " + places.join(" "))
   }
 
-  rows.join("; ").replace("; ", "\n")
+  table_of(rows.join("; "))
 }
 
 fn has_words_for(found: Rewriting, position: Size) -> Bool {
@@ -178,8 +175,6 @@ test "birds that get one notation when parts are left out have words wherever th
     _ = check_twins(tables.read(text + rows)[0], hides_spaces: not rows.is_empty())
   }
 }
-
-const sample_tables: [u8] = embed "../examples/studies.txt"
 
 test "no bird of a sample study needs words" {
   for target in tables.read(sample_tables) {
