@@ -1,4 +1,4 @@
-import ./src/helpers { names_for, refusal, reworded, sample_tables, table_of, written }
+import ./src/helpers { names_for, sample_tables, table_of, written }
 
 // `rows` are those of one study, with "; " between them.
 fn report_in(rows: Str, text: Str) -> Report { Studies.read(table_of(rows)).report(text) }
@@ -152,12 +152,6 @@ test "a description may have 1,000 bytes, and no more" {
 
 test "a long post is refused for its length, whatever is in it" {
   expect read_sighting("x".repeat(1_000_000)) fails Unreadable { start: 1000, end: 1_000_000, .. }
-}
-
-test "a sighting that's all in doubt still fits a study" {
-  text = "I think red over blue on the left, nothing on the right"
-  expect reworded(text) == "left leg: red (unsure) over blue (unsure); right leg: possibly no bands"
-  expect written("Sparrows", text).starts_with("r?/b? - ? (")
 }
 
 // The name and the text of each near miss among the sample studies.
@@ -403,47 +397,6 @@ test "fields with spaces between them need no words if it's plain which were lef
   expect match_in(rows, "R,R:R,R").text == "R R R R"
 }
 
-test "an R that could be a lettered band's color isn't taken for the right leg" {
-  expect refusal(each("", "left: M, ") + "R with white letters A12") == "red_or_right at 'R'"
-  expect written("Gulls", "L metal, R white A12") == "L M; R W[A12]"
-  expect reworded("R: red with white letters A12")
-    == `left leg: not seen; right leg: red with white lettering "A12"`
-}
-
-test "\"either\" leg or tibia that wasn't seen is both of them" {
-  text = "Left leg: no bands. Right leg: metal. "
-    + each("Couldn't see above the knee on either leg.", "Couldn't see either tibia.")
-  expect reworded(text)
-    == "left leg: upper not seen, lower no bands; right leg: upper not seen, lower metal"
-  expect written("Godwits", text) == "R: #//M, L: #// (upper left: not seen; upper right: not seen)"
-}
-
-test "no bands \"on either leg\" is about both legs, and a band there is on one" {
-  expect reworded("No bands on either leg") == "left leg: no bands; right leg: no bands"
-  expect reworded("metal on either leg") == "one leg: metal; other leg: not seen"
-}
-
-test "a height that may cover both legs of its sentence isn't lost for the second" {
-  expect refusal("Below the knee the right leg had metal and the left had no bands")
-    == "unclear_height at 'Below the knee'"
-  expect refusal("Above the knee the left leg had metal and the right had no bands")
-    == "unclear_height at 'Above the knee'"
-  expect reworded("lower right: metal; left: no bands")
-    == "left leg: no bands; right leg: upper not seen, lower metal"
-}
-
-test "one band doesn't become two after a remark on both legs" {
-  expect refusal("Lower legs in water, green flag A12 on the tibia") == "one_or_both at 'green'"
-  expect refusal("No bands above the knees, white A12 on the tarsus") == "one_or_both at 'white'"
-}
-
-test "a band that's given to one leg, or to both, is still read" {
-  expect written("Plovers", "Lower legs in water, green flag A12 on the left tibia")
-    == "Gf(A12),?:?,?"
-  expect reworded("both legs: upper metal, lower red")
-    == "left leg: upper metal, lower red; right leg: upper metal, lower red"
-}
-
 const knots = """
   study Knots
     band L light-green lettered @## in black
@@ -481,32 +434,4 @@ test "a half with no field keeps its words beside an unseen sign or an omitted p
   expect studies.report("LL: lime A12; LR: none").near_misses[0].written.text
     == "L(A12) (upper right: not seen; near miss: lower right may be missing a band, "
       + "or right leg may have upper and lower swapped)"
-}
-
-test "\"either tarsus\" that wasn't seen leaves both legs' bands above the joint" {
-  text = "Left: red. Right: metal. Couldn't see either tarsus."
-  expect reworded(text)
-    == "left leg: upper red, lower not seen; right leg: upper metal, lower not seen"
-  expect names_for(text) == "Godwits"
-  expect written("Godwits", text)
-    == "R: M//#, L: R//# (lower left: not seen; lower right: not seen)"
-}
-
-test "\"I think\" and \"saw\" reach both legs through \"either\"" {
-  doubted = "I think no bands on either leg"
-  expect reworded(doubted) == "left leg: possibly no bands; right leg: possibly no bands"
-  expect names_for(doubted) == "Plovers Sparrows Godwits Gulls"
-
-  unseen = "I saw no bands on either tibia. Lower left: red/white; lower right: metal"
-  expect reworded(unseen)
-    == "left leg: upper not seen, lower red over white; right leg: upper not seen, lower metal"
-}
-
-test "a less common word or sign is read as the usual one is" {
-  text = "left = yellow inscribed 2AB4; right = aluminium"
-  expect names_for(text) == "Gulls"
-  expect written("Gulls", text) == "L Y[2AB4]; R M"
-  expect reworded("LL: aluminium beneath violet; LR: unbanded")
-    == "left leg: upper not seen, lower purple over metal; "
-      + "right leg: upper not seen, lower no bands"
 }

@@ -1,4 +1,6 @@
 import ./context
+import ./description
+import ./helpers { record_of, reworded }
 import ./sighting { Band }
 
 fn meanings(text: [u8]) -> List<Meaning> { context.settle(split(text)).map(token => token.meaning) }
@@ -31,6 +33,35 @@ test "what could be read two ways is refused" {
 test "capitals that spell a small word aren't dropped after a band" {
   text = each("Gf AN", "GREEN FLAG IT ON THE LEFT", "white code: IT", "WHITE CODE A", "white, A")
   expect split(text) fails Unreadable { reason: :ambiguous, .. }
+}
+
+test "no capitals that could be a band's lettering are ever skipped" {
+  (before, after) = each(
+    ("left: white ", ""),
+    ("left: Gf ", " over metal"),
+    ("left: green flag, ", "; right: metal"),
+    ("left: white code: ", "."),
+    ("left: white? ", "/red"),
+    ("LEFT: GREEN FLAG WITH ", ", RIGHT: METAL"),
+    ("LL: W ", "\r\n"),
+  )
+  without = description.read(before + after)
+
+  letters = "ABCDEFGHIJKLMNOPQRSTUVWXYZ".char_list().map(letter => "{letter}")
+  var codes: List<Text> = [""]
+  for _ in 0..3 {
+    codes = codes.flat_map(code => letters.map(letter => code + letter))
+    expect codes.filter(code => record_of(before + code + after) == without) == []
+  }
+}
+
+test "a description in capitals may still have small words" {
+  text = each(
+    "IT HAD A RED LEG BAND ON THE LEFT LEG AND METAL ON THE RIGHT",
+    "LEFT: RED ONLY, THE RIGHT HAS METAL",
+    "A RED BAND WAS ON ITS LEFT, I SAW METAL ON THE RIGHT",
+  )
+  expect reworded(text) == "left leg: red; right leg: metal"
 }
 
 test "malformed lettering is refused" {
