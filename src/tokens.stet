@@ -142,7 +142,7 @@ fn is_stray_code(text: [u8], token: Token, earlier: [Token]) -> Bool {
   }
 
   is_next_to_band = text[..token.start].trim_end().size == band.end
-  (is_next_to_band and word.utf8_lossy() is "A" | "AN" | "THE" | "I" | "IT" | "ITS")
+  (is_next_to_band and vocabulary.is_article_or_pronoun(word.utf8_lossy()))
     or ends_band(text[token.end..])
 }
 
@@ -230,7 +230,9 @@ fn read_enclosed(text: [u8], start: Size, inside_start: Size, closer: Str) -> To
   // Brackets also hold remarks, such as "(?)", "(faded)" or "(upper)", which aren't lettering.
   if closer is ")" | "]" {
     remark = inside.utf8_lossy().lower_ascii()
-    if remark is "?" | "unsure" { return Token { meaning: :question_mark, start, end } }
+    if vocabulary.is_doubt_in_brackets(remark) {
+      return Token { meaning: :question_mark, start, end }
+    }
 
     if has_lower_case(inside) and vocabulary.place_in_brackets(remark) is some(meaning) {
       return Token { meaning, start, end }
@@ -245,8 +247,7 @@ fn read_enclosed(text: [u8], start: Size, inside_start: Size, closer: Str) -> To
 
 // Whether what's in a pair of brackets could be a word or a place, and so not lettering.
 pub fn may_be_remark(inside: [u8]) -> Bool {
-  remark = inside.utf8_lossy().lower_ascii()
-  has_lower_case(inside) or remark is "r" | "unsure" or vocabulary.place_phrase(remark) is not none
+  has_lower_case(inside) or vocabulary.is_word_in_brackets(inside.utf8_lossy().lower_ascii())
 }
 
 fn has_lower_case(text: [u8]) -> Bool { text.any(byte => byte is 'a'..='z') }

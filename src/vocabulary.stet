@@ -8,6 +8,7 @@ pub type Height = upper | lower
 pub type Shade = light | dark
 
 // How a height was named: "upper", "tibia", or in passing, as in "above the knee" and "(upper)".
+// The first two can follow "either" to mean both legs, and the first is a label in "upper red".
 pub type Phrasing = adjective | noun | aside
 
 // Why a list may not be all that's there.
@@ -16,8 +17,16 @@ pub type Remark = maybe_more | rest_hidden
 // What ends a clause. Only a `full_stop` also ends its sentence.
 pub type Stop = conjunction | pause | full_stop
 
-// A word that says nothing by itself, though a rule may ask whether it came before another.
-pub type Filler = had | saw | mistyped_saw | bird | along_with | on | leg | other
+// A word that says nothing by itself, though it may change how the words beside it are read.
+pub type Filler =
+  | had  // "Both legs had" begins a list of what's on both.
+  | saw  // It makes a later "nothing" unseen, and ends the list that "both legs had" began.
+  | mistyped_saw  // It only makes a later "nothing" unseen.
+  | bird  // It ends the list that "both legs had" began.
+  | along_with  // It tells "white with letters" from "white letters", after a lone R.
+  | on  // "On either" is of the legs.
+  | leg  // So is "either leg".
+  | other
 
 pub type Meaning =
   | colors(List<Color>)
@@ -134,7 +143,7 @@ table band_phrase(phrase: Str) -> Meaning? {
   else                            => none
 }
 
-pub table place_phrase(phrase: Str) -> Meaning? {
+table place_phrase(phrase: Str) -> Meaning? {
   "left" or "l"                => :side(:left)
   "right" or "r leg" or "on r" => :side(:right)
   "both legs" or "each leg"    => :side(:both)
@@ -153,11 +162,6 @@ pub table place_phrase(phrase: Str) -> Meaning? {
   "upper legs" or "both upper legs" or "above the knees" => :position(:both, :upper)
   "lower legs" or "both lower legs" or "below the knees" => :position(:both, :lower)
   else                         => none
-}
-
-pub fn place_in_brackets(phrase: Str) -> Meaning? {
-  meaning = try place_phrase(phrase)
-  if meaning is :height(height, _) { :height(height, :aside) } else { meaning }
 }
 
 table view_phrase(phrase: Str) -> Meaning? {
@@ -208,6 +212,24 @@ pub table meaning_of_sign(sign: Char) -> Meaning? {
   '.' or '!'                      => :stop(:full_stop)
   ' ' or '\t' or '\r' or '\u{a0}' => :space
   else                            => none
+}
+
+// A `remark` is what's in a pair of brackets, in lower case.
+pub fn is_doubt_in_brackets(remark: Str) -> Bool { remark is "?" | "unsure" }
+
+pub fn place_in_brackets(remark: Str) -> Meaning? {
+  meaning = try place_phrase(remark)
+  if meaning is :height(height, _) { :height(height, :aside) } else { meaning }
+}
+
+// Whether it may be a word or a place even in capitals, and so not lettering.
+pub fn is_word_in_brackets(remark: Str) -> Bool {
+  remark is "r" | "unsure" or place_phrase(remark) is not none
+}
+
+// Straight after a band, one of these is as likely to be its lettering.
+pub fn is_article_or_pronoun(capitals: Str) -> Bool {
+  capitals is "A" | "AN" | "THE" | "I" | "IT" | "ITS"
 }
 
 // Reads a word such as "RW" or "GfM", in which each capital is a band, and "f" makes it a flag.

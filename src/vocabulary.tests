@@ -44,7 +44,7 @@ test "no way of saying that a leg was out of sight makes it bare" {
   expect reworded(text) == "left leg: red; right leg: not seen"
 }
 
-test "a mistyped phrase is still read, but has no effect on the words around it" {
+test "a mistyped phrase is still read, though it may be as a plainer one" {
   (text, same) = each(
     ("I think' red on left, none on right", "maybe red on left, none on right"),
     ("could only  see red on left, none on right", "at least red on left, none on right"),
