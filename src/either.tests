@@ -105,3 +105,8 @@ test "an \"either\" that means \"too\" says nothing of the other leg" {
   )
   expect reworded(text) == "left leg: no bands; right leg: not seen"
 }
+
+// This is one of README.md's "Limits".
+test "an \"either\" that's just after another names no leg" {
+  expect reworded("No bands either on either leg") == "one leg: no bands; other leg: not seen"
+}
