@@ -1,63 +1,42 @@
 # birdband
 
-A library for C that reads a birdwatcher's description of colored leg bands. It returns a record of the bands, the studies whose schemes could fit, and the sighting in each one's notation. It also lists the studies that nearly fit, and what to check.
+Researchers mark birds with colored leg bands, and every study writes the combinations in its own way. This library lets a birding forum's C server pass a member's sighting on to the right study.
 
-Build the library and its small caller:
+You give it the member's description of the bands, and a table for each study. It returns a record of what was seen, the studies whose schemes could fit, and the sighting in each one's notation. It also lists the studies that nearly fit, and what to check. It keeps a leg that wasn't seen apart from one that had no bands, and it adds in words any doubt that a notation can't express.
+
+## Try it
+The library is written in Stet. Build it and its small caller from the top of the project:
 
     stet release birdband.stet --lib c -o out
     cc -O2 -Iout hosts/c/lookup.c out/libbirdband.a -pthread -o out/lookup
 
-Then try it on the made-up studies in examples/:
+Then look up a sighting among the four made-up studies in [examples/studies.txt](examples/studies.txt):
 
-    $ out/lookup examples/studies.txt 'lower left: blue or green over red, right leg not seen'
-    left leg: upper not seen, lower blue or green over red; right leg: not seen
-      Lakeshore Plovers: ?,?R:?,? (lower left: blue or green over red, shade not given)
-      Valley Sparrows: (b|g)/r - ? (lower right: not seen)
+    $ out/lookup examples/studies.txt 'lower left: red over yellow; right leg not seen'
+    left leg: upper not seen, lower red over yellow; right leg: not seen
+      Lakeshore Plovers: ?,RY:?,?
+      Valley Sparrows: r/y - ? (lower right: not seen)
     Near misses:
-      Estuary Godwits: R: #//#, L: #//BR (upper left: not seen; lower left: blue or green over red; upper right: not seen; lower right: not seen; near miss: left leg may have upper and lower swapped)
+      Estuary Godwits: R: #//#, L: #//RY (upper left: not seen; upper right: not seen; lower right: not seen; near miss: left leg may have upper and lower swapped)
 
-## Calling it
-Start from [hosts/c/lookup.c](hosts/c/lookup.c). out/birdband.h documents each struct, and [hosts/c/tests.c](hosts/c/tests.c) walks through a record.
+The first line is the **record**, in words for the member to confirm. Each leg has an upper half, above its middle joint, and a lower half. The member didn't mention the upper left, so it's "not seen", and not "no bands".
 
-| Function | What it gives | Free that with |
-|-|-|-|
-| `birdband_Studies_read(tables)` | The studies, which threads may share, or the line at fault | `birdband_drop_Studies` |
-| `birdband_Studies_report(&studies, description)` | The record, the matches and the near misses, or the bytes at fault | `birdband_drop_Report` |
-| `birdband_read_sighting(description)` | Just the record, or the bytes at fault | `birdband_drop_Sighting` |
-| `birdband_in_words(&sighting)` | The record in words, for the member to confirm | `birdband_drop_Text` |
-| `birdband_description_advice`, `birdband_table_advice` | What to say about a refusal | |
+Next come the **matches**. Each is written in its study's own notation, which the study's table sets out. Whatever that notation can't say follows in brackets.
+- Lakeshore Plovers writes `upper left,lower left:upper right,lower right`. So `?,RY:?,?` has red (`R`) over yellow (`Y`) on the lower left, and each `?` is that study's sign for a half that wasn't seen.
+- Valley Sparrows writes `lower left - lower right`, with `/` between bands. It has no sign for "not seen", so `?` holds the place and the words explain it.
 
-Show a match's `text`, or a near miss's `written.text`, which has both the notation and the words. Text has no zero byte after it, and isn't escaped for HTML.
+A **near miss** would fit but for one slip. Estuary Godwits writes each leg as `upper//lower`, with `#` to hold a place. It only puts two colors together on the upper left, so the member may have mistaken the height.
 
-A description may have at most 1,000 bytes. A longer one is refused unread, with the reason `too_long`, and the bytes at fault are those after the first 1,000. Tables have no limit.
+Harbor Gulls isn't listed, since no single slip would make this one of its birds.
 
-Time and memory grow with a description's length times the number of studies. Reading 1,000 studies and reporting an ordinary sighting took about 25 ms, of which the report was 4 to 10 ms. Against those, the worst description that was tried took about 2 s and 200 MB, and the worst that made every study a near miss took about 1.2 s. Those are copies of the sample studies. With 12 layouts in each study, the worst took about 4 s.
+A description that can't be read safely is refused, with the bytes at fault and some advice:
 
-## Near misses
-Bands fall off and fade, and members mix up left and right. A near miss is a study that's ruled out, but would fit if just one slip was put right in the record:
-
-    $ out/lookup examples/studies.txt 'UL: metal, LL: red, UR: green flag A12, LR: black'
-    left leg: upper metal, lower red; right leg: upper green flag with lettering "A12", lower black
-      No study fits.
-    Near misses:
-      Lakeshore Plovers: X,R:Gf(A12),L (near miss: lower left may be missing a band)
-
-| Kind | The change that's tried | Its words, for example |
-|-|-|-|
-| `missing` | One band is added anywhere in a list, or to a bare half | lower left may be missing a band |
-| `color` | One band has another color, and keeps its shape and lettering | left leg band 2 may be red or yellow |
-| `lettering` | One band instead has unread lettering, in any color | one leg lower band 1 may have other lettering |
-| `order` | Two neighbors in one list change places | lower right bands 1 and 2 may be swapped |
-| `heights` | One leg's two halves change places | left leg may have upper and lower swapped |
-| `sides` | The two legs change places | left and right may be swapped |
-
-Slips are never combined. A record with no bands has no near misses, and a color slip isn't tried on a record's only band, unless some of its lettering was read.
-
-A report's `near_misses` are in the order of the tables, whether or not there are matches. Each has:
-- `slips`: every slip that works, by kind as above, then left or "one" leg first, then from the top down. A slip has its `kind` and `words`, and any `place`, `band_number` and `colors`. Places and numbers are those of the member's record, counting from 1 at the top of a list. For `order` the number is the first of the two, and for `heights` the place is the whole leg.
-- `written`: the study's name, the notation, the notes and the text, as in a match. They give what the member said, and never the corrected bird. No side or height is inferred. A band that's like none that the study uses in that position gets the `unknown` sign, with words. A whole leg's field "may have bands that weren't seen" if its heights weren't given and any layout bands both halves of either leg. The last note gives the slips.
+    $ out/lookup examples/studies.txt 'left: not red'
+    Can't read "not" at byte 6: this isn't a known word; if it's a band's lettering, put it in quotes
 
 ## What a member can write
+A description says what was seen in each place, in ordinary words or in shorthand.
+
 | | Examples |
 |-|-|
 | Leg | `left: red`, `R: metal`, `red on the left`, `red on one leg, metal on the other`, `both legs` |
@@ -129,7 +108,45 @@ A part is a stretch of the template, copied exactly: one field, and perhaps some
 
 A position that wasn't seen keeps its part, as in `?,RW:W (upper left: not seen)`. If a notation doesn't show which part was left out, as `R,R,R` doesn't with `write {UL},{LL},{UR},{LR}` where red can go anywhere, every field is also given in words.
 
+## Near misses
+Bands fall off and fade, and members mix up left and right. A near miss is a study that's ruled out, but would fit if just one slip was put right in the record:
+
+    $ out/lookup examples/studies.txt 'UL: metal, LL: red, UR: green flag A12, LR: black'
+    left leg: upper metal, lower red; right leg: upper green flag with lettering "A12", lower black
+      No study fits.
+    Near misses:
+      Lakeshore Plovers: X,R:Gf(A12),L (near miss: lower left may be missing a band)
+
+| Kind | The change that's tried | Its words, for example |
+|-|-|-|
+| `missing` | One band is added anywhere in a list, or to a bare half | lower left may be missing a band |
+| `color` | One band has another color, and keeps its shape and lettering | left leg band 2 may be red or yellow |
+| `lettering` | One band instead has unread lettering, in any color | one leg lower band 1 may have other lettering |
+| `order` | Two neighbors in one list change places | lower right bands 1 and 2 may be swapped |
+| `heights` | One leg's two halves change places | left leg may have upper and lower swapped |
+| `sides` | The two legs change places | left and right may be swapped |
+
+Slips are never combined. A record with no bands has no near misses, and a color slip isn't tried on a record's only band, unless some of its lettering was read.
+
+A report's `near_misses` are in the order of the tables, whether or not there are matches. Each has:
+- `slips`: every slip that works, by kind as above, then left or "one" leg first, then from the top down. A slip has its `kind` and `words`, and any `place`, `band_number` and `colors`. Places and numbers are those of the member's record, counting from 1 at the top of a list. For `order` the number is the first of the two, and for `heights` the place is the whole leg.
+- `written`: the study's name, the notation, the notes and the text, as in a match. They give what the member said, and never the corrected bird. No side or height is inferred. A band that's like none that the study uses in that position gets the `unknown` sign, with words. A whole leg's field "may have bands that weren't seen" if its heights weren't given and any layout bands both halves of either leg. The last note gives the slips.
+
+## Calling it from C
+Start from [hosts/c/lookup.c](hosts/c/lookup.c). out/birdband.h documents each struct, and [hosts/c/tests.c](hosts/c/tests.c) walks through a record.
+
+| Function | What it gives | Free that with |
+|-|-|-|
+| `birdband_Studies_read(tables)` | The studies, which threads may share, or the line at fault | `birdband_drop_Studies` |
+| `birdband_Studies_report(&studies, description)` | The record, the matches and the near misses, or the bytes at fault | `birdband_drop_Report` |
+| `birdband_read_sighting(description)` | Just the record, or the bytes at fault | `birdband_drop_Sighting` |
+| `birdband_in_words(&sighting)` | The record in words, for the member to confirm | `birdband_drop_Text` |
+| `birdband_description_advice`, `birdband_table_advice` | What to say about a refusal | |
+
+Show a match's `text`, or a near miss's `written.text`, which has both the notation and the words. Text has no zero byte after it, and isn't escaped for HTML.
+
 ## Limits
+### Misreadings
 These give no warning, so have the member confirm the record's words.
 
 A place that may not have been seen is recorded as having no bands:
@@ -145,6 +162,7 @@ A band is misplaced or misread:
 - Once a height is named, a closing "above it" means above the joint, and `green above red below` has both bands on the tarsus.
 - "Other" is always the other leg, even in "the other color".
 - Of two colors before a word such as "code", the second is the lettering's, even in `black on white code A12` and `lime green with code A12`.
+- `left: white letters A12` is read as a white band.
 - A word in capitals may become bands or lettering, as in `ORG` and `red FADED`.
 
 A doubt is lost, which can rule out the right study:
@@ -152,17 +170,28 @@ A doubt is lost, which can rule out the right study:
 - `A12??` has five characters, and `A?3?` has four. `A1...` and `code A1, rest not seen` have just two, so write `A1*`.
 - The brackets hold lettering, and not a doubt, in `RW(?):M` and `red/white (??)`.
 
+A word reaches too far, or not far enough:
+- A stray apostrophe or space can keep a phrase from affecting the words around it. `I think'` is only "maybe", and "nothing" is bare after a "could only see" that has two spaces before "see".
+- Lettering such as `SAW1` counts as "saw", so a later "none" in its sentence is unseen.
+- `No bands either on either leg` is about just one leg.
+
 In a table:
 - A remark after a row is part of its value, and `lettered IN BLACK` has two patterns.
 - A no-break space is part of a sign, so it can make `bare` and `unseen` look alike without being refused.
 - A CR alone doesn't end a line, so such a text may be read as no studies. A byte order mark is refused as a missing `study` row.
 - If `omit` rows name the whole template, a bird with no bands has an empty text.
-- Thousands of `band` rows in one study are slow. With 10,000, an ordinary post took under 1 s, but one of 996 bytes took about two minutes. List the codes as one row's patterns instead.
+
+### Size and time
+A description may have at most 1,000 bytes. A longer one is refused unread, with the reason `too_long`, and the bytes at fault are those after the first 1,000. Tables have no limit.
+
+Time and memory grow with a description's length times the number of studies. Reading 1,000 studies and reporting an ordinary sighting took about 25 ms, of which the report was 4 to 10 ms. Against those, the worst description that was tried took about 2 s and 200 MB, and the worst that made every study a near miss took about 1.2 s. Those are copies of the sample studies. With 12 layouts in each study, the worst took about 4 s.
+
+Thousands of `band` rows in one study are slow. With 10,000, an ordinary post took under 1 s, but one of 996 bytes took about two minutes. List the codes as one row's patterns instead.
 
 ## What's proved and what's tested
 The proofs start from the record and the studies as they were read. Whether those match what was typed is only tested.
 
-Proved of `Studies.report`:
+These are proved of `Studies.report`:
 - Any description that can be read gets a report, of just that record.
 - **Ruled out by evidence.** If the record is true of a bird that's banded by a study's scheme, that study is listed. [src/truth.stet](src/truth.stet) says what "true" means.
 - **Unseen isn't bare.** Each match's notation is its study's template with the fields filled in. A field has the sign for "no bands", or is left out by an `omit` row, exactly when the record has all of that position as bare. Inferring heights never makes a position bare. If the sides stay unknown, every field has the `unknown` sign instead.
@@ -177,11 +206,11 @@ Proved of `Studies.report`:
 - **A near miss says what I saw.** The rules above for bare positions, `omit` parts, order and doubt hold of its text too, with no side or height inferred. A whole leg's field gets its warning of unseen bands as "Near misses" says above.
 - **A near miss is honest.** Its last note is "near miss: " and the words of its slips, of which there's at least one. Going by its kind, place and band number, each slip would make the study a match once it was put right, and so would each of its `colors`.
 
-Proved of every call:
+These are proved of every call:
 - **No long post is read.** A description is refused for its length exactly when it has more than 1,000 bytes, and then neither the reader of words nor that of the compact form sees it.
 - No description and no table makes the library panic, and every call ends. That doesn't limit how long it takes, and running out of memory still aborts the process, which is why `stet release` says that a call "may stop: uses the heap". `in_words` and the two advice functions check the struct that they're given at run time, so pass only one that the library made.
 
-Only tested:
+These are only tested:
 - That descriptions and tables are read correctly. That includes which leg and height each band or doubt goes to, the order of the bands in the record, that a leg nobody mentioned is unseen, that a place left blank is refused, how far "I think", "either" and a height reach, whether `R` is red or right, that a band is recorded only once, which text an `omit` row names, and that a table with misleading signs or a bad `omit` row is refused.
 - That the words themselves are right. Generated records are put into words and read back.
 - That an inferred side or height is the only one that the scheme allows.
@@ -192,3 +221,14 @@ Only tested:
 - The C side: the structs, threads, leaks and the longest descriptions ([test/hosts.sh](test/hosts.sh)).
 
 To test the finished text, [src/scenes.tests](src/scenes.tests) generates studies with up to three layouts and any mix of signs, with and without `omit` rows, and [src/model.tests](src/model.tests) says exactly what each should get. For near misses, [src/slip_model.tests](src/slip_model.tests) tries every change to the record.
+
+## Working on it
+`stet test` runs the tests. A change has to pass `stet prove --thorough`, and then `stet test --thorough --scripts`, which also runs the C tests and this page's `lookup` examples.
+
+[birdband.stet](birdband.stet) has the functions that C calls, and the main claims. [src/tables.stet](src/tables.stet) reads the studies, [src/scheme.stet](src/scheme.stet) decides which fit, [src/slips.stet](src/slips.stet) finds the near misses, and [src/rewriting.stet](src/rewriting.stet) writes each one's text.
+
+[src/description.stet](src/description.stet) takes a description in words through these steps. The tests of each rule are in the .tests file beside its module.
+1. `tokens` splits it into words, and `vocabulary` gives each one its meaning.
+2. `context` settles the words that depend on those around them, with `sentences` and `either`.
+3. `clauses` reads what was seen in each place, with `bands` and `dashes`.
+4. `placing` puts each clause on its leg.

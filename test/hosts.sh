@@ -18,6 +18,14 @@ expect() {
   test "$status" = "$1"
 }
 
+expect 0 examples/studies.txt 'lower left: red over yellow; right leg not seen' <<'END'
+left leg: upper not seen, lower red over yellow; right leg: not seen
+  Lakeshore Plovers: ?,RY:?,?
+  Valley Sparrows: r/y - ? (lower right: not seen)
+Near misses:
+  Estuary Godwits: R: #//#, L: #//RY (upper left: not seen; upper right: not seen; lower right: not seen; near miss: left leg may have upper and lower swapped)
+END
+
 expect 0 examples/studies.txt 'lower left: blue or green over red, right leg not seen' <<'END'
 left leg: upper not seen, lower blue or green over red; right leg: not seen
   Lakeshore Plovers: ?,?R:?,? (lower left: blue or green over red, shade not given)
