@@ -49,16 +49,19 @@ pub fn split(text: [u8]) -> List<Token> fails Unreadable {
   // In a description that's all capitals, they don't set lettering apart from unknown words.
   is_all_capitals = not has_lower_case(text)
 
-  var found = List<Token>(), at: Size = 0
+  // Without `skipped_from`, each word in a long run of filler would look back over all of it.
+  var found = List<Token>(), at: Size = 0, skipped_from: Size = 0
   while at < text.size {
     token = if starts_word(text[at..]) {
-      read_word(text, at, found, is_all_capitals)
+      read_word(text, at, found[..skipped_from], is_all_capitals)
     } else {
       read_sign(text, at)
     }
 
     at = token.end
-    if token.meaning is not :space { found.push(token) }
+    if token.meaning is :space { continue }
+    if not token.is_skipped() { skipped_from = found.size + 1 }
+    found.push(token)
   }
 
   found
